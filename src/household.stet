@@ -1,0 +1,106 @@
+// A household and its guests. Each guest has one `seat`, so nobody can be at two tables.
+import unicode
+
+pub type TableNumber = Int where 1 <= it <= 999
+
+// A name goes on one line of a printed list.
+pub type Name = Text where is_name(it), "must be one line, and not blank"
+
+pub fn is_name(text: Str) -> Bool {
+  not unicode.trim(text).is_empty() and not text.chars.any(char => char.is_unsafe_to_print())
+}
+
+pub table Side | label: Str {
+  bride        | "Bride"
+  groom        | "Groom"
+}
+
+pub table Reply | label: Str {
+  confirmed     | "confirmed"
+  awaited       | "no reply"
+  declined      | "declined"
+}
+
+// What a guest needs, and also what a dish is.
+pub table Diet     | label: Str         | is_vegetarian: Bool | is_halal: Bool {
+  ordinary         | "ordinary"         | false               | false
+  vegetarian       | "vegetarian"       | true                | false
+  halal            | "halal"            | false               | true
+  halal_vegetarian | "halal vegetarian" | true                | true
+}
+
+pub data Guest { diet: Diet = :ordinary, is_child: Bool = false, seat: TableNumber? = none }
+
+pub type Guests = List<Guest> where it.size > 0, "can't be empty"
+
+pub data Household { name: Name, side: Side, reply: Reply = :confirmed, guests: Guests }
+
+pub fn Household.seated_at(self, number: TableNumber) -> Size {
+  @guests.count(guest => guest.seat == some(number))
+}
+
+// Only a guest who has confirmed waits for a seat.
+pub fn Household.waiting(self) -> Size {
+  if @reply == :confirmed { @guests.count(guest => guest.seat is none) } else { 0 }
+}
+
+// Returns how many of the household sit at each table that has any of them.
+pub fn Household.places(self) -> Map<TableNumber, Int> {
+  claim every number: TableNumber { (result.get(number) else 0) == @seated_at(number) }
+  claim if @reply == :confirmed { result.values().sum() + @waiting() == @guests.size }
+
+  var counts = Map<TableNumber, Int>()
+  for guest in @guests {
+    if guest.seat is some(number) { counts.increment(number) }
+  }
+
+  counts
+}
+
+pub fn Household.is_split(self) -> Bool { @places().size > 1 }
+
+pub data TooFewGuests { available: Size }
+
+// Seats guests who are waiting, or sends some back to wait, until `count` are at that table. Those
+// whose diet is the table's `menu` are the first to sit down and the last to leave.
+pub fn Household.set_count(edit self, number: TableNumber, count: Size, menu: Diet) {
+  claim fails
+    == (count > (old @guests).count(guest => guest.seat is none) + (old self).seated_at(number))
+  claim if succeeds { @seated_at(number) == count }
+  claim is_reseated_at(old @guests, @guests, number)
+
+  available = @seated_at(number) + @guests.count(guest => guest.seat is none)
+  if count > available { fail TooFewGuests { available } }
+
+  while @seated_at(number) < count {
+    invariant is_reseated_at(old @guests, @guests, number)
+    invariant @seated_at(number) + @guests.count(guest => guest.seat is none) == available
+
+    next = @guests.find_where(guest => guest.seat is none and guest.diet == menu)
+      else @guests.find_where(guest => guest.seat is none)
+      else panic("enough guests are waiting")
+    @guests[next].seat = number
+  }
+
+  while @seated_at(number) > count {
+    invariant is_reseated_at(old @guests, @guests, number)
+    invariant @seated_at(number) >= count
+
+    next = @guests.find_last_where(guest => guest.seat == some(number) and guest.diet != menu)
+      else @guests.find_last_where(guest => guest.seat == some(number))
+      else panic("someone is at the table")
+    @guests[next].seat = none
+  }
+}
+
+// The guests are the same people, and any who moved went between this table and the waiting list.
+spec fn is_reseated_at(before: [Guest], after: [Guest], number: TableNumber) -> Bool {
+  after.size == before.size and every i in 0..before.size {
+    after[i] == Guest { ..before[i], seat: after[i].seat }
+      and if before[i].seat is none or before[i].seat == some(number) {
+        after[i].seat is none or after[i].seat == some(number)
+      } else {
+        after[i].seat == before[i].seat
+      }
+  }
+}
