@@ -1,0 +1,185 @@
+// The seating plan: the tables, and the households that sit at them. Every change to either goes
+// through this module, which refuses one that would break its claims.
+import unicode
+import ./household { Diet, Household, Name, TableNumber }
+
+pub type Seats = Int where 1 <= it <= 99
+
+pub const usual_seats = 10
+
+// The shared dishes that a table orders.
+pub table Menu | label: Str   | diet: Diet {
+  standard     | "standard"   | :ordinary
+  vegetarian   | "vegetarian" | :vegetarian
+  halal        | "halal"      | :halal
+}
+
+pub data Table {
+  name: Name? = none,
+  seats: Seats = usual_seats,
+  menu: Menu = :standard,
+  is_pinned: Bool = false,
+}
+
+pub type Banquet {
+  pub readonly tables: Map<TableNumber, Table> = Map(),
+  pub readonly households: List<Household> = [],
+}
+  // No table has more guests than seats.
+  claim every number, details in @tables { headcount(@households, number) <= details.seats }
+  // Whoever has a seat has confirmed, and their table exists.
+  claim every party in @households { is_seated_properly(party, @tables) }
+
+pub spec fn headcount(households: [Household], number: TableNumber) -> Int {
+  households.sum(party => party.guests.count(guest => guest.seat == some(number)))
+}
+
+spec fn is_seated_properly(party: Household, tables: Map<TableNumber, Table>) -> Bool {
+  every guest in party.guests {
+    if guest.seat is some(number) { party.reply == :confirmed and tables.has(number) }
+  }
+}
+
+pub Banquet is Equal
+
+pub type Refusal =
+  | overfull(number: TableNumber, seats: Int, guests: Int)
+  | no_such_table(TableNumber)
+  | table_in_use(TableNumber)
+  | not_confirmed(Text)
+  | name_taken(Text)
+
+pub fn Refusal.message(self) -> Text {
+  match self {
+    :overfull(number, seats, guests) =>
+      "Table {number} would have {guests} guests in {seats.with_noun("seat", "seats")}."
+    :no_such_table(number) => "There's no table {number}."
+    :table_in_use(number) => "Table {number} still has guests."
+    :not_confirmed(name) => "{name} can't be seated until they've confirmed."
+    :name_taken(name) => "There's already a household called {name}."
+  }
+}
+
+pub fn Banquet.empty() -> Banquet { Banquet {} }
+
+// An empty table costs nothing, so a new plan comes with some to fill.
+pub fn Banquet.new() -> Banquet {
+  var plan = Banquet.empty()
+  plan.put_table(1, Table { name: "Elders", is_pinned: true }) catch _ { panic("nobody is seated") }
+  for number in 2..=10 {
+    plan.put_table(number, Table {}) catch _ { panic("nobody is seated") }
+  }
+
+  plan
+}
+
+pub fn Banquet.table_numbers(self) -> List<TableNumber> { @tables.keys().sorted() }
+
+pub fn Banquet.seated_at(self, number: TableNumber) -> Int {
+  claim result == headcount(@households, number)
+
+  @households.sum(party => party.seated_at(number))
+}
+
+// Adds a table, or changes the one with that number.
+pub fn Banquet.put_table(edit self, number: TableNumber, take details: Table) {
+  claim fails == (headcount(@households, number) > details.seats)
+  claim @households == old @households
+
+  guests = @seated_at(number)
+  if guests > details.seats { fail Refusal.overfull(number, details.seats, guests) }
+  @tables[number] = details
+}
+
+pub fn Banquet.remove_table(edit self, number: TableNumber) {
+  claim fails == (headcount(@households, number) > 0)
+  claim @households == old @households
+
+  if @households.any(party => party.seated_at(number) > 0) { fail Refusal.table_in_use(number) }
+  _ = @tables.swap_remove(number)
+}
+
+pub fn Banquet.add_household(edit self, take party: Household) {
+  claim @households == if succeeds { old @households + [party] } else { old @households }
+
+  @check_name(party.name)
+  @check_seats(party, replacing: none)
+  @households.push(party)
+}
+
+pub fn Banquet.put_household(edit self, index: Size, take party: Household) {
+  require index < @households.size
+
+  claim @households.size == old @households.size and identical(@tables, old @tables)
+  claim if succeeds { @households[index] == party } else { @households == old @households }
+  claim every other in 0..@households.size {
+    other == index or @households[other] == (old @households)[other]
+  }
+
+  current = @households[index]
+  if unicode.name_key(party.name) != unicode.name_key(current.name) { @check_name(party.name) }
+  @check_seats(party, replacing: current)
+  @households[index] = party
+}
+
+pub fn Banquet.remove_household(edit self, index: Size) {
+  require index < @households.size
+
+  claim @households == (old @households)[..index] + (old @households)[index + 1..]
+
+  _ = @households.remove(index)
+}
+
+// The people at the door have only the name to go by.
+fn Banquet.check_name(self, name: Str) {
+  key = unicode.name_key(name)
+  if @households.first_where(party => unicode.name_key(party.name) == key) is some(other) {
+    fail Refusal.name_taken(other.name)
+  }
+}
+
+// Fails unless the household's seats are free, once those of the one it's replacing are given up.
+fn Banquet.check_seats(self, party: Household, replacing: read Household?) {
+  claim succeeds == every guest in party.guests { @can_seat(guest.seat, party, replacing) }
+
+  for at, guest in party.guests {
+    invariant every earlier in party.guests[..at] { @can_seat(earlier.seat, party, replacing) }
+
+    number = guest.seat else continue
+    if party.reply != :confirmed { fail Refusal.not_confirmed(party.name) }
+    details = @tables.get(number) else fail Refusal.no_such_table(number)
+    leaving = if replacing is some(current) { current.seated_at(number) } else { 0 }
+    guests = @seated_at(number) - leaving + party.seated_at(number)
+    if guests > details.seats { fail Refusal.overfull(number, details.seats, guests) }
+  }
+}
+
+spec fn Banquet.can_seat(
+  self,
+  seat: TableNumber?,
+  party: Household,
+  replacing: Household?,
+) -> Bool {
+  number = seat else return true
+  leaving = if replacing is some(current) { current.seated_at(number) } else { 0 }
+  party.reply == :confirmed
+    and @tables.get(number) is some(details)
+    and headcount(@households, number) - leaving + party.seated_at(number) <= details.seats
+}
+
+// Sets one cell of the grid: how many of a household sit at a table.
+pub fn Banquet.set_count(edit self, index: Size, number: TableNumber, count: Size) {
+  require index < @households.size
+
+  claim @households.size == old @households.size
+  claim if succeeds {
+    @households[index].seated_at(number) == count
+  } else {
+    @households == old @households
+  }
+
+  details = @tables.get(number) else fail Refusal.no_such_table(number)
+  var party = @households[index]
+  party.set_count(number, count, details.menu.diet)
+  @put_household(index, party)
+}

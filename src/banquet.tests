@@ -1,0 +1,39 @@
+import ./samples { party, plan_of }
+
+test "a table can be filled, but not overfilled" {
+  var plan = plan_of(["2 2 2 2 2 2 2", "- - - -"])
+  plan.set_count(1, 2, 3)
+  expect plan.seated_at(2) == 10
+  expect plan.set_count(1, 2, 4) fails Refusal.overfull(2, 10, 11)
+  expect plan.put_table(2, Table { seats: 9 }) fails Refusal.overfull(2, 9, 10)
+  expect plan.add_household(party("C", "2")) fails Refusal.overfull(2, 10, 11)
+  plan.put_table(2, Table { seats: 11 })
+  plan.set_count(1, 2, 4)
+}
+
+test "only an empty table can be removed, and then nobody can sit there" {
+  var plan = plan_of(["2 -"])
+  expect plan.remove_table(2) fails Refusal.table_in_use(2)
+  plan.remove_table(4)
+  expect plan.table_numbers() == [1, 2, 3, 5, 6, 7, 8, 9, 10]
+  expect plan.set_count(0, 4, 1) fails Refusal.no_such_table(4)
+}
+
+test "a household has to confirm before it's seated" {
+  var plan = Banquet.new()
+  plan.add_household(Household { ..party("Lim", "-"), reply: :awaited })
+  expect plan.set_count(0, 2, 1) fails Refusal.not_confirmed("Lim")
+}
+
+test "two households can't have one name, but one can respell its own" {
+  var plan = plan_of(["-", "-"])
+  expect plan.add_household(party("a", "-")) fails Refusal.name_taken("A")
+  expect plan.put_household(1, party("a", "-")) fails Refusal.name_taken("A")
+  plan.put_household(0, party("a", "-"))
+}
+
+test "removing a household frees its seats" {
+  var plan = plan_of(["2 2", "2"])
+  plan.remove_household(0)
+  expect plan.seated_at(2) == 1 and plan.households.map(each => each.name) == ["B"]
+}
