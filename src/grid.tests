@@ -1,0 +1,45 @@
+import ./driver { Driver, down, escape, right }
+import ./samples { party, plan_of }
+
+test "typing counts seats a household, and marks it as split" {
+  var user = Driver(plan_of(["- -v -h -c -c"]))
+  expect user.shows("B A 5 2 1 1 5 · · ·")
+  user.press("{right}3")
+  expect user.shows("· 3_ ·")
+  user.press("{right}1\r")
+  expect user.shows("B A 5 2 1 1 1 · /3 /1 ·")
+  expect user.shows("Seated 0 3 1 0") and user.shows("Free 10 7 9 10")
+}
+
+test "Space seats the rest of a household, and Delete sends them back to wait" {
+  var user = Driver(plan_of(["1 - - 2"]))
+  user.press(" ")
+  expect user.state.plan.seated_at(1) == 3
+  user.press("\x1b[3~")
+  expect user.state.plan.households[0].waiting() == 3
+}
+
+test "a count that's refused says why, and leaves the cursor on its cell" {
+  var user = Driver(plan_of(["- - -", "1 1 1 1 1 1 1 1"]))
+  user.press("3{down}")
+  expect user.shows("Table 1 would have 11 guests in 10 seats.") and user.state.row == 0
+  user.press("{right}4\r")
+  expect user.shows("Only 3 of them")
+  user.press("2{escape}")
+  expect not user.shows("Only 3") and user.state.plan.households[0].waiting() == 3
+}
+
+test "the grid scrolls to keep the cursor in sight" {
+  var plan = Banquet.new()
+  for number in 11..=40 { plan.put_table(number, Table {}) }
+  for number in 1..=50 { plan.add_household(party("Family {number}", "- -")) }
+  var user = Driver(plan)
+  user.press(down.repeat(60) + "\x1b[F2\r")
+  expect user.shows("Family 50 2 · · · · · · · · 2") and user.shows("39 40")
+}
+
+test "a count can be typed on a screen of any size" {
+  var user = Driver(plan_of(["- 2", "-"]), (each(0, 1, 12, 30, 200), each(0, 1, 5, 9, 70)))
+  user.press("1\r")
+  expect user.state.plan.seated_at(1) == 1
+}
