@@ -1,11 +1,19 @@
 // The state of the interface, and the changes that the user can make to the plan.
 import ./banquet { Banquet, Refusal }
+import ./forms { BadField }
 import ./household { TableNumber, TooFewGuests }
+import ./household_form { HouseholdForm }
 
 const max_typed_digits = 2  // A table has at most 99 seats.
 
+pub type Dialog = closed | household(HouseholdForm)
+
 pub data App {
   plan: Frozen<Banquet>,
+  // The plans that undo and redo go back to, the nearest last.
+  past: List<Frozen<Banquet>> = [],
+  future: List<Frozen<Banquet>> = [],
+  dialog: Dialog = :closed,
   // The cursor: a household, and a position among the tables in order of their numbers.
   row: Size = 0,
   column: Size = 0,
@@ -28,10 +36,14 @@ pub fn App.move_cursor(edit self, rows: Int, columns: Int) {
 }
 
 // Makes all of a change, or else none of it, and then the notice says why.
-pub fn App.change(edit self, change: fn(edit Banquet) fails Refusal | TooFewGuests) -> Bool {
-  var draft: Banquet = copy @plan
+pub fn App.change(
+  edit self,
+  change: fn(edit Banquet) fails Refusal | TooFewGuests | BadField,
+) -> Bool {
+  var draft = copy @plan.value
   change(edit draft) catch e {
     @notice = match e {
+      BadField(field) => field.message
       Refusal(refusal) => refusal.message()
       TooFewGuests(few) =>
         "Only {few.available} of them can sit here. The rest are at other tables, or not coming."
@@ -40,9 +52,31 @@ pub fn App.change(edit self, change: fn(edit Banquet) fails Refusal | TooFewGues
     return false
   }
 
-  @plan = Frozen.of(draft)
-  @move_cursor(0, 0)
+  if draft != @plan.value {
+    @past.push(@plan)
+    @future.clear()
+    @show_plan(Frozen.of(draft))
+  }
+
   true
+}
+
+pub fn App.undo(edit self) {
+  earlier = @past.pop() else return @notice.add("There's nothing to undo.")
+  @future.push(@plan)
+  @show_plan(earlier)
+  @notice = "Undone. Press U to redo."
+}
+
+pub fn App.redo(edit self) {
+  later = @future.pop() else return @notice.add("There's nothing to redo.")
+  @past.push(@plan)
+  @show_plan(later)
+}
+
+fn App.show_plan(edit self, take plan: Frozen<Banquet>) {
+  @plan = plan
+  @move_cursor(0, 0)  // Its row or column may be gone.
 }
 
 pub fn App.type_digit(edit self, digit: Char) {
@@ -66,4 +100,12 @@ pub fn App.seat_the_rest(edit self) {
   number = @table_number() else return
   party = @plan.households.get(@row) else return
   _ = @set_count(party.guests.count(guest => guest.seat is none or guest.seat == some(number)))
+}
+
+pub fn App.remove_household(edit self) {
+  if not @has_household() { return }
+  row = @row
+  name = @plan.households[row].name
+  _ = @change((edit plan) => plan.remove_household(row))
+  @notice = "Removed {name}. Press u to undo."
 }

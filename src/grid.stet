@@ -5,6 +5,7 @@ import extra/tui { Frame, Style }
 import ./app { App }
 import ./banquet { Banquet, Menu, Table }
 import ./household { Household, Side, TableNumber }
+import ./household_form
 
 const cell_width = 4
 const header_rows = 2
@@ -42,6 +43,9 @@ fn handle_keys(edit state: App) {
 
   if ui.is_pressed(:char(' '), help: "seat here") { state.seat_the_rest() }
   if ui.is_pressed(:delete) or ui.is_pressed(:backspace) { _ = state.set_count(0) }
+  if ui.is_pressed(:char('a'), help: "add") { household_form.open_new(edit state) }
+  if ui.is_pressed(:char('e'), help: "edit") { household_form.open_selected(edit state) }
+  if ui.is_pressed(:char('x'), help: "remove") { state.remove_household() }
 
   if ui.is_pressed(:up) { state.move_cursor(-1, 0) }
   if ui.is_pressed(:down) { state.move_cursor(1, 0) }

@@ -43,3 +43,15 @@ test "a count can be typed on a screen of any size" {
   user.press("1\r")
   expect user.state.plan.seated_at(1) == 1
 }
+
+test "undo and redo step through the changes, and skip what changed nothing" {
+  var user = Driver(plan_of(["- -", "-"]))
+  user.press("2\r2\r{down}x")
+  expect user.shows("Removed B.") and user.state.row == 0
+  user.press("uu")
+  expect user.state.plan.value == plan_of(["- -", "-"])
+  user.press("U")
+  expect user.state.plan.value == plan_of(["1 1", "-"])
+  user.press("1\rU")
+  expect user.shows("nothing to redo") and user.state.plan.value == plan_of(["1 -", "-"])
+}

@@ -29,6 +29,13 @@ pub table Diet     | label: Str         | is_vegetarian: Bool | is_halal: Bool {
   halal_vegetarian | "halal vegetarian" | true                | true
 }
 
+pub table diet_of(is_vegetarian: Bool, is_halal: Bool) -> Diet {
+  false | false => :ordinary
+  true  | false => :vegetarian
+  false | true  => :halal
+  true  | true  => :halal_vegetarian
+}
+
 pub data Guest { diet: Diet = :ordinary, is_child: Bool = false, seat: TableNumber? = none }
 
 pub type Guests = List<Guest> where it.size > 0, "can't be empty"
@@ -102,5 +109,13 @@ spec fn is_reseated_at(before: [Guest], after: [Guest], number: TableNumber) -> 
       } else {
         after[i].seat == before[i].seat
       }
+  }
+}
+
+// Only those who've confirmed have seats, so any other reply gives them up.
+pub fn Household.set_reply(edit self, reply: Reply) {
+  @reply = reply
+  if reply != :confirmed {
+    for edit guest in @guests { guest.seat = none }
   }
 }

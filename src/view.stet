@@ -3,6 +3,7 @@ import extra/term_ui as ui
 import extra/tui { Style }
 import ./app { App }
 import ./grid
+import ./household_form
 
 pub fn show(edit state: App) {
   ui.intercept_keys(event => {
@@ -12,7 +13,20 @@ pub fn show(edit state: App) {
   })
 
   grid.show(edit state)
+  if ui.is_pressed(:char('u'), help: "undo") { state.undo() }
+  if ui.is_pressed(:char('U')) { state.redo() }
   if ui.is_pressed(:char('q'), help: "quit") { ui.quit() }
-  ui.label(state.notice, style: Style { color: :yellow, bold: true })
+
+  // An open dialog shows the notice itself.
+  notice = if state.dialog is :closed { state.notice } else { "" }
+  ui.label(notice, style: Style { color: :yellow, bold: true })
   ui.key_help()
+  show_dialog(edit state)
+}
+
+fn show_dialog(edit state: App) {
+  state.dialog = match replace(edit state.dialog, :closed) {
+    :closed => :closed
+    :household(form) => household_form.show(edit state, form)
+  }
 }

@@ -1,0 +1,65 @@
+// What the forms have in common: labeled fields, and reading what was typed in them.
+import unicode
+import extra/term_ui as ui
+import extra/tui { Style }
+import ./household { Name, is_name }
+
+const label_width = 24
+
+// A field that can't be accepted, and what to tell the user.
+pub data BadField { message: Text }
+
+pub type Outcome = open | submitted | canceled
+
+// Draws a form, and returns what the latest key did to it. Enter submits it from any field.
+pub fn dialog(title: Str, notice: Str, fields: fn()) -> Outcome {
+  var outcome = Outcome.open
+  ui.dialog("form", title, width: :fixed(64), () => {
+    ui.intercept_keys(event => {
+      if event is :key(:enter, _) { outcome = :submitted }
+      outcome == :submitted
+    })
+
+    fields()
+    if ui.is_pressed(:escape) { outcome = :canceled }
+    ui.text(notice, style: Style { color: :yellow, bold: true })
+    ui.label("tab next field  ←→ choose  enter save  esc cancel", style: Style { dim: true })
+  })
+
+  outcome
+}
+
+pub fn text_field(label: Str, edit value: Text, placeholder: Str = "") {
+  labeled(label, () => _ = ui.text_input(label, edit value, placeholder: placeholder))
+}
+
+pub fn choice_field(label: Str, choices: [Str], edit selected: Size) {
+  labeled(label, () => ui.tabs(label, choices, edit selected))
+}
+
+fn labeled(label: Str, field: fn()) {
+  ui.row(() => {
+    has_focus = ui.has_focus(label)
+    mark = if has_focus { ">" } else { " " }
+    ui.label("{mark} {label}", style: Style { bold: has_focus }, width: :fixed(label_width))
+    field()
+  })
+}
+
+pub fn read_name(typed: Str) -> Name {
+  name = unicode.trim(typed)
+  if not is_name(name) {
+    fail BadField { message: "Type a name, in printable characters." }
+  }
+
+  name
+}
+
+// A blank field stands for `usual`, which it shows as its placeholder.
+pub fn read_number(label: Str, typed: Str, usual: Int, low: Int, high: Int) -> Int {
+  claim if succeeds { low <= result <= high }
+
+  number = if typed.is_blank() { some(usual) } else { typed.trim().to_int() }
+  if number is some(value) and low <= value <= high { return value }
+  fail BadField { message: "{label} must be a number from {low} to {high}." }
+}

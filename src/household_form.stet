@@ -1,0 +1,85 @@
+// The form that adds a household, or changes its name, side or reply.
+import ./app { App, Dialog }
+import ./banquet { Banquet }
+import ./forms
+import ./household { Guest, Guests, Household, Reply, Side }
+
+const max_typed_guests = 999
+
+pub data HouseholdForm {
+  row: Size? = none,  // It's none for a new household.
+  name: Text = "",
+  side: Size = 0,
+  reply: Size = 0,
+  guests: Text = "",
+  children: Text = "",
+  vegetarian: Text = "",
+  halal: Text = "",
+}
+
+// Each family tends to enter its own list in one go, so the side is that of the last household.
+pub fn open_new(edit state: App) {
+  side = state.plan.households.last()?.side else Side.bride
+  state.dialog = :household(HouseholdForm { side: Int(side) })
+}
+
+pub fn open_selected(edit state: App) {
+  party = state.plan.households.get(state.row) else return
+  state.dialog = :household(HouseholdForm {
+    row: state.row,
+    name: party.name,
+    side: Int(party.side),
+    reply: Int(party.reply),
+  })
+}
+
+// Returns the dialog to show next.
+pub fn show(edit state: App, take opened: HouseholdForm) -> Dialog {
+  var form = opened
+  is_new = form.row is none
+  outcome = forms.dialog(if is_new { "New household" } else { "Household" }, state.notice, () => {
+    forms.text_field("Name", edit form.name)
+    if is_new {
+      forms.text_field("Guests in all", edit form.guests, "1")
+      forms.text_field("  of whom children", edit form.children, "0")
+      forms.text_field("  of whom vegetarian", edit form.vegetarian, "0")
+      forms.text_field("  of whom halal", edit form.halal, "0")
+    }
+
+    forms.choice_field("Side", Side.all.map(side => side.label), edit form.side)
+    forms.choice_field("Reply", Reply.all.map(reply => reply.label), edit form.reply)
+  })
+
+  if outcome == :canceled { return :closed }
+  if outcome == :submitted and state.change((edit plan) => form.save(edit plan)) {
+    if is_new { state.row = state.plan.households.size - 1 }
+    return :closed
+  }
+
+  :household(form)
+}
+
+fn HouseholdForm.save(self, edit plan: Banquet) {
+  name = forms.read_name(@name)
+  (side, reply) = (Side.all[@side], Reply.all[@reply])
+  row = @row else return plan.add_household(Household { name, side, reply, guests: @read_guests() })
+
+  var party = Household { ..plan.households[row], name, side }
+  party.set_reply(reply)
+  plan.put_household(row, party)
+}
+
+// The counts don't say who is which. The vegetarians come first, then the halal guests, and the
+// children are the last in the list. Only if the two diets outnumber the guests does anyone get
+// both.
+fn HouseholdForm.read_guests(self) -> Guests {
+  size = forms.read_number("Guests", @guests, 1, 1, max_typed_guests)
+  children = forms.read_number("Children", @children, 0, 0, size)
+  vegetarian = forms.read_number("Vegetarian", @vegetarian, 0, 0, size)
+  halal = forms.read_number("Halal", @halal, 0, 0, size)
+  first_halal = min(vegetarian, size - halal)
+  List.filled_by(size, at => Guest {
+    diet: household.diet_of(at < vegetarian, first_halal <= at < first_halal + halal),
+    is_child: at >= size - children,
+  })
+}

@@ -1,0 +1,39 @@
+import ./driver { Driver, escape, right }
+import ./samples { party, plan_of }
+
+test "a household is added with its children and meals" {
+  var user = Driver(plan_of(["-"]))
+  user.press("a 陈 family \t5\t2\t1\t1\t{right}\r")
+  expect user.state.plan.households[1]
+    == Household { ..party("陈 family", "-v -h - -c -c"), side: :groom }
+  expect user.state.row == 1 and user.shows("G 陈 family 5 2 1 1 5")
+}
+
+test "every count that's typed is kept, even if some guests must need both diets" {
+  (vegetarian, halal) = (each(0..=3), each(0..=3))
+  guests = HouseholdForm { guests: "3", vegetarian: "{vegetarian}", halal: "{halal}" }.read_guests()
+  expect guests.count(guest => guest.diet.is_vegetarian) == vegetarian
+  expect guests.count(guest => guest.diet.is_halal) == halal
+  expect guests.count(guest => guest.diet == :halal_vegetarian) == max(vegetarian + halal - 3, 0)
+}
+
+test "a mistake keeps the form open, and says what's wrong" {
+  (keys, message) = each(
+    ("\r", "Type a name"),
+    ("a\r", "already a household called A"),
+    ("Lim\t0\r", "Guests must be a number from 1 to 999."),
+    ("Lim\t2\t3\r", "Children must be a number from 0 to 2."),
+    ("Lim\t2\t\tx\r", "Vegetarian must be"),
+  )
+  var user = Driver(plan_of(["-"]))
+  user.press("a{keys}")
+  expect user.shows(message) and user.shows("New household")
+  user.press(escape)
+  expect not user.shows("New household") and user.state.plan.value == plan_of(["-"])
+}
+
+test "a household that declines gives up its seats" {
+  var user = Driver(plan_of(["2 2 -"]))
+  user.press("ex\t\t{right}{right}\r")
+  expect user.shows("B Ax 3 declined") and user.state.plan.seated_at(2) == 0
+}
