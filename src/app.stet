@@ -6,7 +6,7 @@ import ./household_form { HouseholdForm }
 
 const max_typed_digits = 2  // A table has at most 99 seats.
 
-pub type Dialog = closed | household(HouseholdForm)
+pub type Dialog = closed | household(HouseholdForm) | guests(selected: Size)
 
 pub data App {
   plan: Frozen<Banquet>,

@@ -4,6 +4,7 @@ import extra/term_ui as ui
 import extra/tui { Frame, Style }
 import ./app { App }
 import ./banquet { Banquet, Menu, Table }
+import ./guest_list
 import ./household { Household, Side, TableNumber }
 import ./household_form
 
@@ -43,6 +44,7 @@ fn handle_keys(edit state: App) {
 
   if ui.is_pressed(:char(' '), help: "seat here") { state.seat_the_rest() }
   if ui.is_pressed(:delete) or ui.is_pressed(:backspace) { _ = state.set_count(0) }
+  if ui.is_pressed(:enter, help: "guests") { guest_list.open(edit state) }
   if ui.is_pressed(:char('a'), help: "add") { household_form.open_new(edit state) }
   if ui.is_pressed(:char('e'), help: "edit") { household_form.open_selected(edit state) }
   if ui.is_pressed(:char('x'), help: "remove") { state.remove_household() }

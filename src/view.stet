@@ -3,6 +3,7 @@ import extra/term_ui as ui
 import extra/tui { Style }
 import ./app { App }
 import ./grid
+import ./guest_list
 import ./household_form
 
 pub fn show(edit state: App) {
@@ -27,6 +28,7 @@ pub fn show(edit state: App) {
 fn show_dialog(edit state: App) {
   state.dialog = match replace(edit state.dialog, :closed) {
     :closed => :closed
+    :guests(selected) => guest_list.show(edit state, selected)
     :household(form) => household_form.show(edit state, form)
   }
 }

@@ -1,0 +1,109 @@
+// The dialog that lists one household's guests, for saying exactly who eats what and sits where.
+import extra/term_ui as ui
+import extra/tui { Style }
+import ./app { App, Dialog }
+import ./household { Guest, Household, diet_of }
+
+const columns = [
+  ui.TableColumn { title: "Guest", width: :fixed(5), align: :right },
+  ui.TableColumn { title: "Age", width: :fixed(6) },
+  ui.TableColumn { title: "Diet", width: :fixed(17) },
+  ui.TableColumn { title: "Seat" },
+]
+
+const max_visible_guests = 10
+
+pub fn open(edit state: App) {
+  if state.has_household() { state.dialog = :guests(0) }
+}
+
+// Returns the dialog to show next.
+pub fn show(edit state: App, was_selected: Size) -> Dialog {
+  party = copy state.plan.households[state.row]
+  var selected = was_selected, is_closing = false
+  ui.dialog("guests", party.name, width: :fixed(64), () => {
+    height = ui.Length.fixed(min(party.guests.size, max_visible_guests) + 1)
+    selected = ui.table_list(
+      "guests",
+      columns,
+      party.guests.size,
+      selected,
+      height: height,
+      (row, column) => { ui.label(cell_text(party, row, column)) },
+    )
+
+    ui.text(state.notice, style: Style { color: :yellow, bold: true })
+    handle_keys(edit state, party, selected)
+    if ui.is_pressed(:escape, help: "close") or ui.is_pressed(:enter) { is_closing = true }
+    ui.key_help()
+  })
+
+  if is_closing { :closed } else { :guests(selected) }
+}
+
+fn cell_text(party: Household, row: Size, column: Size) -> Text {
+  guest = party.guests[row]
+  match column {
+    0 => "{row + 1}"
+    1 => if guest.is_child { "child" } else { "adult" }
+    2 => guest.diet.label
+    _ if guest.seat is some(number) => "table {number}"
+    else => if party.reply == :confirmed { "waiting" } else { party.reply.label }
+  }
+}
+
+fn handle_keys(edit state: App, party: Household, at: Size) {
+  guest = party.guests[at]
+  diet = guest.diet
+  if ui.is_pressed(:char('c'), help: "child") {
+    put_guest(edit state, at, Guest { ..guest, is_child: not guest.is_child })
+  }
+
+  if ui.is_pressed(:char('v'), help: "vegetarian") {
+    put_guest(edit state, at, Guest {
+      ..guest,
+      diet: diet_of(not diet.is_vegetarian, diet.is_halal),
+    })
+  }
+
+  if ui.is_pressed(:char('h'), help: "halal") {
+    put_guest(edit state, at, Guest {
+      ..guest,
+      diet: diet_of(diet.is_vegetarian, not diet.is_halal),
+    })
+  }
+
+  if state.table_number() is some(number) {
+    is_here = guest.seat == some(number)
+    if ui.is_pressed(:char(' '), help: if is_here { "unseat" } else { "seat at table {number}" }) {
+      put_guest(edit state, at, Guest { ..guest, seat: if is_here { none } else { number } })
+    }
+  }
+
+  if ui.is_pressed(:left) { state.move_cursor(0, -1) }
+  if ui.is_pressed(:right, help: "next table") { state.move_cursor(0, 1) }
+  if ui.is_pressed(:char('+'), help: "add a guest") {
+    put_guests(edit state, party.guests + [Guest {}])
+  }
+
+  if ui.is_pressed(:char('-'), help: "remove") {
+    put_guests(edit state, party.guests[..at] + party.guests[at + 1..])
+  }
+}
+
+fn put_guest(edit state: App, at: Size, guest: Guest) {
+  var guests: List<Guest> = copy state.plan.households[state.row].guests
+  guests[at] = guest
+  put_guests(edit state, guests)
+}
+
+fn put_guests(edit state: App, guests: [Guest]) {
+  if guests.is_empty() {
+    return state.notice.add("To remove the last guest, remove the household.")
+  }
+
+  row = state.row
+  _ = state.change((edit plan) => {
+    plan.put_household(row, Household { ..plan.households[row], guests: copy guests })
+  })
+}
