@@ -3,10 +3,11 @@ import ./banquet { Banquet, Refusal }
 import ./forms { BadField }
 import ./household { TableNumber, TooFewGuests }
 import ./household_form { HouseholdForm }
+import ./table_form { TableForm }
 
 const max_typed_digits = 2  // A table has at most 99 seats.
 
-pub type Dialog = closed | household(HouseholdForm) | guests(selected: Size)
+pub type Dialog = closed | household(HouseholdForm) | guests(selected: Size) | table(TableForm)
 
 pub data App {
   plan: Frozen<Banquet>,
@@ -33,6 +34,10 @@ pub fn App.table_number(self) -> TableNumber? { @plan.table_numbers().get(@colum
 pub fn App.move_cursor(edit self, rows: Int, columns: Int) {
   @row = (@row + rows).clamp(0, max(@plan.households.size - 1, 0))
   @column = (@column + columns).clamp(0, max(@plan.tables.size - 1, 0))
+}
+
+pub fn App.go_to_table(edit self, number: TableNumber) {
+  if @plan.table_numbers().find(number) is some(column) { @column = column }
 }
 
 // Makes all of a change, or else none of it, and then the notice says why.
@@ -108,4 +113,11 @@ pub fn App.remove_household(edit self) {
   name = @plan.households[row].name
   _ = @change((edit plan) => plan.remove_household(row))
   @notice = "Removed {name}. Press u to undo."
+}
+
+pub fn App.remove_table(edit self) {
+  number = @table_number() else return
+  if @change((edit plan) => plan.remove_table(number)) {
+    @notice = "Removed table {number}. Press u to undo."
+  }
 }

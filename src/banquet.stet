@@ -3,9 +3,10 @@
 import unicode
 import ./household { Diet, Household, Name, TableNumber }
 
-pub type Seats = Int where 1 <= it <= 99
-
 pub const usual_seats = 10
+pub const max_seats = 99
+
+pub type Seats = Int where 1 <= it <= max_seats
 
 // The shared dishes that a table orders.
 pub table Menu | label: Str   | diet: Diet {
@@ -74,6 +75,12 @@ pub fn Banquet.new() -> Banquet {
 }
 
 pub fn Banquet.table_numbers(self) -> List<TableNumber> { @tables.keys().sorted() }
+
+pub fn Banquet.table_at(self, number: TableNumber) -> read Table {
+  require @tables.has(number)
+
+  @tables.get(number) else panic("it's required to exist")
+}
 
 pub fn Banquet.seated_at(self, number: TableNumber) -> Int {
   claim result == headcount(@households, number)

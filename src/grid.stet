@@ -7,6 +7,7 @@ import ./banquet { Banquet, Menu, Table }
 import ./guest_list
 import ./household { Household, Side, TableNumber }
 import ./household_form
+import ./table_form
 
 const cell_width = 4
 const header_rows = 2
@@ -48,6 +49,9 @@ fn handle_keys(edit state: App) {
   if ui.is_pressed(:char('a'), help: "add") { household_form.open_new(edit state) }
   if ui.is_pressed(:char('e'), help: "edit") { household_form.open_selected(edit state) }
   if ui.is_pressed(:char('x'), help: "remove") { state.remove_household() }
+  if ui.is_pressed(:char('t'), help: "table") { table_form.open_selected(edit state) }
+  if ui.is_pressed(:char('n'), help: "new table") { table_form.open_new(edit state) }
+  if ui.is_pressed(:char('X')) { state.remove_table() }
 
   if ui.is_pressed(:up) { state.move_cursor(-1, 0) }
   if ui.is_pressed(:down) { state.move_cursor(1, 0) }
@@ -186,7 +190,7 @@ fn draw_table(
   number: TableNumber,
   is_cursor: Bool,
 ) {
-  details = plan.tables.get(number) else panic("the number came from the plan")
+  details = plan.table_at(number)
   seated = plan.seated_at(number)
   pin = if details.is_pinned { "*" } else { "" }
   put_cell(edit frame, left, 0, "{pin}{menu_mark(details.menu)}", Style { color: :green })
@@ -197,7 +201,7 @@ fn draw_table(
 
 fn describe_cursor(state: App) -> Text {
   number = state.table_number() else return "There are no tables."
-  details = state.plan.tables.get(number) else panic("the number came from the plan")
+  details = state.plan.table_at(number)
   var text = "Table {number}"
   if details.name is some(name) { text.add(" ({name})") }
   if details.is_pinned { text.add(", pinned") }

@@ -1,7 +1,9 @@
 // A household and its guests. Each guest has one `seat`, so nobody can be at two tables.
 import unicode
 
-pub type TableNumber = Int where 1 <= it <= 999
+pub const max_table_number = 999
+
+pub type TableNumber = Int where 1 <= it <= max_table_number
 
 // A name goes on one line of a printed list.
 pub type Name = Text where is_name(it), "must be one line, and not blank"

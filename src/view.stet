@@ -5,6 +5,7 @@ import ./app { App }
 import ./grid
 import ./guest_list
 import ./household_form
+import ./table_form
 
 pub fn show(edit state: App) {
   ui.intercept_keys(event => {
@@ -29,6 +30,7 @@ fn show_dialog(edit state: App) {
   state.dialog = match replace(edit state.dialog, :closed) {
     :closed => :closed
     :guests(selected) => guest_list.show(edit state, selected)
+    :table(form) => table_form.show(edit state, form)
     :household(form) => household_form.show(edit state, form)
   }
 }
