@@ -22,6 +22,8 @@ pub data App {
   typed: Text = "",
   // What came of the last key, if that needs saying.
   notice: Text = "",
+  // Why the latest save failed, if it did.
+  save_problem: Text? = none,
 }
 
 pub fn App.new(take plan: Banquet) -> App { App { plan: Frozen.of(plan) } }

@@ -1,42 +1,101 @@
-// banquet
+// banquet FOLDER
 //
-// Plans the tables of a wedding banquet.
+// Plans the tables of a wedding banquet. The plan is saved in FOLDER as it changes.
 import cli
 import io
 import screen_io { ScreenIo }
+import system
 import terminal
 import extra/term_ui as ui
 import ./app { App }
 import ./banquet { Banquet }
+import ./plan_file
 import ./view
 
-// Plans the tables of a wedding banquet.
-data Options is cli.Cli {}
+// Plans the tables of a wedding banquet, and keeps the plan in FOLDER.
+data Options { folder: cli.File }
+
+Options is cli.Cli { folder as "FOLDER" }
+
+const save_interval = 250ms
 
 // How long the program has to finish after a signal such as SIGTERM.
 const time_to_stop = 5s
 
-// Takes over the terminal, runs the view until it ends, and then puts the terminal back.
-fn run_on_screen(edit app: App) -> ui.Ending {
+type Failure { message: LogLine }
+
+// `saved` is the plan that this run last wrote to the folder.
+type State { app: App, saved: Frozen<Banquet>? = none }
+
+fn load(folder: Path) -> Banquet {
+  contents = io.read("{folder}/plan.json") catch e {
+    if e.reason is :missing { return Banquet.new() }
+    fail Failure { message: "can't read the plan: {e}" }
+  }
+
+  plan_file.decode(contents) catch e {
+    fail Failure { message: "plan.json isn't a valid plan: {system.unquoted_line(e.reason)}" }
+  }
+}
+
+fn save_changes(folder: Path, edit state: State) {
+  plan = state.app.plan
+  if state.saved == some(plan) { return }
+  state.saved = none  // A save that fails may still have changed the folder.
+  io.save("{folder}/plan.json", plan_file.encode(plan))
+  state.saved = plan
+}
+
+// The user can carry on after a failure, and the save is tried again.
+fn autosave(folder: Path, edit state: State) {
+  if ui.every("save", save_interval) {
+    state.app.save_problem = none
+    save_changes(folder, edit state) catch e { state.app.save_problem = "{e}" }
+  }
+}
+
+// Two runs on one folder would each overwrite the other's changes.
+fn lock(folder: Path) -> io.Lock {
+  io.make_folders(folder)
+  io.lock("{folder}/", 0s)
+}
+
+fn run(folder: Path) -> ui.Ending {
+  _lock = lock(folder) catch e {
+    if e.reason is :busy {
+      fail Failure { message: "that plan is already open somewhere else" }
+    }
+
+    fail Failure { message: "can't use the folder: {e}" }
+  }
+
+  var state = State { app: App.new(load(folder)) }
   (ending, received) = terminal.full_screen(time_to_stop, screen => with ScreenIo = screen.io() {
-    ui.run(edit app, (edit draft, edit provider) => with ui.View = edit provider {
-      view.show(edit draft)
+    ui.run(edit state, (edit draft, edit provider) => with ui.View = edit provider {
+      view.show(edit draft.app)
+      autosave(folder, edit draft)
     })
-  })
+  }) catch e {
+    fail Failure { message: "can't use the terminal: {e}" }
+  }
 
   // If a signal stopped the program, it exits by that signal once main has returned.
   if received is some(signal) { Signals.exit_with_signal(signal) }
+
+  save_changes(folder, edit state) catch e {
+    Console.print(plan_file.encode(state.app.plan))
+    fail Failure { message: "can't save, so the plan is printed above: {e}" }
+  }
+
   ending
 }
 
 fn main() -> u8 {
-  _ = cli.read<Options>("banquet") catch e { return cli.report(e) }
-  var app = App.new(Banquet.new())
-  ending = run_on_screen(edit app) catch e {
-    return io.report(1, "banquet: can't use the terminal: {e}")
+  options = cli.read<Options>("banquet") catch e { return cli.report(e) }
+  ending = run(options.folder.path()) catch failure {
+    return io.report(1, "banquet: {failure.message}")
   }
 
-  // Save the user's work however it ended, but act on what they chose only after a quit.
   match ending {
     :quit => 0
     :interrupted => 130  // as a shell reports Ctrl-C

@@ -1,37 +1,130 @@
-// These tests run the real main on a fake terminal. Time is simulated, so waiting takes no time.
+// These tests run the real main on a simulated machine.
 import sockets { FakeSignals }
-import system { FakeEnv, FakeLog, FakeStdin, FakeStdout }
+import system { FakeDisk, FakeEnv, FakeLog, FakeStdin, FakeStdout }
 import unix { FakeTerminal }
+import extra/tui
+import server/scenarios { HostProcess, becomes_true, read_file, run_command, start_command }
 
-with Env = FakeEnv.new(),
-  Log = FakeLog.new(),
-  Signals = FakeSignals.new(),
-  Stdin = FakeStdin { input: [], stays_open: true },
-  Stdout, Console = FakeStdout.new(),
-  Terminal = FakeTerminal.new()
+fn screen(program: HostProcess) -> Text {
+  var pane = tui.Pane.new(80, 24, 0)
+  _ = pane.push(program.terminal_output().bytes)
+  pane.frame(0).text()
+}
 
-test "q quits, and the terminal is put back" {
-  // If the q were lost, the program would rightly keep running.
-  run_as_written()
-  Stdin.after(2s, "q")
+// Types the keys, and waits for the screen to show the text.
+fn press(program: HostProcess, keys: Str, expected: Str) {
+  program.type_text(keys)
+  expect becomes_true(1s, () => screen(program).contains(expected))
+}
+
+fn open() -> HostProcess {
+  program = start_command("wedding", has_terminal: true)
+  press(program, "", "Household")
+  program
+}
+
+fn saved_names() -> List<Text> {
+  contents = read_file("wedding/plan.json") else return []
+  plan_file.decode(contents).households.map(party => party.name)
+}
+
+test "the plan is there when we come back" with scenarios {
+  scenarios.run(main, autostart: false, () => {
+    first = open()
+    first.type_text("aTan\t4\r q")
+    expect first.wait_for_exit(1s) == 0
+    press(open(), "", "Tan: at 1.")
+  })
+}
+
+test "the last change is saved after Ctrl-C, which isn't a success" with scenarios {
+  scenarios.run(main, autostart: false, () => {
+    program = open()
+    program.type_text("aTan\r\x03")
+    expect program.wait_for_exit(1s) == 130 and saved_names() == ["Tan"]
+  })
+}
+
+test "the last change is saved after a signal" with scenarios {
+  scenarios.run(main, autostart: false, () => {
+    program = open()
+    press(program, "aTan\r", "B Tan")
+    program.signal(each(:term, :hup))
+    expect program.wait_for_exit(6s) is not none and saved_names() == ["Tan"]
+  })
+}
+
+test "a change outlasts a power cut a second later" with scenarios {
+  scenarios.run(main, autostart: false, () => {
+    press(open(), "aTan\r", "B Tan")
+    scenarios.wait(1s)
+    scenarios.power_loss()
+    expect saved_names() == ["Tan"]
+  })
+}
+
+test "the other family can't open the plan until the first has closed it" with scenarios {
+  scenarios.run(main, autostart: false, () => {
+    first = open()
+    second = start_command("wedding", has_terminal: true)
+    second.type_text("aLim\rq")
+    first.type_text("aTan\r")
+    expect second.wait_for_exit(1s) == 1 and screen(second).contains("already open")
+    first.type_text("q")
+    expect first.wait_for_exit(1s) == 0
+    third = open()
+    third.type_text("aLim\rq")
+    expect third.wait_for_exit(1s) == 0 and saved_names() == ["Tan", "Lim"]
+  })
+}
+
+test "a save that fails is shown, and tried again" with scenarios {
+  scenarios.run(main, autostart: false, () => {
+    program = open()
+    scenarios.set_disk_fault(:full)
+    press(program, "aTan\r", "NOT SAVED")
+    scenarios.set_disk_fault(:ok)
+    expect becomes_true(1s, () => not screen(program).contains("NOT SAVED"))
+    expect saved_names() == ["Tan"]
+  })
+}
+
+test "a plan that can't be saved is printed at the end" with scenarios {
+  scenarios.run(main, autostart: false, () => {
+    program = open()
+    scenarios.set_disk_fault(:full)
+    program.type_text("aTan\rq")
+    expect program.wait_for_exit(1s) == 1 and program.terminal_output().contains(`"name": "Tan"`)
+  })
+}
+
+test "a file that isn't a plan is left alone" with scenarios {
+  scenarios.run(main, autostart: false, files: [("wedding/plan.json", "shopping list")], () => {
+    expect run_command("wedding", has_terminal: true).exit_code == 1
+    expect read_file("wedding/plan.json") == "shopping list"
+  })
+}
+
+test "it says so if there's no terminal" with scenarios {
+  scenarios.run(main, autostart: false, () => {
+    ended = run_command("wedding")
+    expect ended.exit_code == 1 and ended.stderr.contains("can't use the terminal")
+  })
+}
+
+test "the terminal is put back after q, and after SIGTERM"
+    with Env = FakeEnv { vars: Map(), arguments: ["wedding"] },
+      Fs, Disk, FileInfo, FileControl = FakeDisk.new(),
+      Log = FakeLog.new(),
+      Signals = FakeSignals.new(),
+      Stdin = FakeStdin { input: [], stays_open: true },
+      Stdout, Console = FakeStdout.new(),
+      Terminal = FakeTerminal.new() {
+  run_as_written()  // If the key or the signal were lost, the program would rightly keep running.
+  Stdin.after(1s, "q")
   expect main() == 0 and Terminal.mode is :normal
-  expect Stdout.out.contains("Household")
-}
 
-test "Ctrl-C isn't a success" {
-  run_as_written()
-  Stdin.after(1s, "\x03")
-  expect main() == 130
-}
-
-test "the terminal is put back after SIGTERM" {
-  run_as_written()  // If the signal were lost, the program would rightly keep running.
   Signals.after(1s, :term)
   _ = main()
   expect Terminal.mode is :normal and Signals.exit_signal == :term
-}
-
-test "it says so if there's no terminal" {
-  Terminal.attached = false
-  expect main() == 1 and Log.lines.any(line => line.contains("can't use the terminal"))
 }

@@ -22,6 +22,10 @@ pub fn show(edit state: App) {
   // An open dialog shows the notice itself.
   notice = if state.dialog is :closed { state.notice } else { "" }
   ui.label(notice, style: Style { color: :yellow, bold: true })
+  if state.save_problem is some(problem) {
+    ui.label("NOT SAVED: {problem}", style: Style { color: :red, bold: true })
+  }
+
   ui.key_help()
   show_dialog(edit state)
 }
