@@ -1,0 +1,202 @@
+// What the kitchen has to cook: shared dishes for each table in use, and an individual meal, called
+// a plate here, for each guest who can't eat those.
+import ./banquet { Banquet, Menu, headcount }
+import ./household { Diet, Guest, Household, TableNumber }
+
+pub fn suits(dish: Diet, need: Diet) -> Bool {
+  // Nobody is given meat, or food that isn't halal, who has said that they can't eat it.
+  claim result == (need == :ordinary or dish == need or dish == :halal_vegetarian)
+
+  (dish.is_vegetarian or not need.is_vegetarian) and (dish.is_halal or not need.is_halal)
+}
+
+pub const special_diets: List<Diet> = [:vegetarian, :halal, :halal_vegetarian]
+
+// A count for each special diet.
+pub data Plates { vegetarian: Int = 0, halal: Int = 0, halal_vegetarian: Int = 0 }
+
+pub fn Plates.of(self, diet: Diet) -> Int {
+  match diet {
+    :ordinary => 0
+    :vegetarian => @vegetarian
+    :halal => @halal
+    :halal_vegetarian => @halal_vegetarian
+  }
+}
+
+// The guests at one table, or those who are waiting.
+pub data Diners { guests: Int = 0, children: Int = 0, needs: Plates = Plates {} }
+
+// The plates that these guests need if their table has that menu.
+pub fn Diners.plates(self, menu: Menu) -> Plates {
+  Plates {
+    vegetarian: if suits(menu.diet, :vegetarian) { 0 } else { @needs.vegetarian },
+    halal: if suits(menu.diet, :halal) { 0 } else { @needs.halal },
+    halal_vegetarian: if suits(menu.diet, :halal_vegetarian) { 0 } else { @needs.halal_vegetarian },
+  }
+}
+
+pub data TableOrder { menu: Menu, diners: Diners, plates: Plates }
+
+// A guest who's waiting may end up at any table, so each need in `waiting` is ordered as a plate.
+pub data Order { tables: Map<TableNumber, TableOrder>, waiting: Diners }
+
+// The confirmed guests with that diet at a table, or with a `seat` of none, on the waiting list.
+spec fn eaters(households: [Household], seat: TableNumber?, diet: Diet) -> Int {
+  households.sum(party => {
+    if party.reply == :confirmed {
+      party.guests.count(guest => guest.seat == seat and guest.diet == diet)
+    } else {
+      0
+    }
+  })
+}
+
+spec fn confirmed_at(households: [Household], seat: TableNumber?) -> Int {
+  households.sum(party => {
+    if party.reply == :confirmed { party.guests.count(guest => guest.seat == seat) } else { 0 }
+  })
+}
+
+// The table has its own menu, and exactly one plate for each guest whom that doesn't suit.
+spec fn is_right(line: TableOrder, plan: Banquet, number: TableNumber) -> Bool {
+  plan.tables.get(number) is some(details) and line.menu == details.menu and every diet: Diet {
+    line.plates.of(diet)
+      == if suits(line.menu.diet, diet) { 0 } else { eaters(plan.households, number, diet) }
+  }
+}
+
+// The order has something for this guest to eat, at the place where they are.
+spec fn feeds(order: Order, guest: Guest) -> Bool {
+  number = guest.seat else return order.waiting.needs.of(guest.diet) > 0
+  order.tables.get(number) is some(line)
+    and (suits(line.menu.diet, guest.diet) or line.plates.of(guest.diet) > 0)
+}
+
+pub fn order_for(plan: Banquet) -> Order {
+  // Shared dishes are ordered for each table that has a guest, and for no other.
+  claim every number: TableNumber {
+    result.tables.has(number) == (headcount(plan.households, number) > 0)
+  }
+
+  claim every number, line in result.tables { is_right(line, plan, number) }
+  claim every diet: Diet {
+    diet == :ordinary or result.waiting.needs.of(diet) == eaters(plan.households, none, diet)
+  }
+
+  // No confirmed guest with a dietary need goes hungry.
+  claim every party in plan.households {
+    every guest in party.guests {
+      if party.reply == :confirmed and guest.diet != :ordinary { feeds(result, guest) }
+    }
+  } by {
+    everyone_is_counted(plan.households)
+  }
+
+  by_seat = count_diners(plan.households)
+  prove every number: TableNumber {
+    confirmed_at(plan.households, number) == headcount(plan.households, number)
+  }
+
+  var tables = Map<TableNumber, TableOrder>()
+  for number, details in plan.tables {
+    invariant every done, line in tables { is_right(line, plan, done) }
+    invariant every done: TableNumber {
+      tables.has(done)
+        == (plan.tables.has(done) and not _rest.has(done) and headcount(plan.households, done) > 0)
+    }
+
+    diners = by_seat.get(number) else Diners {}
+    if diners.guests > 0 {
+      tables[number] = TableOrder {
+        menu: details.menu,
+        diners,
+        plates: diners.plates(details.menu),
+      }
+    }
+  }
+
+  Order { tables, waiting: by_seat.get(none) else Diners {} }
+}
+
+proof fn everyone_is_counted(households: [Household]) {
+  claim every party in households {
+    every guest in party.guests {
+      if party.reply == :confirmed {
+        eaters(households, guest.seat, guest.diet) > 0
+          and if guest.seat is some(number) { headcount(households, number) > 0 }
+      }
+    }
+  }
+
+  if households.size > 0 { everyone_is_counted(households[..households.size - 1]) }
+}
+
+spec fn diners_at(by_seat: Map<TableNumber?, Diners>, seat: TableNumber?) -> Diners {
+  by_seat.get(seat) else Diners {}
+}
+
+fn count_diners(households: [Household]) -> Map<TableNumber?, Diners> {
+  claim every seat: TableNumber? {
+    diners_at(result, seat).guests == confirmed_at(households, seat)
+  }
+
+  claim every seat: TableNumber? {
+    every diet: Diet {
+      diet == :ordinary or diners_at(result, seat).needs.of(diet) == eaters(households, seat, diet)
+    }
+  }
+
+  var by_seat = Map<TableNumber?, Diners>()
+  for at, party in households {
+    invariant every seat: TableNumber? {
+      diners_at(by_seat, seat).guests == confirmed_at(households[..at], seat)
+    }
+
+    invariant every seat: TableNumber? {
+      every diet: Diet {
+        diet == :ordinary
+          or diners_at(by_seat, seat).needs.of(diet) == eaters(households[..at], seat, diet)
+      }
+    }
+
+    if party.reply == :confirmed { add_diners(edit by_seat, party.guests) }
+  }
+
+  by_seat
+}
+
+fn add_diners(edit by_seat: Map<TableNumber?, Diners>, guests: [Guest]) {
+  claim has_added(old by_seat, by_seat, guests)
+
+  for at, guest in guests {
+    invariant has_added(old by_seat, by_seat, guests[..at])
+
+    edit diners = by_seat.get_or_insert(guest.seat, Diners {})
+    diners.guests += 1
+    if guest.is_child { diners.children += 1 }
+    match guest.diet {
+      :ordinary => {}
+      :vegetarian => diners.needs.vegetarian += 1
+      :halal => diners.needs.halal += 1
+      :halal_vegetarian => diners.needs.halal_vegetarian += 1
+    }
+  }
+}
+
+spec fn has_added(
+  before: Map<TableNumber?, Diners>,
+  after: Map<TableNumber?, Diners>,
+  guests: [Guest],
+) -> Bool {
+  every seat: TableNumber? {
+    diners_at(after, seat).guests
+        == diners_at(before, seat).guests + guests.count(guest => guest.seat == seat)
+      and every diet: Diet {
+        diet == :ordinary
+          or diners_at(after, seat).needs.of(diet)
+            == diners_at(before, seat).needs.of(diet)
+              + guests.count(guest => guest.seat == seat and guest.diet == diet)
+      }
+  }
+}
