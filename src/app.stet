@@ -3,11 +3,17 @@ import ./banquet { Banquet, Refusal }
 import ./forms { BadField }
 import ./household { TableNumber, TooFewGuests }
 import ./household_form { HouseholdForm }
+import ./prices_form { PricesForm }
 import ./table_form { TableForm }
 
 const max_typed_digits = 2  // A table has at most 99 seats.
 
-pub type Dialog = closed | household(HouseholdForm) | guests(selected: Size) | table(TableForm)
+pub type Dialog =
+  | closed
+  | household(HouseholdForm)
+  | guests(selected: Size)
+  | table(TableForm)
+  | prices(PricesForm)
 
 pub data App {
   plan: Frozen<Banquet>,

@@ -2,6 +2,7 @@
 // through this module, which refuses one that would break its claims.
 import unicode
 import ./household { Diet, Household, Name, TableNumber }
+import ./prices { Prices }
 
 pub const usual_seats = 10
 pub const max_seats = 99
@@ -25,6 +26,7 @@ pub data Table {
 pub type Banquet {
   pub readonly tables: Map<TableNumber, Table> = Map(),
   pub readonly households: List<Household> = [],
+  pub prices: Prices = Prices {},
 }
   // No table has more guests than seats.
   claim every number, details in @tables { headcount(@households, number) <= details.seats }

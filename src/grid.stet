@@ -34,7 +34,6 @@ table menu_mark(menu: Menu) -> Str {
 
 pub fn show(edit state: App) {
   ui.canvas((edit frame) => draw(edit frame, state))
-  ui.label(describe_cursor(state), style: dim)
   handle_keys(edit state)
 }
 
@@ -199,7 +198,7 @@ fn draw_table(
   put_cell(edit frame, left, footer + 1, "{details.seats - seated}", dim)
 }
 
-fn describe_cursor(state: App) -> Text {
+pub fn describe_cursor(state: App) -> Text {
   number = state.table_number() else return "There are no tables."
   details = state.plan.table_at(number)
   var text = "Table {number}"

@@ -3,14 +3,21 @@
 import json { Json }
 import ./banquet { Banquet, Refusal, Table }
 import ./household { Household, TableNumber }
+import ./prices { Prices }
 
-data Saved { tables: Map<TableNumber, Table>, households: List<Household> }
+data Saved {
+  tables: Map<TableNumber, Table>,
+  households: List<Household>,
+  prices: Prices = Prices {},
+}
+
 Saved is Json { is_saved = true }
 
 pub data Unreadable { reason: Text }
 
 pub fn encode(plan: Banquet) -> Text {
-  json.pretty(json.encode(Saved { tables: plan.tables, households: plan.households })) + "\n"
+  saved = Saved { tables: plan.tables, households: plan.households, prices: plan.prices }
+  json.pretty(json.encode(saved)) + "\n"
 }
 
 pub fn decode(contents: [u8]) -> Banquet {
@@ -27,6 +34,7 @@ pub fn decode(contents: [u8]) -> Banquet {
 
 fn rebuild(saved: Saved) -> Banquet {
   var plan = Banquet.empty()
+  plan.prices = saved.prices
   for number, details in saved.tables { plan.put_table(number, details) }
   for party in saved.households { plan.add_household(party) }
   plan

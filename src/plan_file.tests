@@ -3,6 +3,7 @@ import ./samples { plan_of }
 test "a plan reads back as it was" {
   var plan = plan_of(["1 2v 3hc -vh", "-"])
   plan.put_table(88, Table { name: "同事 \"A\"", seats: 12, menu: :halal })
+  plan.prices.halal_plate = 99.95
   expect decode(encode(plan)) == plan
 }
 

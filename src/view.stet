@@ -2,9 +2,14 @@
 import extra/term_ui as ui
 import extra/tui { Style }
 import ./app { App }
+import ./banquet { Banquet }
+import ./bill
 import ./grid
 import ./guest_list
 import ./household_form
+import ./kitchen
+import ./prices
+import ./prices_form { PricesForm }
 import ./table_form
 
 pub fn show(edit state: App) {
@@ -14,20 +19,43 @@ pub fn show(edit state: App) {
     not state.typed.is_empty() and grid.edit_count(edit state, key)
   })
 
+  ui.label(summary(state.plan), style: Style { bold: true })
   grid.show(edit state)
+  if ui.is_pressed(:char('$'), help: "prices") { state.dialog = :prices(PricesForm {}) }
   if ui.is_pressed(:char('u'), help: "undo") { state.undo() }
   if ui.is_pressed(:char('U')) { state.redo() }
   if ui.is_pressed(:char('q'), help: "quit") { ui.quit() }
 
+  status_lines(state)
+  show_dialog(edit state)
+}
+
+fn summary(plan: Banquet) -> Text {
+  order = kitchen.order_for(plan)
+  cost = bill.bill_for(order, plan.prices)
+  seated = order.tables.values().sum(line => line.diners.guests)
+  used = if cost.unused_tables > 0 { " ({cost.used_tables} used)" } else { "" }
+  [
+    "{seated} seated, {order.waiting.guests} waiting",
+    "{plan.households.count(party => party.is_split())} split",
+    "pay for {cost.paid_tables().with_noun("table", "tables")}{used}",
+    prices.format(cost.total),
+  ].join(" · ")
+}
+
+fn status_lines(state: App) {
   // An open dialog shows the notice itself.
-  notice = if state.dialog is :closed { state.notice } else { "" }
-  ui.label(notice, style: Style { color: :yellow, bold: true })
+  if state.dialog is :closed and not state.notice.is_empty() {
+    ui.text(state.notice, style: Style { color: :yellow, bold: true })
+  } else {
+    ui.label(grid.describe_cursor(state))
+  }
+
   if state.save_problem is some(problem) {
     ui.label("NOT SAVED: {problem}", style: Style { color: :red, bold: true })
   }
 
   ui.key_help()
-  show_dialog(edit state)
 }
 
 fn show_dialog(edit state: App) {
@@ -35,6 +63,7 @@ fn show_dialog(edit state: App) {
     :closed => :closed
     :guests(selected) => guest_list.show(edit state, selected)
     :table(form) => table_form.show(edit state, form)
+    :prices(form) => prices_form.show(edit state, form)
     :household(form) => household_form.show(edit state, form)
   }
 }
