@@ -8,6 +8,12 @@ import ./table_form { TableForm }
 
 const max_typed_digits = 2  // A table has at most 99 seats.
 
+pub table Page | title: Str {
+  seating      | "Seating"
+  door_list    | "Door list"
+  kitchen      | "Kitchen"
+}
+
 pub type Dialog =
   | closed
   | household(HouseholdForm)
@@ -20,6 +26,7 @@ pub data App {
   // The plans that undo and redo go back to, the nearest last.
   past: List<Frozen<Banquet>> = [],
   future: List<Frozen<Banquet>> = [],
+  page: Page = :seating,
   dialog: Dialog = :closed,
   // The cursor: a household, and a position among the tables in order of their numbers.
   row: Size = 0,
@@ -37,6 +44,10 @@ pub fn App.new(take plan: Banquet) -> App { App { plan: Frozen.of(plan) } }
 pub fn App.has_household(self) -> Bool { @row < @plan.households.size }
 
 pub fn App.table_number(self) -> TableNumber? { @plan.table_numbers().get(@column) }
+
+pub fn App.turn_page(edit self, step: Int) {
+  @page = Page.all[(Int(@page) + step).floor_mod(Page.all.size)]
+}
 
 // Moves the cursor, and stops it at the edge of the grid.
 pub fn App.move_cursor(edit self, rows: Int, columns: Int) {

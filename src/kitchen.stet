@@ -24,6 +24,11 @@ pub fn Plates.of(self, diet: Diet) -> Int {
   }
 }
 
+// Such as "2 vegetarian, 1 halal".
+pub fn Plates.describe(self) -> Text {
+  special_diets.filter(diet => @of(diet) > 0).map(diet => "{@of(diet)} {diet.label}").join(", ")
+}
+
 // The guests at one table, or those who are waiting.
 pub data Diners { guests: Int = 0, children: Int = 0, needs: Plates = Plates {} }
 

@@ -1,6 +1,7 @@
 // banquet FOLDER
 //
-// Plans the tables of a wedding banquet. The plan is saved in FOLDER as it changes.
+// Plans the tables of a wedding banquet. The plan, the door list and the kitchen order are saved in
+// FOLDER as they change.
 import cli
 import io
 import screen_io { ScreenIo }
@@ -9,10 +10,12 @@ import terminal
 import extra/term_ui as ui
 import ./app { App }
 import ./banquet { Banquet }
+import ./door_list
+import ./order_sheet
 import ./plan_file
 import ./view
 
-// Plans the tables of a wedding banquet, and keeps the plan in FOLDER.
+// Plans the tables of a wedding banquet, and keeps the plan and its lists in FOLDER.
 data Options { folder: cli.File }
 
 Options is cli.Cli { folder as "FOLDER" }
@@ -43,6 +46,10 @@ fn save_changes(folder: Path, edit state: State) {
   if state.saved == some(plan) { return }
   state.saved = none  // A save that fails may still have changed the folder.
   io.save("{folder}/plan.json", plan_file.encode(plan))
+
+  // Every run writes these again as it starts, so they needn't outlast a power cut.
+  io.save("{folder}/door-list.txt", door_list.text(plan), durable: false)
+  io.save("{folder}/kitchen-order.txt", order_sheet.text(plan), durable: false)
   state.saved = plan
 }
 

@@ -37,6 +37,16 @@ test "the plan is there when we come back" with scenarios {
   })
 }
 
+test "the printed lists follow the plan" with scenarios {
+  scenarios.run(main, autostart: false, () => {
+    program = open()
+    program.type_text("aTan\t4\t\t1\r q")
+    expect program.wait_for_exit(1s) == 0
+    expect (read_file("wedding/door-list.txt") else "").contains("4 seated, 0 waiting")
+    expect (read_file("wedding/kitchen-order.txt") else "").contains("RM 2,046")
+  })
+}
+
 test "the last change is saved after Ctrl-C, which isn't a success" with scenarios {
   scenarios.run(main, autostart: false, () => {
     program = open()

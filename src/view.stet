@@ -1,13 +1,15 @@
 // The whole screen, and the keys that work anywhere on it.
 import extra/term_ui as ui
 import extra/tui { Style }
-import ./app { App }
+import ./app { App, Page }
 import ./banquet { Banquet }
 import ./bill
+import ./door_list
 import ./grid
 import ./guest_list
 import ./household_form
 import ./kitchen
+import ./order_sheet
 import ./prices
 import ./prices_form { PricesForm }
 import ./table_form
@@ -19,8 +21,16 @@ pub fn show(edit state: App) {
     not state.typed.is_empty() and grid.edit_count(edit state, key)
   })
 
+  page_titles(state.page)
   ui.label(summary(state.plan), style: Style { bold: true })
-  grid.show(edit state)
+  match state.page {
+    :seating => grid.show(edit state)
+    :door_list => sheet("door list", door_list.text(state.plan))
+    :kitchen => sheet("kitchen order", order_sheet.text(state.plan))
+  }
+
+  if ui.is_pressed(:tab, help: "next page") { state.turn_page(1) }
+  if ui.is_pressed(:tab, mods: :shift) { state.turn_page(-1) }
   if ui.is_pressed(:char('$'), help: "prices") { state.dialog = :prices(PricesForm {}) }
   if ui.is_pressed(:char('u'), help: "undo") { state.undo() }
   if ui.is_pressed(:char('U')) { state.redo() }
@@ -28,6 +38,24 @@ pub fn show(edit state: App) {
 
   status_lines(state)
   show_dialog(edit state)
+}
+
+fn page_titles(current: Page) {
+  runs = Page.all.map(page => {
+    tui.Run {
+      text: " {page.title} ",
+      style: Style { reverse: page == current, dim: page != current },
+    }
+  })
+
+  ui.styled_text(runs, wraps: false)
+}
+
+// Shows a printed list, whose lines wrap if the screen is too narrow for them.
+fn sheet(name: Str, text: Str) {
+  lines = text.lines()
+  ui.separator()
+  ui.scroll_list(name, lines.size, at => ui.text(lines[at]))
 }
 
 fn summary(plan: Banquet) -> Text {
@@ -48,7 +76,7 @@ fn status_lines(state: App) {
   if state.dialog is :closed and not state.notice.is_empty() {
     ui.text(state.notice, style: Style { color: :yellow, bold: true })
   } else {
-    ui.label(grid.describe_cursor(state))
+    ui.label(hint(state))
   }
 
   if state.save_problem is some(problem) {
@@ -56,6 +84,14 @@ fn status_lines(state: App) {
   }
 
   ui.key_help()
+}
+
+fn hint(state: App) -> Text {
+  match state.page {
+    :seating => grid.describe_cursor(state)
+    :door_list => "To print this, open door-list.txt in the plan's folder."
+    :kitchen => "To print this, open kitchen-order.txt in the plan's folder."
+  }
 }
 
 fn show_dialog(edit state: App) {
