@@ -3,6 +3,7 @@ import ./banquet { Banquet, Refusal }
 import ./forms { BadField }
 import ./household { TableNumber, TooFewGuests }
 import ./household_form { HouseholdForm }
+import ./picker { Picker }
 import ./prices_form { PricesForm }
 import ./table_form { TableForm }
 
@@ -20,6 +21,7 @@ pub type Dialog =
   | guests(selected: Size)
   | table(TableForm)
   | prices(PricesForm)
+  | picker(Picker)
 
 pub data App {
   plan: Frozen<Banquet>,
@@ -57,6 +59,13 @@ pub fn App.move_cursor(edit self, rows: Int, columns: Int) {
 
 pub fn App.go_to_table(edit self, number: TableNumber) {
   if @plan.table_numbers().find(number) is some(column) { @column = column }
+}
+
+// Puts the cursor on a household, at one of its tables if it has any.
+pub fn App.go_to_household(edit self, row: Size) {
+  @page = :seating
+  @row = row
+  if @plan.households[row].places().keys().min() is some(number) { @go_to_table(number) }
 }
 
 // Makes all of a change, or else none of it, and then the notice says why.

@@ -23,9 +23,17 @@ pub data Table {
   is_pinned: Bool = false,
 }
 
+// What two households want. They're together if they share a table, and apart if they share none.
+pub table Wish | label: Str {
+  together     | "together with"
+  apart        | "apart from"
+}
+
 pub type Banquet {
   pub readonly tables: Map<TableNumber, Table> = Map(),
   pub readonly households: List<Household> = [],
+  // The key is the positions of two households, the lower first.
+  pub readonly wishes: Map<(Size, Size), Wish> = Map(),
   pub prices: Prices = Prices {},
 }
   // No table has more guests than seats.
@@ -137,6 +145,30 @@ pub fn Banquet.remove_household(edit self, index: Size) {
   claim @households == (old @households)[..index] + (old @households)[index + 1..]
 
   _ = @households.remove(index)
+
+  var kept = Map<(Size, Size), Wish>()
+  for (first, second), wish in @wishes {
+    if first != index and second != index {
+      kept[(position_after(first, index), position_after(second, index))] = wish
+    }
+  }
+
+  @wishes = kept
+}
+
+fn position_after(position: Size, removed: Size) -> Size {
+  if position > removed { position - 1 } else { position }
+}
+
+pub fn Banquet.wish_between(self, one: Size, other: Size) -> Wish? {
+  @wishes.get((min(one, other), max(one, other)))
+}
+
+pub fn Banquet.set_wish(edit self, one: Size, other: Size, wish: Wish?) {
+  require one < @households.size, other < @households.size, one != other
+
+  pair = (min(one, other), max(one, other))
+  if wish is some(chosen) { @wishes[pair] = chosen } else { _ = @wishes.swap_remove(pair) }
 }
 
 // The people at the door have only the name to go by.

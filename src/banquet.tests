@@ -37,3 +37,12 @@ test "removing a household frees its seats" {
   plan.remove_household(0)
   expect plan.seated_at(2) == 1 and plan.households.map(each => each.name) == ["B"]
 }
+
+test "wishes stay with their households when another is removed" {
+  var plan = plan_of(["-", "-", "-", "-"])
+  plan.set_wish(1, 0, :together)
+  plan.set_wish(1, 2, :together)
+  plan.set_wish(3, 0, :apart)
+  plan.remove_household(1)
+  expect plan.wishes.size == 1 and plan.wish_between(0, 2) == :apart
+}

@@ -7,6 +7,7 @@ import ./banquet { Banquet, Menu, Table }
 import ./guest_list
 import ./household { Household, Side, TableNumber }
 import ./household_form
+import ./picker { Picker }
 import ./table_form
 
 const cell_width = 4
@@ -48,6 +49,11 @@ fn handle_keys(edit state: App) {
   if ui.is_pressed(:char('a'), help: "add") { household_form.open_new(edit state) }
   if ui.is_pressed(:char('e'), help: "edit") { household_form.open_selected(edit state) }
   if ui.is_pressed(:char('x'), help: "remove") { state.remove_household() }
+  if ui.is_pressed(:char('k'), help: "keep together/apart") and state.has_household() {
+    state.dialog = :picker(Picker { tying: state.row })
+  }
+
+  if ui.is_pressed(:char('/'), help: "find") { state.dialog = :picker(Picker {}) }
   if ui.is_pressed(:char('t'), help: "table") { table_form.open_selected(edit state) }
   if ui.is_pressed(:char('n'), help: "new table") { table_form.open_new(edit state) }
   if ui.is_pressed(:char('X')) { state.remove_table() }

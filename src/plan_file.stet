@@ -1,22 +1,30 @@
 // The plan as JSON. A file may have been edited by hand, so what's read is entered into a new plan
 // by the same calls that the keys use, and is refused for the same reasons.
 import json { Json }
-import ./banquet { Banquet, Refusal, Table }
+import ./banquet { Banquet, Refusal, Table, Wish }
 import ./household { Household, TableNumber }
 import ./prices { Prices }
 
 data Saved {
   tables: Map<TableNumber, Table>,
   households: List<Household>,
+  wishes: List<SavedWish> = [],
   prices: Prices = Prices {},
 }
 
 Saved is Json { is_saved = true }
 
+// This has names and not positions, so that it stays right if the households are reordered by hand.
+data SavedWish { first: Text, second: Text, wish: Wish }
+
 pub data Unreadable { reason: Text }
 
 pub fn encode(plan: Banquet) -> Text {
-  saved = Saved { tables: plan.tables, households: plan.households, prices: plan.prices }
+  wishes = plan.wishes.map((pair, wish) => {
+    SavedWish { first: plan.households[pair.0].name, second: plan.households[pair.1].name, wish }
+  })
+
+  saved = Saved { tables: plan.tables, households: plan.households, wishes, prices: plan.prices }
   json.pretty(json.encode(saved)) + "\n"
 }
 
@@ -26,6 +34,7 @@ pub fn decode(contents: [u8]) -> Banquet {
       reason: match e {
         json.Error(problem) if problem.path.is_empty() => "{problem}"
         json.Error(problem) => "{problem.path} {problem.reason}"
+        Unreadable(problem) => problem.reason
         Refusal(refusal) => refusal.message()
       },
     }
@@ -37,5 +46,19 @@ fn rebuild(saved: Saved) -> Banquet {
   plan.prices = saved.prices
   for number, details in saved.tables { plan.put_table(number, details) }
   for party in saved.households { plan.add_household(party) }
+  for each in saved.wishes {
+    (first, second) = (position_of(plan, each.first), position_of(plan, each.second))
+    if first == second {
+      fail Unreadable { reason: "A wish names {each.first} twice." }
+    }
+
+    plan.set_wish(first, second, each.wish)
+  }
+
   plan
+}
+
+fn position_of(plan: Banquet, name: Str) -> Size {
+  plan.households.find_where(party => party.name == name)
+    else fail Unreadable { reason: "A wish names {name}, who isn't a household." }
 }

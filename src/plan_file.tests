@@ -4,6 +4,7 @@ test "a plan reads back as it was" {
   var plan = plan_of(["1 2v 3hc -vh", "-"])
   plan.put_table(88, Table { name: "同事 \"A\"", seats: 12, menu: :halal })
   plan.prices.halal_plate = 99.95
+  plan.set_wish(1, 0, :apart)
   expect decode(encode(plan)) == plan
 }
 
@@ -14,11 +15,15 @@ test "a file that breaks a rule is refused" {
     (`"confirmed"`, `"declined"`, "can't be seated"),
     (`"name": "B"`, `"name": "A"`, "already a household"),
     (`"name": "B"`, `"name": "B\u001b"`, "must be one line"),
+    (`"second": "B"`, `"second": "Z"`, "Z, who isn't a household"),
+    (`"second": "B"`, `"second": "A"`, "names A twice"),
     (`"halal"`, `"kosher"`, "diet"),
     (`"diet"`, `"deit"`, "deit"),
     ("      3,", "      2,", "tables"),
   )
-  contents = encode(plan_of(["2 2h", "-"])).replace(good, bad)
+  var plan = plan_of(["2 2h", "-"])
+  plan.set_wish(0, 1, :together)
+  contents = encode(plan).replace(good, bad)
   message = {
     _ = decode(contents)
     "accepted"

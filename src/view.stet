@@ -10,6 +10,7 @@ import ./guest_list
 import ./household_form
 import ./kitchen
 import ./order_sheet
+import ./picker
 import ./prices
 import ./prices_form { PricesForm }
 import ./table_form
@@ -100,6 +101,7 @@ fn show_dialog(edit state: App) {
     :guests(selected) => guest_list.show(edit state, selected)
     :table(form) => table_form.show(edit state, form)
     :prices(form) => prices_form.show(edit state, form)
+    :picker(opened) => picker.show(edit state, opened)
     :household(form) => household_form.show(edit state, form)
   }
 }
