@@ -11,6 +11,7 @@ const max_typed_digits = 2  // A table has at most 99 seats.
 
 pub table Page | title: Str {
   seating      | "Seating"
+  checks       | "Checks"
   door_list    | "Door list"
   kitchen      | "Kitchen"
 }
@@ -33,6 +34,8 @@ pub data App {
   // The cursor: a household, and a position among the tables in order of their numbers.
   row: Size = 0,
   column: Size = 0,
+  // The selected line, on the pages that have a list.
+  selected: Size = 0,
   // The digits of a count that hasn't been entered yet.
   typed: Text = "",
   // What came of the last key, if that needs saying.
@@ -49,6 +52,7 @@ pub fn App.table_number(self) -> TableNumber? { @plan.table_numbers().get(@colum
 
 pub fn App.turn_page(edit self, step: Int) {
   @page = Page.all[(Int(@page) + step).floor_mod(Page.all.size)]
+  @selected = 0
 }
 
 // Moves the cursor, and stops it at the edge of the grid.

@@ -4,12 +4,14 @@ import extra/tui { Style }
 import ./app { App, Page }
 import ./banquet { Banquet }
 import ./bill
+import ./checks
 import ./door_list
 import ./grid
 import ./guest_list
 import ./household_form
 import ./kitchen
 import ./order_sheet
+import ./pages
 import ./picker
 import ./prices
 import ./prices_form { PricesForm }
@@ -22,12 +24,14 @@ pub fn show(edit state: App) {
     not state.typed.is_empty() and grid.edit_count(edit state, key)
   })
 
-  page_titles(state.page)
+  page_titles(state)
   ui.label(summary(state.plan), style: Style { bold: true })
+  if state.page != :seating { ui.separator() }
   match state.page {
     :seating => grid.show(edit state)
-    :door_list => sheet("door list", door_list.text(state.plan))
-    :kitchen => sheet("kitchen order", order_sheet.text(state.plan))
+    :checks => pages.concerns(edit state)
+    :door_list => pages.sheet("door list", door_list.text(state.plan))
+    :kitchen => pages.sheet("kitchen order", order_sheet.text(state.plan))
   }
 
   if ui.is_pressed(:tab, help: "next page") { state.turn_page(1) }
@@ -41,22 +45,15 @@ pub fn show(edit state: App) {
   show_dialog(edit state)
 }
 
-fn page_titles(current: Page) {
+fn page_titles(state: App) {
+  concerns = checks.concerns(state.plan).size
   runs = Page.all.map(page => {
-    tui.Run {
-      text: " {page.title} ",
-      style: Style { reverse: page == current, dim: page != current },
-    }
+    count = if page == :checks and concerns > 0 { " ({concerns})" } else { "" }
+    is_open = page == state.page
+    tui.Run { text: " {page.title}{count} ", style: Style { reverse: is_open, dim: not is_open } }
   })
 
   ui.styled_text(runs, wraps: false)
-}
-
-// Shows a printed list, whose lines wrap if the screen is too narrow for them.
-fn sheet(name: Str, text: Str) {
-  lines = text.lines()
-  ui.separator()
-  ui.scroll_list(name, lines.size, at => ui.text(lines[at]))
 }
 
 fn summary(plan: Banquet) -> Text {
@@ -90,6 +87,7 @@ fn status_lines(state: App) {
 fn hint(state: App) -> Text {
   match state.page {
     :seating => grid.describe_cursor(state)
+    :checks => "None of these stops the lists from being printed."
     :door_list => "To print this, open door-list.txt in the plan's folder."
     :kitchen => "To print this, open kitchen-order.txt in the plan's folder."
   }

@@ -1,0 +1,57 @@
+// What the families should look at before they print the lists.
+import ./banquet { Banquet, Wish }
+import ./door_list
+import ./household { Household }
+
+// `row` is the household to go to.
+pub data Concern { row: Size, text: Text }
+
+// Broken wishes come first, since the grid doesn't show them.
+pub fn concerns(plan: Banquet) -> List<Concern> {
+  var found = List<Concern>()
+  for (first, second), wish in plan.wishes {
+    if broken_wish(plan.households[first], plan.households[second], wish) is some(text) {
+      found.push(Concern { row: first, text })
+    }
+  }
+
+  for row, party in plan.households {
+    for text in household_concerns(party, plan) { found.push(Concern { row, text }) }
+  }
+
+  found
+}
+
+fn broken_wish(one: Household, other: Household, wish: Wish) -> Text? {
+  (ours, theirs) = (one.places(), other.places())
+  if ours.is_empty() or theirs.is_empty() { return none }
+  common = ours.keys().filter(number => theirs.has(number)).min()
+  match wish {
+    :together if common is none => "Keep together: {one.name} and {other.name} share no table."
+    :apart if common is some(number) =>
+      "Keep apart: {one.name} and {other.name} share table {number}."
+    else => none
+  }
+}
+
+fn household_concerns(party: Household, plan: Banquet) -> List<Text> {
+  var found = List<Text>()
+  if party.waiting() > 0 { found.push("Waiting: {party.waiting()} of {party.name}.") }
+  if party.is_split() {
+    found.push("Split: {party.name} at {door_list.places(party)}.")
+  }
+
+  for number in party.places().keys().sorted() {
+    here = party.guests.filter(guest => guest.seat == some(number))
+    if here.all(guest => guest.is_child) {
+      found.push("Children: {party.name} has no adult with them at table {number}.")
+    }
+
+    others = here.count(guest => not guest.diet.is_vegetarian)
+    if others > 0 and plan.table_at(number).menu == :vegetarian {
+      found.push("Not vegetarian: {others} of {party.name} at vegetarian table {number}.")
+    }
+  }
+
+  found
+}
