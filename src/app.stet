@@ -12,6 +12,7 @@ const max_typed_digits = 2  // A table has at most 99 seats.
 pub table Page | title: Str {
   seating      | "Seating"
   checks       | "Checks"
+  meals        | "Meals"
   door_list    | "Door list"
   kitchen      | "Kitchen"
 }

@@ -10,6 +10,7 @@ import ./grid
 import ./guest_list
 import ./household_form
 import ./kitchen
+import ./meals_page
 import ./order_sheet
 import ./pages
 import ./picker
@@ -30,6 +31,7 @@ pub fn show(edit state: App) {
   match state.page {
     :seating => grid.show(edit state)
     :checks => pages.concerns(edit state)
+    :meals => meals_page.show(edit state)
     :door_list => pages.sheet("door list", door_list.text(state.plan))
     :kitchen => pages.sheet("kitchen order", order_sheet.text(state.plan))
   }
@@ -88,6 +90,7 @@ fn hint(state: App) -> Text {
   match state.page {
     :seating => grid.describe_cursor(state)
     :checks => "None of these stops the lists from being printed."
+    :meals => "Costs are in RM. The menu that's ordered is in [brackets]."
     :door_list => "To print this, open door-list.txt in the plan's folder."
     :kitchen => "To print this, open kitchen-order.txt in the plan's folder."
   }

@@ -1,0 +1,39 @@
+import ./driver { Driver }
+import ./samples { plan_of }
+
+fn halal_estimate(halal: Size, others: Size, min_tables: prices.TableCount = 0) -> Estimate? {
+  var plan = plan_of(["-h ".repeat(halal) + "- ".repeat(others)])
+  plan.prices.min_tables = min_tables
+  estimate(plan, kitchen.order_for(plan), :halal)
+}
+
+test "a table of their own is dear if it's one more table, and cheap if it replaces one" {
+  expect halal_estimate(0, 5) is none
+  expect halal_estimate(4, 16)
+    == Estimate { guests: 4, with_plates: 832, with_tables: 2088, tables: 1, leftover_plates: 0 }
+  expect halal_estimate(4, 20)?.with_tables == 200
+  expect halal_estimate(4, 16, min_tables: 3)?.with_tables == 200
+}
+
+test "a few who don't fit at the special table get plates" {
+  expect halal_estimate(12, 18)
+    == Estimate { guests: 12, with_plates: 2496, with_tables: 616, tables: 1, leftover_plates: 2 }
+}
+
+test "the estimate uses the size that most tables have" {
+  var plan = plan_of([])
+  for number in 2..=7 { plan.put_table(number, banquet.Table { seats: 12 }) }
+  expect commonest_seats(plan) == 12 and commonest_seats(Banquet.empty()) == 10
+}
+
+test "the page gives each table's costs, and a key orders the advised menu" {
+  var user = Driver(plan_of(["2h 2h 2", "3v 3v", "5v 5", "6"]))
+  user.press("\t\t")
+  expect user.shows("2 halal 2 individual meals +RM 416 cheaper")
+  expect user.shows("1 whole table +RM 2,088")
+  expect user.shows("2 3 0 2 [2,304] 2,004 2,088 halal saves RM 216")
+  expect user.shows("3 2 2 0 [2,204] 1,588 2,404 vegetarian saves RM 616")
+  expect user.shows("5 2 1 0 [2,046] 1,588 2,246") and not user.shows("2,246 vegetarian")
+  user.press("h")
+  expect user.shows("2 3 0 2 2,304 2,004 [2,088]") and not user.shows("halal saves")
+}

@@ -1,0 +1,101 @@
+// The page that compares individual meals with special tables: first for the whole banquet, and
+// then for each table as it's seated.
+import extra/term_ui as ui
+import extra/tui { Style }
+import ./app { App }
+import ./banquet { Menu, Table }
+import ./bill
+import ./household { TableNumber }
+import ./kitchen { Order, Plates, TableOrder }
+import ./meals { Estimate }
+import ./prices { Prices, Ringgit }
+
+const columns = [
+  ui.TableColumn { title: "Table", width: :fixed(5), align: :right },
+  ui.TableColumn { title: "All", width: :fixed(3), align: :right },
+  ui.TableColumn { title: "Veg", width: :fixed(3), align: :right },
+  ui.TableColumn { title: "Hal", width: :fixed(3), align: :right },
+  ui.TableColumn { title: "Standard", width: :fixed(10), align: :right },
+  ui.TableColumn { title: "Vegetarian", width: :fixed(10), align: :right },
+  ui.TableColumn { title: "Halal", width: :fixed(10), align: :right },
+  ui.TableColumn { title: "Advice" },
+]
+
+const bold = Style { bold: true }
+
+pub fn show(edit state: App) {
+  plan = copy state.plan
+  order = kitchen.order_for(plan)
+  ui.label("If everyone were seated afresh at tables of {meals.commonest_seats(plan)}", style: bold)
+  for menu in [Menu.vegetarian, Menu.halal] {
+    show_estimate(menu, meals.estimate(plan, order, menu))
+  }
+
+  ui.label("")
+  ui.label("As seated now: each menu's cost, with the individual meals that it needs", style: bold)
+  var lines = order.tables.map((number, line) => (number, line))
+  lines.retain(((_, line)) => line.menu != :standard or line.diners.needs != Plates {})
+  lines.sort_by(((number, _)) => number)
+  state.selected = ui.table_list("tables", columns, lines.size, state.selected, (row, column) => {
+    ui.label(
+      cell_text(lines[row].0, lines[row].1, column, plan.prices),
+      align: columns[column].align,
+    )
+  })
+
+  (number, _) = lines.get(state.selected) else return
+  for menu in Menu.all {
+    if ui.is_pressed(:char(Char(menu.label[0])), help: "order {menu.label}") {
+      _ = state.change((edit draft) => draft.put_table(number, Table {
+        ..plan.table_at(number),
+        menu,
+      }))
+    }
+  }
+}
+
+fn show_estimate(menu: Menu, estimate: Estimate?) {
+  found = estimate else return ui.label("  No {menu.label} guests.")
+  plates = found.guests.with_noun("individual meal", "individual meals")
+  leftover = if found.leftover_plates > 0 {
+    " and {found.leftover_plates.with_noun("meal", "meals")}"
+  } else {
+    ""
+  }
+
+  tables = "{found.tables.with_noun("whole table", "whole tables")}{leftover}"
+  show_option("{found.guests} {menu.label}", plates, found.with_plates, found.with_tables)
+  show_option("", tables, found.with_tables, found.with_plates)
+}
+
+fn show_option(who: Str, how: Str, cost: Ringgit, alternative: Ringgit) {
+  change = if cost < 0 { "-{prices.format(-cost)}" } else { "+{prices.format(cost)}" }
+  is_cheaper = cost < alternative
+  ui.label(
+    "  {who.pad_end(16)}{how.pad_end(30)}{change.pad_start(12)}{if is_cheaper { "  cheaper" } else { "" }}",
+    style: Style { color: if is_cheaper { :green } else { :usual } },
+  )
+}
+
+fn cell_text(number: TableNumber, line: TableOrder, column: Size, rates: Prices) -> Text {
+  needs = line.diners.needs
+  match column {
+    0 => "{number}"
+    1 => "{line.diners.guests}"
+    2 => "{needs.vegetarian + needs.halal_vegetarian}"
+    3 => "{needs.halal + needs.halal_vegetarian}"
+    4..=6 => {
+      menu = Menu.all[column - 4]
+      amount = prices.format(bill.table_cost(line.diners, menu, rates)).trim_prefix("RM ")
+      if menu == line.menu { "[{amount}]" } else { "{amount} " }
+    }
+    else => advice(line, rates)
+  }
+}
+
+fn advice(line: TableOrder, rates: Prices) -> Text {
+  best = meals.cheapest_menu(line.diners, rates)
+  saving =
+    bill.table_cost(line.diners, line.menu, rates) - bill.table_cost(line.diners, best, rates)
+  if saving > 0 { "{best.label} saves {prices.format(saving)}" } else { "" }
+}
