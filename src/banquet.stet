@@ -57,6 +57,7 @@ pub type Refusal =
   | overfull(number: TableNumber, seats: Int, guests: Int)
   | no_such_table(TableNumber)
   | table_in_use(TableNumber)
+  | pinned(TableNumber)
   | not_confirmed(Text)
   | name_taken(Text)
 
@@ -66,6 +67,7 @@ pub fn Refusal.message(self) -> Text {
       "Table {number} would have {guests} guests in {seats.with_noun("seat", "seats")}."
     :no_such_table(number) => "There's no table {number}."
     :table_in_use(number) => "Table {number} still has guests."
+    :pinned(number) => "Table {number} is pinned."
     :not_confirmed(name) => "{name} can't be seated until they've confirmed."
     :name_taken(name) => "There's already a household called {name}."
   }
@@ -90,6 +92,10 @@ pub fn Banquet.table_at(self, number: TableNumber) -> read Table {
   require @tables.has(number)
 
   @tables.get(number) else panic("it's required to exist")
+}
+
+pub fn Banquet.is_pinned(self, number: TableNumber) -> Bool {
+  @tables.get(number) is some(details) and details.is_pinned
 }
 
 pub fn Banquet.seated_at(self, number: TableNumber) -> Int {
