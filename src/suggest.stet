@@ -1,0 +1,184 @@
+// Searches for moves that would empty each sparse table. It's like packing bins, so it backtracks.
+import ./banquet { Banquet, Refusal }
+import ./bill
+import ./household { Guest, TableNumber }
+import ./moves { Move }
+import ./prices { Ringgit }
+
+// A table of ten needs a few dozen steps. This keeps a huge one from freezing the screen.
+const usual_max_steps = 50_000
+
+pub type Finding =
+  | way(moves: List<Move>, saving: Ringgit)  // The saving is negative if the plates cost more.
+  | no_way
+  | gave_up
+
+pub data Suggestion { from: TableNumber, finding: Finding }
+
+// A table that has guests, and isn't pinned. Filling an empty one would save nothing.
+data OpenTable { number: TableNumber, free: Int, rows: List<Size> }
+
+// Households at the sparse table that have to move together, and the tables that could take them,
+// as positions among the open tables, the best first.
+data Group { rows: List<Size>, size: Int, choices: List<Size> }
+
+// Returns a finding for each table that's half full or less, the largest saving first. Each one is
+// for the plan as it stands, so two of them may want the same seats.
+pub fn suggestions(plan: Banquet, max_steps: Int = usual_max_steps) -> List<Suggestion> {
+  open = open_tables(plan)
+  total = bill.total_for(plan)
+  var found = List<Suggestion>()
+  for source in open {
+    if source.free * 2 >= plan.table_at(source.number).seats {
+      found.push(Suggestion {
+        from: source.number,
+        finding: find_way(plan, total, open, source, max_steps),
+      })
+    }
+  }
+
+  found.sorted_by(each => if each.finding is :way(_, saving) { (0, -saving.units) } else { (1, 0) })
+}
+
+fn open_tables(plan: Banquet) -> List<OpenTable> {
+  var by_number = Map<TableNumber, OpenTable>()
+  for row, party in plan.households {
+    for number, count in party.places() {
+      if plan.is_pinned(number) { continue }
+      unused = OpenTable { number, free: plan.table_at(number).seats, rows: [] }
+      edit open = by_number.get_or_insert(number, unused)
+      open.free -= count
+      open.rows.push(row)
+    }
+  }
+
+  by_number.values().sorted_by(open => open.number)
+}
+
+fn find_way(
+  plan: Banquet,
+  total: Ringgit,
+  open: [OpenTable],
+  source: OpenTable,
+  max_steps: Int,
+) -> Finding {
+  var groups =
+    together_groups(plan, source.rows).map(rows => group_of(plan, open, source.number, rows))
+  if groups.any(group => must_part(plan, group.rows, group.rows)) { return :no_way }
+  if groups.sum(group => group.size) > open.sum(each => each.free) - source.free { return :no_way }
+
+  // The hardest to place go first, so that a dead end is met early.
+  groups.sort_by(group => (group.choices.size, -group.size))
+  var search = Search { free: open.map(each => each.free), steps_left: max_steps }
+  if not search.place_rest(plan, groups) {
+    return if search.steps_left < 0 { :gave_up } else { :no_way }
+  }
+
+  var proposed = List<Move>()
+  for at, group in groups {
+    for row in group.rows {
+      proposed.push(Move { row, to: open[search.chosen[at]].number })
+    }
+  }
+
+  proposed.sort_by(move => move.row)
+  after = moves.empty_table(plan, source.number, proposed) catch refusal {
+    panic("the search proposed a move that isn't allowed: {refusal.message()}")
+  }
+
+  :way(proposed, total - bill.total_for(after))
+}
+
+// Splits a table's households into sets that are linked by wishes to keep together.
+fn together_groups(plan: Banquet, rows: [Size]) -> List<List<Size>> {
+  var groups = List<List<Size>>()
+  for row in rows {
+    var joined: List<Size> = [row], separate = List<List<Size>>()
+    for group in take groups {
+      if group.any(other => plan.wish_between(row, other) == :together) {
+        joined.extend(group)
+      } else {
+        separate.push(group)
+      }
+    }
+
+    groups = separate + [joined]
+  }
+
+  groups
+}
+
+fn group_of(plan: Banquet, open: [OpenTable], from: TableNumber, rows: [Size]) -> Group {
+  guests =
+    rows.flat_map(row => plan.households[row].guests.filter(guest => guest.seat == some(from)))
+  var ranked = List<(Rank, Size)>()
+  for at, target in open {
+    if target.number != from and can_join(plan, rows, guests, target) {
+      ranked.push((rank(plan, rows, guests, target), at))
+    }
+  }
+
+  Group { rows: copy rows, size: guests.size, choices: ranked.sorted().map(((_, at)) => at) }
+}
+
+fn can_join(plan: Banquet, rows: [Size], guests: [Guest], target: OpenTable) -> Bool {
+  guests.size <= target.free
+    and not must_part(plan, rows, target.rows)
+    and (plan.table_at(target.number).menu != :vegetarian
+      or guests.all(guest => guest.diet.is_vegetarian))
+}
+
+fn must_part(plan: Banquet, ours: [Size], theirs: [Size]) -> Bool {
+  ours.any(one => theirs.any(other => plan.wish_between(one, other) == :apart))
+}
+
+type Rank = (Bool, Int, Bool, Int)
+
+// The lowest rank is the best table. It has their own people, then their own dishes, then their own
+// side of the family, and then the fewest seats to spare.
+fn rank(plan: Banquet, rows: [Size], guests: [Guest], target: OpenTable) -> Rank {
+  has_their_people = rows.any(row => {
+    target.rows.any(other => other == row or plan.wish_between(row, other) == :together)
+  })
+
+  dishes = plan.table_at(target.number).menu.diet
+  side = plan.households[rows[0]].side
+  has_their_side = target.rows.any(other => plan.households[other].side == side)
+  (
+    not has_their_people,
+    guests.count(guest => guest.diet != dishes),
+    not has_their_side,
+    target.free,
+  )
+}
+
+// `chosen` has an open table for each group that's been placed so far.
+type Search { free: List<Int>, steps_left: Int, chosen: List<Size> = [] }
+
+fn Search.place_rest(edit self, plan: Banquet, groups: [Group]) -> Bool {
+  group = groups.get(@chosen.size) else return true
+  for choice in group.choices {
+    @steps_left -= 1
+    if @steps_left < 0 { return false }
+    if group.size > @free[choice] or @meets_rival(plan, groups, choice) { continue }
+
+    @free[choice] -= group.size
+    @chosen.push(choice)
+    if @place_rest(plan, groups) { return true }
+    _ = @chosen.pop()
+    @free[choice] += group.size
+  }
+
+  false
+}
+
+// Whether the next group has to keep apart from one that's already been sent to that table.
+fn Search.meets_rival(self, plan: Banquet, groups: [Group], choice: Size) -> Bool {
+  for at, earlier in @chosen {
+    if earlier == choice and must_part(plan, groups[@chosen.size].rows, groups[at].rows) {
+      return true
+    }
+  }
+
+  false
+}

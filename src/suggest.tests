@@ -1,0 +1,139 @@
+import ./banquet { Table, Wish }
+import ./household { Diet, Household }
+import ./samples { plan_of }
+
+// Returns where each household at table 2 is sent, or none if that table can't be emptied.
+fn destinations(plan: Banquet) -> List<Int>? {
+  suggestion = suggestions(plan).first_where(each => each.from == 2) else panic("table 2 is sparse")
+  :way(proposed, _) = suggestion.finding else return none
+  proposed.map(move => Int(move.to))
+}
+
+fn at(number: Int, count: Size) -> Text { "{number} ".repeat(count) }
+
+test "only an unpinned table that's half full or less is looked at" {
+  expect suggestions(plan_of(["1", at(2, 5), at(3, 6)])).map(each => each.from) == [2]
+}
+
+test "nobody is sent to a pinned table or an empty one, and a household isn't shared out" {
+  expect destinations(plan_of(["2 2", "1", at(3, 9), at(5, 9)])) is none
+}
+
+test "it backs out of a first choice that leaves no room for the rest" {
+  // A would rather join the rest of its household, but then B and C don't both fit.
+  plan = plan_of(["2 2 2 3", "2 2", "2 2", at(3, 5), at(5, 7)])
+  var larger = plan
+  larger.put_table(2, Table { seats: 14 })
+  expect destinations(larger) == [5, 3, 3]
+}
+
+test "a table with their own people is preferred, and then one with their own dishes" {
+  expect destinations(plan_of(["2 5", at(3, 9), at(5, 5)])) == [5]
+  var plan = plan_of(["2h", at(3, 9), "5h ".repeat(6)])
+  plan.put_table(5, Table { menu: :halal })
+  expect destinations(plan) == [5]
+  plan.set_wish(0, 1, :together)
+  expect destinations(plan) == [3]
+}
+
+test "the saving counts the plates that are needed afterward, and the venue's minimum" {
+  var plan = plan_of(["2h 2h", at(3, 8)])
+  plan.put_table(2, Table { menu: :halal })
+  expect suggestions(plan)[0].finding == :way([Move { row: 0, to: 3 }], 2088 - 416)
+  plan.prices.min_tables = 2
+  expect suggestions(plan)[0].finding == :way([Move { row: 0, to: 3 }], 200 - 416)
+}
+
+test "a search that's cut short doesn't say that there's no way" {
+  expect suggestions(plan_of(["2", "2", at(3, 8)]), max_steps: 1)[0].finding == :gave_up
+}
+
+// The rest compares the search with trying every assignment, on a few small tables.
+type Spot = Int where 1 <= it <= 5
+type Few = Int where 1 <= it <= 3
+data Draw { spot: Spot, size: Few, diet: Diet, also_at: Spot? }
+
+fn drawn_plan(draws: [Draw], tables: [Table; 5], wishes: [(u8, u8, Wish)]) -> Banquet {
+  var plan = Banquet.empty()
+  for index, details in tables {
+    seats = 2 + details.seats % 9
+    plan.put_table(index + 1, Table { seats, menu: details.menu, is_pinned: index == 0 })
+  }
+
+  for index, draw in draws.first_items(9) {
+    var guests = List.filled(draw.size, Guest { diet: draw.diet, seat: TableNumber(draw.spot) })
+    if draw.also_at is some(spot) { guests.push(Guest { seat: TableNumber(spot) }) }
+    plan.add_household(Household { name: "{index}", side: :bride, guests }) catch Refusal(_) {}
+  }
+
+  count = plan.households.size
+  for (one, other, wish) in wishes.first_items(6) {
+    if count > 0 and one % count != other % count {
+      plan.set_wish(one % count, other % count, wish)
+    }
+  }
+
+  plan
+}
+
+fn rows_at(plan: Banquet, number: TableNumber) -> List<Size> {
+  var rows = List<Size>()
+  for row, party in plan.households {
+    if party.guests.any(guest => guest.seat == some(number)) { rows.push(row) }
+  }
+
+  rows
+}
+
+fn is_allowed(plan: Banquet, from: TableNumber, proposed: [Move]) -> Bool {
+  proposed.map(move => move.row) == rows_at(plan, from) and proposed.all(move => {
+    details = plan.table_at(move.to)
+    arriving = proposed.filter(other => other.to == move.to)
+    load =
+      plan.seated_at(move.to) + arriving.sum(other => plan.households[other.row].seated_at(from))
+    neighbors = rows_at(plan, move.to) + arriving.map(other => other.row)
+    eats_meat = plan.households[move.row].guests.any(guest => {
+      guest.seat == some(from) and guest.diet is :ordinary | :halal
+    })
+
+    move.to != from
+      and not details.is_pinned
+      and plan.seated_at(move.to) > 0
+      and load <= details.seats
+      and not (details.menu == :vegetarian and eats_meat)
+      and neighbors.all(other => plan.wish_between(move.row, other) != :apart)
+      and proposed.all(
+        other => other.to == move.to or plan.wish_between(move.row, other.row) != :together
+      )
+  })
+}
+
+fn has_any_way(plan: Banquet, from: TableNumber, chosen: [Move]) -> Bool {
+  row = rows_at(plan, from).get(chosen.size) else return is_allowed(plan, from, chosen)
+  plan.table_numbers().any(to => has_any_way(plan, from, chosen + [Move { row, to }]))
+}
+
+test "a way is found exactly when there is one, and it keeps every wish" (
+  draws: [Draw; 9],
+  tables: [Table; 5],
+  wishes: List<(u8, u8, Wish)>,
+) {
+  plan = drawn_plan(draws, tables, wishes)
+  for suggestion in suggestions(plan) {
+    if suggestion.finding is :way(proposed, _) {
+      expect is_allowed(plan, suggestion.from, proposed)
+    } else {
+      expect suggestion.finding == :no_way and not has_any_way(plan, suggestion.from, [])
+    }
+  }
+}
+
+test "wishes decide who moves with whom" {
+  var plan = plan_of(["2", "2", at(3, 8), at(5, 9)])
+  plan.set_wish(0, 1, :together)
+  expect destinations(plan) == [3, 3]
+  plan.set_wish(1, 2, :apart)
+  expect destinations(plan) is none
+  plan.set_wish(0, 1, :apart)
+  expect destinations(plan) == [3, 5]
+}
