@@ -5,6 +5,7 @@ import ./household { TableNumber, TooFewGuests }
 import ./household_form { HouseholdForm }
 import ./picker { Picker }
 import ./prices_form { PricesForm }
+import ./suggest { Suggestion }
 import ./table_form { TableForm }
 
 const max_typed_digits = 2  // A table has at most 99 seats.
@@ -13,6 +14,7 @@ pub table Page | title: Str {
   seating      | "Seating"
   checks       | "Checks"
   meals        | "Meals"
+  moves        | "Moves"
   door_list    | "Door list"
   kitchen      | "Kitchen"
 }
@@ -37,6 +39,8 @@ pub data App {
   column: Size = 0,
   // The selected line, on the pages that have a list.
   selected: Size = 0,
+  // The search is too slow to run for every frame, so it's kept while the page of moves is open.
+  suggestions: Frozen<List<Suggestion>> = Frozen.of([]),
   // The digits of a count that hasn't been entered yet.
   typed: Text = "",
   // What came of the last key, if that needs saying.
@@ -54,6 +58,11 @@ pub fn App.table_number(self) -> TableNumber? { @plan.table_numbers().get(@colum
 pub fn App.turn_page(edit self, step: Int) {
   @page = Page.all[(Int(@page) + step).floor_mod(Page.all.size)]
   @selected = 0
+  @refresh_suggestions()
+}
+
+fn App.refresh_suggestions(edit self) {
+  @suggestions = Frozen.of(if @page == :moves { suggest.suggestions(@plan) } else { [] })
 }
 
 // Moves the cursor, and stops it at the edge of the grid.
@@ -115,6 +124,7 @@ pub fn App.redo(edit self) {
 fn App.show_plan(edit self, take plan: Frozen<Banquet>) {
   @plan = plan
   @move_cursor(0, 0)  // Its row or column may be gone.
+  @refresh_suggestions()
 }
 
 pub fn App.type_digit(edit self, digit: Char) {

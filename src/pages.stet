@@ -19,7 +19,7 @@ pub fn concerns(edit state: App) {
   if ui.is_pressed(:enter, help: "go there") { state.go_to_household(found[state.selected].row) }
 }
 
-fn empty_page(message: Str) {
+pub fn empty_page(message: Str) {
   ui.text(message)
   ui.spacer()
 }

@@ -11,6 +11,7 @@ import ./guest_list
 import ./household_form
 import ./kitchen
 import ./meals_page
+import ./moves_page
 import ./order_sheet
 import ./pages
 import ./picker
@@ -32,6 +33,7 @@ pub fn show(edit state: App) {
     :seating => grid.show(edit state)
     :checks => pages.concerns(edit state)
     :meals => meals_page.show(edit state)
+    :moves => moves_page.show(edit state)
     :door_list => pages.sheet("door list", door_list.text(state.plan))
     :kitchen => pages.sheet("kitchen order", order_sheet.text(state.plan))
   }
@@ -91,6 +93,7 @@ fn hint(state: App) -> Text {
     :seating => grid.describe_cursor(state)
     :checks => "None of these stops the lists from being printed."
     :meals => "Costs are in RM. The menu that's ordered is in [brackets]."
+    :moves => moves_page.hint(state.plan)
     :door_list => "To print this, open door-list.txt in the plan's folder."
     :kitchen => "To print this, open kitchen-order.txt in the plan's folder."
   }
