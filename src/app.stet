@@ -8,7 +8,8 @@ import ./prices_form { PricesForm }
 import ./suggest { Suggestion }
 import ./table_form { TableForm }
 
-const max_typed_digits = 2  // A table has at most 99 seats.
+// This is one more than any table needs, so that 100 is refused, and not taken for 10.
+const max_typed_digits = 3
 
 pub table Page | title: Str {
   seating      | "Seating"
@@ -17,6 +18,7 @@ pub table Page | title: Str {
   moves        | "Moves"
   door_list    | "Door list"
   kitchen      | "Kitchen"
+  keys         | "Keys"
 }
 
 pub type Dialog =

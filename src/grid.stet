@@ -43,19 +43,19 @@ fn handle_keys(edit state: App) {
     if ui.is_pressed(:char(digit)) { state.type_digit(digit) }
   }
 
-  if ui.is_pressed(:char(' '), help: "seat here") { state.seat_the_rest() }
+  if ui.is_pressed(:char(' ')) { state.seat_the_rest() }
   if ui.is_pressed(:delete) or ui.is_pressed(:backspace) { _ = state.set_count(0) }
-  if ui.is_pressed(:enter, help: "guests") { guest_list.open(edit state) }
-  if ui.is_pressed(:char('a'), help: "add") { household_form.open_new(edit state) }
-  if ui.is_pressed(:char('e'), help: "edit") { household_form.open_selected(edit state) }
-  if ui.is_pressed(:char('x'), help: "remove") { state.remove_household() }
-  if ui.is_pressed(:char('k'), help: "keep together/apart") and state.has_household() {
+  if ui.is_pressed(:enter) { guest_list.open(edit state) }
+  if ui.is_pressed(:char('a')) { household_form.open_new(edit state) }
+  if ui.is_pressed(:char('e')) { household_form.open_selected(edit state) }
+  if ui.is_pressed(:char('x')) { state.remove_household() }
+  if ui.is_pressed(:char('k')) and state.has_household() {
     state.dialog = :picker(Picker { tying: state.row })
   }
 
-  if ui.is_pressed(:char('/'), help: "find") { state.dialog = :picker(Picker {}) }
-  if ui.is_pressed(:char('t'), help: "table") { table_form.open_selected(edit state) }
-  if ui.is_pressed(:char('n'), help: "new table") { table_form.open_new(edit state) }
+  if ui.is_pressed(:char('/')) { state.dialog = :picker(Picker {}) }
+  if ui.is_pressed(:char('t')) { table_form.open_selected(edit state) }
+  if ui.is_pressed(:char('n')) { table_form.open_new(edit state) }
   if ui.is_pressed(:char('X')) { state.remove_table() }
 
   if ui.is_pressed(:up) { state.move_cursor(-1, 0) }
@@ -204,19 +204,19 @@ fn draw_table(
   put_cell(edit frame, left, footer + 1, "{details.seats - seated}", dim)
 }
 
+// The household comes first, since its name may be cut short in the grid.
 pub fn describe_cursor(state: App) -> Text {
-  number = state.table_number() else return "There are no tables."
+  number = state.table_number() else return "There are no tables. Press n to add one."
   details = state.plan.table_at(number)
-  var text = "Table {number}"
-  if details.name is some(name) { text.add(" ({name})") }
-  if details.is_pinned { text.add(", pinned") }
-  text.add(", {details.menu.label} menu, {state.plan.seated_at(number)} of {details.seats} seats.")
-  if state.plan.households.get(state.row) is some(party) {
-    numbers = party.places().keys().sorted().map(each => "{each}")
-    text.add(
-      " {party.name}: {if numbers.is_empty() { "no table" } else { "at {numbers.join(", ")}" }}."
-    )
+  var text = if state.plan.households.get(state.row) is some(party) {
+    "{party.name} · "
+  } else {
+    ""
   }
 
+  text.add("Table {number}")
+  if details.name is some(name) { text.add(" ({name})") }
+  text.add(": {state.plan.seated_at(number)} of {details.seats}, {details.menu.label}")
+  if details.is_pinned { text.add(", pinned") }
   text
 }

@@ -25,6 +25,8 @@ test "a count that's refused says why, and leaves the cursor on its cell" {
   expect user.shows("Table 1 would have 11 guests in 10 seats.") and user.state.row == 0
   user.press("{right}4\r")
   expect user.shows("Only 3 of them")
+  user.press("100\r")
+  expect user.shows("Only 3 of them")
   user.press("2{escape}")
   expect not user.shows("Only 3") and user.state.plan.households[0].waiting() == 3
 }

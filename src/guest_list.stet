@@ -2,7 +2,7 @@
 import extra/term_ui as ui
 import extra/tui { Style }
 import ./app { App, Dialog }
-import ./household { Guest, Household, diet_of }
+import ./household { Guest, Household, TableNumber, diet_of }
 
 const columns = [
   ui.TableColumn { title: "Guest", width: :fixed(5), align: :right },
@@ -29,16 +29,30 @@ pub fn show(edit state: App, was_selected: Size) -> Dialog {
       party.guests.size,
       selected,
       height: height,
-      (row, column) => { ui.label(cell_text(party, row, column)) },
+      (row, column) => {
+        ui.label(cell_text(party, row, column), align: columns[column].align)
+      },
     )
 
     ui.text(state.notice, style: Style { color: :yellow, bold: true })
     handle_keys(edit state, party, selected)
-    if ui.is_pressed(:escape, help: "close") or ui.is_pressed(:enter) { is_closing = true }
-    ui.key_help()
+    if ui.is_pressed(:escape) or ui.is_pressed(:enter) { is_closing = true }
+    show_keys(state.table_number())
   })
 
   if is_closing { :closed } else { :guests(selected) }
+}
+
+fn show_keys(table_number: TableNumber?) {
+  dim = Style { dim: true }
+  ui.label("c child  v vegetarian  h halal  + add a guest  - remove", style: dim)
+  seating = if table_number is some(number) {
+    "space seat or unseat at table {number}  ←→ table  "
+  } else {
+    ""
+  }
+
+  ui.label("{seating}esc close", style: dim)
 }
 
 fn cell_text(party: Household, row: Size, column: Size) -> Text {
@@ -55,18 +69,18 @@ fn cell_text(party: Household, row: Size, column: Size) -> Text {
 fn handle_keys(edit state: App, party: Household, at: Size) {
   guest = party.guests[at]
   diet = guest.diet
-  if ui.is_pressed(:char('c'), help: "child") {
+  if ui.is_pressed(:char('c')) {
     put_guest(edit state, at, Guest { ..guest, is_child: not guest.is_child })
   }
 
-  if ui.is_pressed(:char('v'), help: "vegetarian") {
+  if ui.is_pressed(:char('v')) {
     put_guest(edit state, at, Guest {
       ..guest,
       diet: diet_of(not diet.is_vegetarian, diet.is_halal),
     })
   }
 
-  if ui.is_pressed(:char('h'), help: "halal") {
+  if ui.is_pressed(:char('h')) {
     put_guest(edit state, at, Guest {
       ..guest,
       diet: diet_of(diet.is_vegetarian, not diet.is_halal),
@@ -75,18 +89,16 @@ fn handle_keys(edit state: App, party: Household, at: Size) {
 
   if state.table_number() is some(number) {
     is_here = guest.seat == some(number)
-    if ui.is_pressed(:char(' '), help: if is_here { "unseat" } else { "seat at table {number}" }) {
+    if ui.is_pressed(:char(' ')) {
       put_guest(edit state, at, Guest { ..guest, seat: if is_here { none } else { number } })
     }
   }
 
   if ui.is_pressed(:left) { state.move_cursor(0, -1) }
-  if ui.is_pressed(:right, help: "next table") { state.move_cursor(0, 1) }
-  if ui.is_pressed(:char('+'), help: "add a guest") {
-    put_guests(edit state, party.guests + [Guest {}])
-  }
+  if ui.is_pressed(:right) { state.move_cursor(0, 1) }
+  if ui.is_pressed(:char('+')) { put_guests(edit state, party.guests + [Guest {}]) }
 
-  if ui.is_pressed(:char('-'), help: "remove") {
+  if ui.is_pressed(:char('-')) {
     put_guests(edit state, party.guests[..at] + party.guests[at + 1..])
   }
 }

@@ -25,6 +25,9 @@ const save_interval = 250ms
 // How long the program has to finish after a signal such as SIGTERM.
 const time_to_stop = 5s
 
+// Without the mouse, text can be selected as usual. Without Alt, a key just after Esc isn't lost.
+fn keyboard_only() -> ui.Options { ui.Options { uses_mouse: false, uses_alt: false } }
+
 type Failure { message: LogLine }
 
 // `saved` is the plan that this run last wrote to the folder.
@@ -78,10 +81,14 @@ fn run(folder: Path) -> ui.Ending {
 
   var state = State { app: App.new(load(folder)) }
   (ending, received) = terminal.full_screen(time_to_stop, screen => with ScreenIo = screen.io() {
-    ui.run(edit state, (edit draft, edit provider) => with ui.View = edit provider {
-      view.show(edit draft.app)
-      autosave(folder, edit draft)
-    })
+    ui.run(
+      edit state,
+      keyboard_only(),
+      (edit draft, edit provider) => with ui.View = edit provider {
+        view.show(edit draft.app)
+        autosave(folder, edit draft)
+      },
+    )
   }) catch e {
     fail Failure { message: "can't use the terminal: {e}" }
   }

@@ -33,7 +33,7 @@ test "the plan is there when we come back" with scenarios {
     first = open()
     first.type_text("aTan\t4\r q")
     expect first.wait_for_exit(1s) == 0
-    press(open(), "", "Tan: at 1.")
+    press(open(), "", "Tan · Table 1 (Elders): 4 of 10")
   })
 }
 

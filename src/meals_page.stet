@@ -45,7 +45,7 @@ pub fn show(edit state: App) {
 
   (number, _) = lines.get(state.selected) else return
   for menu in Menu.all {
-    if ui.is_pressed(:char(Char(menu.label[0])), help: "order {menu.label}") {
+    if ui.is_pressed(:char(Char(menu.label[0]))) {
       _ = state.change((edit draft) => draft.put_table(number, Table {
         ..plan.table_at(number),
         menu,

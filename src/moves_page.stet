@@ -18,7 +18,7 @@ pub fn show(edit state: App) {
   state.selected =
     ui.list("suggestions", found.size, state.selected, at => describe(state.plan, found[at]))
   chosen = found[state.selected]
-  if chosen.finding is :way(proposed, _) and ui.is_pressed(:enter, help: "make these moves") {
+  if chosen.finding is :way(proposed, _) and ui.is_pressed(:enter) {
     if state.change((edit plan) => plan = moves.empty_table(plan, chosen.from, proposed)) {
       state.notice = "Table {chosen.from} is now empty. Press u to undo."
     }

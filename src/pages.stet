@@ -16,7 +16,7 @@ pub fn concerns(edit state: App) {
   }
 
   state.selected = ui.list("concerns", found.size, state.selected, at => ui.text(found[at].text))
-  if ui.is_pressed(:enter, help: "go there") { state.go_to_household(found[state.selected].row) }
+  if ui.is_pressed(:enter) { state.go_to_household(found[state.selected].row) }
 }
 
 pub fn empty_page(message: Str) {

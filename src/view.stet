@@ -8,6 +8,7 @@ import ./checks
 import ./door_list
 import ./grid
 import ./guest_list
+import ./help
 import ./household_form
 import ./kitchen
 import ./meals_page
@@ -36,14 +37,16 @@ pub fn show(edit state: App) {
     :moves => moves_page.show(edit state)
     :door_list => pages.sheet("door list", door_list.text(state.plan))
     :kitchen => pages.sheet("kitchen order", order_sheet.text(state.plan))
+    :keys => pages.sheet("keys", help.all_keys)
   }
 
-  if ui.is_pressed(:tab, help: "next page") { state.turn_page(1) }
+  if ui.is_pressed(:tab) { state.turn_page(1) }
   if ui.is_pressed(:tab, mods: :shift) { state.turn_page(-1) }
-  if ui.is_pressed(:char('$'), help: "prices") { state.dialog = :prices(PricesForm {}) }
-  if ui.is_pressed(:char('u'), help: "undo") { state.undo() }
+  if ui.is_pressed(:char('?')) { state.page = :keys }
+  if ui.is_pressed(:char('$')) { state.dialog = :prices(PricesForm {}) }
+  if ui.is_pressed(:char('u')) { state.undo() }
   if ui.is_pressed(:char('U')) { state.redo() }
-  if ui.is_pressed(:char('q'), help: "quit") { ui.quit() }
+  if ui.is_pressed(:char('q')) { ui.quit() }
 
   status_lines(state)
   show_dialog(edit state)
@@ -85,7 +88,8 @@ fn status_lines(state: App) {
     ui.label("NOT SAVED: {problem}", style: Style { color: :red, bold: true })
   }
 
-  ui.key_help()
+  ui.label(help.page_keys(state.page), style: Style { dim: true })
+  ui.label(help.common_keys, style: Style { dim: true })
 }
 
 fn hint(state: App) -> Text {
@@ -96,6 +100,7 @@ fn hint(state: App) -> Text {
     :moves => moves_page.hint(state.plan)
     :door_list => "To print this, open door-list.txt in the plan's folder."
     :kitchen => "To print this, open kitchen-order.txt in the plan's folder."
+    :keys => ""
   }
 }
 

@@ -30,7 +30,7 @@ fn main() {
   var screen = tui.Pane.new(80, 24, 0)
   wait_for(terminal, edit screen, "Household")
   terminal.add("aTan\t4\r ".bytes)
-  wait_for(terminal, edit screen, "Tan: at 1.")
+  wait_for(terminal, edit screen, "Tan · Table 1 (Elders): 4 of 10")
   terminal.add("q".bytes)
 
   // Read to the end, since it can't end while the terminal's buffer is full.
