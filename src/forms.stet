@@ -46,8 +46,9 @@ fn labeled(label: Str, field: fn()) {
   })
 }
 
+// Runs of spaces become one, since two spaces separate the columns of the printed lists.
 pub fn read_name(typed: Str) -> Name {
-  name = unicode.trim(typed)
+  name = unicode.words(typed).join(" ")
   if not is_name(name) {
     fail BadField { message: "Type a name, in printable characters." }
   }

@@ -3,7 +3,7 @@ import ./samples { party, plan_of }
 
 test "a household is added with its children and meals" {
   var user = Driver(plan_of(["-"]))
-  user.press("a 陈 family \t5\t2\t1\t1\t{right}\r")
+  user.press("a 陈  family \t5\t2\t1\t1\t{right}\r")
   expect user.state.plan.households[1]
     == Household { ..party("陈 family", "-v -h - -c -c"), side: :groom }
   expect user.state.row == 1 and user.shows("G 陈 family 5 2 1 1 5")
