@@ -33,3 +33,10 @@ test "a file that breaks a rule is refused" {
 
   expect message.contains(reason)
 }
+
+const demo: [u8] = embed "../demo/plan.json"
+
+test "the demo opens, with what it leaves out filled in" {
+  plan = decode(demo)
+  expect plan.households.size == 16 and plan.is_pinned(1) and plan.prices == Prices {}
+}
