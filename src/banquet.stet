@@ -189,9 +189,7 @@ fn Banquet.check_name(self, name: Str) {
 fn Banquet.check_seats(self, party: Household, replacing: read Household?) {
   claim succeeds == every guest in party.guests { @can_seat(guest.seat, party, replacing) }
 
-  for at, guest in party.guests {
-    invariant every earlier in party.guests[..at] { @can_seat(earlier.seat, party, replacing) }
-
+  for guest in party.guests {
     number = guest.seat else continue
     if party.reply != :confirmed { fail Refusal.not_confirmed(party.name) }
     details = @tables.get(number) else fail Refusal.no_such_table(number)

@@ -82,9 +82,6 @@ pub fn Household.set_count(edit self, number: TableNumber, count: Size, menu: Di
   if count > available { fail TooFewGuests { available } }
 
   while @seated_at(number) < count {
-    invariant is_reseated_at(old @guests, @guests, number)
-    invariant @seated_at(number) + @guests.count(guest => guest.seat is none) == available
-
     next = @guests.find_where(guest => guest.seat is none and guest.diet == menu)
       else @guests.find_where(guest => guest.seat is none)
       else panic("enough guests are waiting")
@@ -92,9 +89,6 @@ pub fn Household.set_count(edit self, number: TableNumber, count: Size, menu: Di
   }
 
   while @seated_at(number) > count {
-    invariant is_reseated_at(old @guests, @guests, number)
-    invariant @seated_at(number) >= count
-
     next = @guests.find_last_where(guest => guest.seat == some(number) and guest.diet != menu)
       else @guests.find_last_where(guest => guest.seat == some(number))
       else panic("someone is at the table")

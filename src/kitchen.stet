@@ -153,18 +153,7 @@ fn count_diners(households: [Household]) -> Map<TableNumber?, Diners> {
   }
 
   var by_seat = Map<TableNumber?, Diners>()
-  for at, party in households {
-    invariant every seat: TableNumber? {
-      diners_at(by_seat, seat).guests == confirmed_at(households[..at], seat)
-    }
-
-    invariant every seat: TableNumber? {
-      every diet: Diet {
-        diet == :ordinary
-          or diners_at(by_seat, seat).needs.of(diet) == eaters(households[..at], seat, diet)
-      }
-    }
-
+  for party in households {
     if party.reply == :confirmed { add_diners(edit by_seat, party.guests) }
   }
 

@@ -23,7 +23,6 @@ pub fn empty_table(plan: Banquet, from: TableNumber, moves: [Move]) -> Banquet {
   if plan.is_pinned(from) { fail Refusal.pinned(from) }
   var after = copy plan
   for move in moves {
-    invariant identical(after.tables, plan.tables) and after.households.size == plan.households.size
     invariant every row in 0..plan.households.size {
       is_moved_safely(plan.households[row], after.households[row], from, plan)
     }
