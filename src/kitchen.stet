@@ -63,19 +63,53 @@ spec fn confirmed_at(households: [Household], seat: TableNumber?) -> Int {
   })
 }
 
-// The table has its own menu, and exactly one plate for each guest whom that doesn't suit.
-spec fn is_right(line: TableOrder, plan: Banquet, number: TableNumber) -> Bool {
-  plan.tables.get(number) is some(details) and line.menu == details.menu and every diet: Diet {
-    line.plates.of(diet)
-      == if suits(line.menu.diet, diet) { 0 } else { eaters(plan.households, number, diet) }
+spec fn children_at(households: [Household], seat: TableNumber?) -> Int {
+  households.sum(party => {
+    if party.reply == :confirmed {
+      party.guests.count(guest => guest.seat == seat and guest.is_child)
+    } else {
+      0
+    }
+  })
+}
+
+// These are the true counts for that table, or for the waiting list.
+spec fn is_counted(diners: Diners, households: [Household], seat: TableNumber?) -> Bool {
+  diners.guests == confirmed_at(households, seat)
+    and diners.children == children_at(households, seat)
+    and diners.needs.vegetarian == eaters(households, seat, :vegetarian)
+    and diners.needs.halal == eaters(households, seat, :halal)
+    and diners.needs.halal_vegetarian == eaters(households, seat, :halal_vegetarian)
+}
+
+// Who can eat the shared dishes. It doesn't use `suits` or `Menu.diet`, so a slip in one is caught.
+spec fn can_share(menu: Menu, need: Diet) -> Bool {
+  match need {
+    :ordinary => true
+    :vegetarian => menu == :vegetarian
+    :halal => menu == :halal
+    :halal_vegetarian => false
   }
+}
+
+// The table has its own menu, its true counts, and exactly one plate for each guest whom that menu
+// doesn't suit.
+spec fn is_right(line: TableOrder, plan: Banquet, number: TableNumber) -> Bool {
+  plan.tables.get(number) is some(details)
+    and line.menu == details.menu
+    and line.diners.guests == headcount(plan.households, number)
+    and is_counted(line.diners, plan.households, number)
+    and every diet: Diet {
+      line.plates.of(diet)
+        == if can_share(line.menu, diet) { 0 } else { eaters(plan.households, number, diet) }
+    }
 }
 
 // The order has something for this guest to eat, at the place where they are.
 spec fn feeds(order: Order, guest: Guest) -> Bool {
   number = guest.seat else return order.waiting.needs.of(guest.diet) > 0
   order.tables.get(number) is some(line)
-    and (suits(line.menu.diet, guest.diet) or line.plates.of(guest.diet) > 0)
+    and (can_share(line.menu, guest.diet) or line.plates.of(guest.diet) > 0)
 }
 
 pub fn order_for(plan: Banquet) -> Order {
@@ -85,6 +119,7 @@ pub fn order_for(plan: Banquet) -> Order {
   }
 
   claim every number, line in result.tables { is_right(line, plan, number) }
+  claim is_counted(result.waiting, plan.households, none)
   claim every diet: Diet {
     diet == :ordinary or result.waiting.needs.of(diet) == eaters(plan.households, none, diet)
   }
@@ -147,6 +182,10 @@ fn count_diners(households: [Household]) -> Map<TableNumber?, Diners> {
   }
 
   claim every seat: TableNumber? {
+    diners_at(result, seat).children == children_at(households, seat)
+  }
+
+  claim every seat: TableNumber? {
     every diet: Diet {
       diet == :ordinary or diners_at(result, seat).needs.of(diet) == eaters(households, seat, diet)
     }
@@ -186,6 +225,9 @@ spec fn has_added(
   every seat: TableNumber? {
     diners_at(after, seat).guests
         == diners_at(before, seat).guests + guests.count(guest => guest.seat == seat)
+      and diners_at(after, seat).children
+        == diners_at(before, seat).children
+          + guests.count(guest => guest.seat == seat and guest.is_child)
       and every diet: Diet {
         diet == :ordinary
           or diners_at(after, seat).needs.of(diet)
