@@ -1,5 +1,7 @@
 // What the kitchen has to cook: shared dishes for each table in use, and an individual meal, called
 // a plate here, for each guest who can't eat those.
+part kitchen_totals
+
 import ./banquet { Banquet, Menu, headcount }
 import ./household { Diet, Guest, Household, TableNumber }
 
@@ -45,6 +47,17 @@ pub data TableOrder { menu: Menu, diners: Diners, plates: Plates }
 
 // A guest who's waiting may end up at any table, so each need in `waiting` is ordered as a plate.
 pub data Order { tables: Map<TableNumber, TableOrder>, waiting: Diners }
+
+pub fn Order.seated(self) -> Int { @tables.values().sum(line => line.diners.guests) }
+
+pub fn Order.tables_with(self, menu: Menu) -> Int {
+  @tables.values().count(line => line.menu == menu)
+}
+
+// All the plates of one diet that the kitchen has to cook.
+pub fn Order.plates_of(self, diet: Diet) -> Int {
+  @tables.values().sum(line => line.plates.of(diet)) + @waiting.needs.of(diet)
+}
 
 // The confirmed guests with that diet at a table, or with a `seat` of none, on the waiting list.
 spec fn eaters(households: [Household], seat: TableNumber?, diet: Diet) -> Int {

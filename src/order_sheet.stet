@@ -25,18 +25,14 @@ fn guests(count: Int) -> Text { count.with_noun("guest", "guests") }
 
 fn totals(order: Order, rates: Prices) -> Text {
   cost = bill.bill_for(order, rates)
-  lines = order.tables.values()
   var items = List<(Text, Int, Price)>()
   for menu in Menu.all {
-    items.push(
-      ("Table, {menu.label}", lines.count(line => line.menu == menu), rates.of_table(menu))
-    )
+    items.push(("Table, {menu.label}", order.tables_with(menu), rates.of_table(menu)))
   }
 
   items.push(("Unused table, to the minimum", cost.unused_tables, rates.standard_table))
   for diet in special_diets {
-    count = lines.sum(line => line.plates.of(diet)) + order.waiting.needs.of(diet)
-    items.push(("Individual meal, {diet.label}", count, rates.of_plate(diet)))
+    items.push(("Individual meal, {diet.label}", order.plates_of(diet), rates.of_plate(diet)))
   }
 
   var rows: List<List<Text>> = [["Item", "Count", "Each", "Amount"]]

@@ -66,10 +66,9 @@ fn page_titles(state: App) {
 fn summary(plan: Banquet) -> Text {
   order = kitchen.order_for(plan)
   cost = bill.bill_for(order, plan.prices)
-  seated = order.tables.values().sum(line => line.diners.guests)
   used = if cost.unused_tables > 0 { " ({cost.used_tables} used)" } else { "" }
   [
-    "{seated} seated, {order.waiting.guests} waiting",
+    "{order.seated()} seated, {order.waiting.guests} waiting",
     "{plan.households.count(party => party.is_split())} split",
     "pay for {cost.paid_tables().with_noun("table", "tables")}{used}",
     prices.format(cost.total),
