@@ -1,7 +1,7 @@
 // The seating plan: the tables, and the households that sit at them. Every change to either goes
 // through this module, which refuses one that would break its claims.
 import unicode
-import ./household { Diet, Household, Name, TableNumber }
+import ./household { Diet, Household, Name, TableNumber, is_reseated_at, nobody_leaves }
 import ./prices { Prices }
 
 pub const usual_seats = 10
@@ -49,6 +49,12 @@ spec fn is_seated_properly(party: Household, tables: Map<TableNumber, Table>) ->
   every guest in party.guests {
     if guest.seat is some(number) { party.reply == :confirmed and tables.has(number) }
   }
+}
+
+spec fn differ_only_in_households(before: Banquet, after: Banquet) -> Bool {
+  identical(after.tables, before.tables)
+    and identical(after.wishes, before.wishes)
+    and after.prices == before.prices
 }
 
 pub Banquet is Equal
@@ -123,7 +129,9 @@ pub fn Banquet.remove_table(edit self, number: TableNumber) {
 }
 
 pub fn Banquet.add_household(edit self, take party: Household) {
+  claim succeeds == ((old self).is_name_free(party.name) and (old self).has_seats_for(party, none))
   claim @households == if succeeds { old @households + [party] } else { old @households }
+  claim differ_only_in_households(old self, self)
 
   @check_name(party.name)
   @check_seats(party, replacing: none)
@@ -133,7 +141,11 @@ pub fn Banquet.add_household(edit self, take party: Household) {
 pub fn Banquet.put_household(edit self, index: Size, take party: Household) {
   require index < @households.size
 
-  claim @households.size == old @households.size and identical(@tables, old @tables)
+  claim succeeds
+    == ((unicode.name_key(party.name) == unicode.name_key((old @households)[index].name)
+        or (old self).is_name_free(party.name))
+      and (old self).has_seats_for(party, (old @households)[index]))
+  claim @households.size == old @households.size and differ_only_in_households(old self, self)
   claim if succeeds { @households[index] == party } else { @households == old @households }
   claim every other in 0..@households.size {
     other == index or @households[other] == (old @households)[other]
@@ -179,15 +191,21 @@ pub fn Banquet.set_wish(edit self, one: Size, other: Size, wish: Wish?) {
 
 // The people at the door have only the name to go by.
 fn Banquet.check_name(self, name: Str) {
+  claim succeeds == @is_name_free(name)
+
   key = unicode.name_key(name)
   if @households.first_where(party => unicode.name_key(party.name) == key) is some(other) {
     fail Refusal.name_taken(other.name)
   }
 }
 
+spec fn Banquet.is_name_free(self, name: Str) -> Bool {
+  every party in @households { unicode.name_key(party.name) != unicode.name_key(name) }
+}
+
 // Fails unless the household's seats are free, once those of the one it's replacing are given up.
 fn Banquet.check_seats(self, party: Household, replacing: read Household?) {
-  claim succeeds == every guest in party.guests { @can_seat(guest.seat, party, replacing) }
+  claim succeeds == @has_seats_for(party, replacing)
 
   for guest in party.guests {
     number = guest.seat else continue
@@ -197,6 +215,10 @@ fn Banquet.check_seats(self, party: Household, replacing: read Household?) {
     guests = @seated_at(number) - leaving + party.seated_at(number)
     if guests > details.seats { fail Refusal.overfull(number, details.seats, guests) }
   }
+}
+
+spec fn Banquet.has_seats_for(self, party: Household, replacing: Household?) -> Bool {
+  every guest in party.guests { @can_seat(guest.seat, party, replacing) }
 }
 
 spec fn Banquet.can_seat(
@@ -216,15 +238,49 @@ spec fn Banquet.can_seat(
 pub fn Banquet.set_count(edit self, index: Size, number: TableNumber, count: Size) {
   require index < @households.size
 
-  claim @households.size == old @households.size
+  // A count is accepted exactly when it fits.
+  claim succeeds == (old self).count_fits((old @households)[index], number, count)
+  claim @households.size == old @households.size and differ_only_in_households(old self, self)
   claim if succeeds {
     @households[index].seated_at(number) == count
   } else {
     @households == old @households
   }
 
+  // Everyone else keeps their seat, and everyone keeps their diet.
+  claim every other in 0..@households.size {
+    other == index or @households[other] == (old @households)[other]
+  }
+
+  claim is_recounted((old @households)[index], @households[index], number, count)
+
   details = @tables.get(number) else fail Refusal.no_such_table(number)
   var party = @households[index]
   party.set_count(number, count, details.menu.diet)
   @put_household(index, party)
+}
+
+// The table exists and has room, and that many of the household are there or are waiting.
+spec fn Banquet.count_fits(self, party: Household, number: TableNumber, count: Int) -> Bool {
+  here = party.guests.count(guest => guest.seat == some(number))
+  waiting = if party.reply == :confirmed {
+    party.guests.count(guest => guest.seat is none)
+  } else {
+    0
+  }
+
+  @tables.get(number) is some(details)
+    and count <= here + waiting
+    and headcount(@households, number) - here + count <= details.seats
+}
+
+// It's the same household, and guests only went one way between that table and the waiting list.
+spec fn is_recounted(before: Household, after: Household, number: TableNumber, count: Int) -> Bool {
+  after == Household { ..before, guests: after.guests }
+    and is_reseated_at(before.guests, after.guests, number)
+    and if count >= before.seated_at(number) {
+      nobody_leaves(before.guests, after.guests)
+    } else {
+      nobody_leaves(after.guests, before.guests)
+    }
 }

@@ -77,11 +77,19 @@ pub fn Household.set_count(edit self, number: TableNumber, count: Size, menu: Di
     == (count > (old @guests).count(guest => guest.seat is none) + (old self).seated_at(number))
   claim if succeeds { @seated_at(number) == count }
   claim is_reseated_at(old @guests, @guests, number)
+  claim self == Household { ..old self, guests: @guests }
+
+  // A higher count sends nobody away, and a lower one seats nobody.
+  claim if count >= (old self).seated_at(number) { nobody_leaves(old @guests, @guests) }
+  claim if count <= (old self).seated_at(number) { nobody_leaves(@guests, old @guests) }
 
   available = @seated_at(number) + @guests.count(guest => guest.seat is none)
   if count > available { fail TooFewGuests { available } }
 
   while @seated_at(number) < count {
+    invariant nobody_leaves(old @guests, @guests)
+    invariant @guests == old @guests or (old self).seated_at(number) < @seated_at(number) <= count
+
     next = @guests.find_where(guest => guest.seat is none and guest.diet == menu)
       else @guests.find_where(guest => guest.seat is none)
       else panic("enough guests are waiting")
@@ -89,6 +97,12 @@ pub fn Household.set_count(edit self, number: TableNumber, count: Size, menu: Di
   }
 
   while @seated_at(number) > count {
+    invariant if count >= (old self).seated_at(number) {
+      nobody_leaves(old @guests, @guests) and @seated_at(number) == count
+    }
+
+    invariant if count <= (old self).seated_at(number) { nobody_leaves(@guests, old @guests) }
+
     next = @guests.find_last_where(guest => guest.seat == some(number) and guest.diet != menu)
       else @guests.find_last_where(guest => guest.seat == some(number))
       else panic("someone is at the table")
@@ -97,7 +111,7 @@ pub fn Household.set_count(edit self, number: TableNumber, count: Size, menu: Di
 }
 
 // The guests are the same people, and any who moved went between this table and the waiting list.
-spec fn is_reseated_at(before: [Guest], after: [Guest], number: TableNumber) -> Bool {
+pub spec fn is_reseated_at(before: [Guest], after: [Guest], number: TableNumber) -> Bool {
   after.size == before.size and every i in 0..before.size {
     after[i] == Guest { ..before[i], seat: after[i].seat }
       and if before[i].seat is none or before[i].seat == some(number) {
@@ -108,8 +122,21 @@ spec fn is_reseated_at(before: [Guest], after: [Guest], number: TableNumber) -> 
   }
 }
 
+// Whoever had a seat still has it.
+pub spec fn nobody_leaves(before: [Guest], after: [Guest]) -> Bool {
+  after.size == before.size
+    and every i in 0..before.size { before[i].seat is none or after[i].seat == before[i].seat }
+}
+
 // Only those who've confirmed have seats, so any other reply gives them up.
 pub fn Household.set_reply(edit self, reply: Reply) {
+  claim self == Household { ..old self, reply, guests: @guests }
+
+  // They're the same people, with the same diets. If they're still coming, they keep their seats.
+  claim @guests.size == (old @guests).size and every i, guest in old @guests {
+    @guests[i] == if reply == :confirmed { guest } else { Guest { ..guest, seat: none } }
+  }
+
   @reply = reply
   if reply != :confirmed {
     for edit guest in @guests { guest.seat = none }
