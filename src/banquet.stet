@@ -40,6 +40,8 @@ pub type Banquet {
   claim every number, details in @tables { headcount(@households, number) <= details.seats }
   // Whoever has a seat has confirmed, and their table exists.
   claim every party in @households { is_seated_properly(party, @tables) }
+  // A wish is between two households that exist.
+  claim every pair, _ in @wishes { pair.0 < pair.1 < @households.size }
 
 pub spec fn headcount(households: [Household], number: TableNumber) -> Int {
   households.sum(party => party.guests.count(guest => guest.seat == some(number)))
@@ -161,11 +163,28 @@ pub fn Banquet.remove_household(edit self, index: Size) {
   require index < @households.size
 
   claim @households == (old @households)[..index] + (old @households)[index + 1..]
+  claim identical(@tables, old @tables) and @prices == old @prices
+
+  // Any two households that remain have the wish that they had, or still have none.
+  claim every one in 0..@households.size {
+    every other in 0..@households.size {
+      @wish_between(one, other)
+        == (old self).wish_between(position_before(one, index), position_before(other, index))
+    }
+  }
 
   _ = @households.remove(index)
 
   var kept = Map<(Size, Size), Wish>()
   for (first, second), wish in @wishes {
+    invariant every pair, _ in kept { pair.0 < pair.1 < @households.size }
+    invariant every one in 0..@households.size {
+      every other in 0..@households.size {
+        was = (position_before(one, index), position_before(other, index))
+        kept.get((one, other)) == if _rest.has(was) { none } else { @wishes.get(was) }
+      }
+    }
+
     if first != index and second != index {
       kept[(position_after(first, index), position_after(second, index))] = wish
     }
@@ -178,12 +197,25 @@ fn position_after(position: Size, removed: Size) -> Size {
   if position > removed { position - 1 } else { position }
 }
 
+spec fn position_before(position: Int, removed: Int) -> Int {
+  if position < removed { position } else { position + 1 }
+}
+
 pub fn Banquet.wish_between(self, one: Size, other: Size) -> Wish? {
   @wishes.get((min(one, other), max(one, other)))
 }
 
 pub fn Banquet.set_wish(edit self, one: Size, other: Size, wish: Wish?) {
   require one < @households.size, other < @households.size, one != other
+
+  claim @wish_between(one, other) == wish and @wish_between(other, one) == wish
+  claim every pair: (Size, Size) {
+    pair == (one, other) or pair == (other, one) or @wishes.get(pair) == (old @wishes).get(pair)
+  }
+
+  claim @households == old @households
+    and identical(@tables, old @tables)
+    and @prices == old @prices
 
   pair = (min(one, other), max(one, other))
   if wish is some(chosen) { @wishes[pair] = chosen } else { _ = @wishes.swap_remove(pair) }
