@@ -40,6 +40,12 @@ pub type Banquet {
   claim every number, details in @tables { headcount(@households, number) <= details.seats }
   // Whoever has a seat has confirmed, and their table exists.
   claim every party in @households { is_seated_properly(party, @tables) }
+  // No two households have the same name. The door list and the saved wishes go by name.
+  claim every j in 0..@households.size {
+    every i in 0..j {
+      unicode.name_key(@households[i].name) != unicode.name_key(@households[j].name)
+    }
+  }
   // A wish is between two households that exist.
   claim every pair, _ in @wishes { pair.0 < pair.1 < @households.size }
 
@@ -57,6 +63,15 @@ spec fn differ_only_in_households(before: Banquet, after: Banquet) -> Bool {
   identical(after.tables, before.tables)
     and identical(after.wishes, before.wishes)
     and after.prices == before.prices
+}
+
+spec fn differ_only_in_table(before: Banquet, after: Banquet, number: TableNumber) -> Bool {
+  after.households == before.households
+    and identical(after.wishes, before.wishes)
+    and after.prices == before.prices
+    and every other: TableNumber {
+      other == number or after.tables.get(other) == before.tables.get(other)
+    }
 }
 
 pub Banquet is Equal
@@ -115,7 +130,8 @@ pub fn Banquet.seated_at(self, number: TableNumber) -> Int {
 // Adds a table, or changes the one with that number.
 pub fn Banquet.put_table(edit self, number: TableNumber, take details: Table) {
   claim fails == (headcount(@households, number) > details.seats)
-  claim @households == old @households
+  claim @tables.get(number) == if succeeds { some(details) } else { (old @tables).get(number) }
+  claim differ_only_in_table(old self, self, number)
 
   guests = @seated_at(number)
   if guests > details.seats { fail Refusal.overfull(number, details.seats, guests) }
@@ -124,7 +140,8 @@ pub fn Banquet.put_table(edit self, number: TableNumber, take details: Table) {
 
 pub fn Banquet.remove_table(edit self, number: TableNumber) {
   claim fails == (headcount(@households, number) > 0)
-  claim @households == old @households
+  claim @tables.get(number) == if succeeds { none } else { (old @tables).get(number) }
+  claim differ_only_in_table(old self, self, number)
 
   if @households.any(party => party.seated_at(number) > 0) { fail Refusal.table_in_use(number) }
   _ = @tables.swap_remove(number)
