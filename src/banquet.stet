@@ -59,7 +59,7 @@ spec fn is_seated_properly(party: Household, tables: Map<TableNumber, Table>) ->
   }
 }
 
-spec fn differ_only_in_households(before: Banquet, after: Banquet) -> Bool {
+pub spec fn differ_only_in_households(before: Banquet, after: Banquet) -> Bool {
   identical(after.tables, before.tables)
     and identical(after.wishes, before.wishes)
     and after.prices == before.prices
