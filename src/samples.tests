@@ -1,6 +1,8 @@
 // Short ways to write a plan in a test.
-import ./banquet { Banquet, Table }
-import ./household { Diet, Guest, Household, TableNumber }
+import random
+import ./banquet { Banquet, Menu, Refusal, Table, Wish }
+import ./household { Diet, Guest, Household, Reply, Side, TableNumber }
+import ./prices { Prices, Ringgit }
 
 // `guests` has a word for each guest: a table's number or - for none, then v for vegetarian, h for
 // halal and c for a child. So "2 2vc -" is an adult and a vegetarian child at table 2, and an adult
@@ -25,5 +27,50 @@ fn guest(word: Str) -> Guest {
 pub fn plan_of(households: [Str]) -> Banquet {
   var plan = Banquet.new()
   for index, guests in households { plan.add_household(party("{Char(u8(65 + index))}", guests)) }
+  plan
+}
+
+// A plan of a few small tables, with any menus, pins, prices, replies and wishes.
+pub fn random_plan(seed: u64) -> Banquet {
+  var rng = random.new(seed), plan = Banquet.empty()
+  numbers: List<TableNumber> = [12, 1, 999, 2, 5]
+  for number in numbers {
+    menu = Menu.all[rng.below(3)]
+    plan.put_table(number, Table { seats: 1 + rng.below(10), menu, is_pinned: rng.below(5) == 0 })
+  }
+
+  for index in 0..rng.below(14) {
+    reply = if rng.below(6) == 0 { Reply.all[rng.below(3)] } else { Reply.confirmed }
+    (usual_seat, usual_diet) = (rng.choice(numbers) else 1, Diet.all[rng.below(4)])
+    var guests = List<Guest>()
+    for _ in 0..=rng.below(3) {
+      // One position is past the end, for a guest who's waiting.
+      seat = if rng.below(4) == 0 { numbers.get(rng.below(6)) } else { some(usual_seat) }
+      guests.push(Guest {
+        diet: if rng.below(4) == 0 { Diet.all[rng.below(4)] } else { usual_diet },
+        is_child: rng.below(4) == 0,
+        seat: if reply == :confirmed { seat } else { none },
+      })
+    }
+
+    household = Household { name: "Family {index}", side: Side.all[rng.below(2)], reply, guests }
+    plan.add_household(household) catch Refusal.overfull(_, _, _) {}
+  }
+
+  count = plan.households.size
+  for _ in 0..rng.below(count + 1) {
+    (one, other) = (rng.below(count), rng.below(count))
+    if one != other { plan.set_wish(one, other, Wish.all[rng.below(2)]) }
+  }
+
+  plan.prices = Prices {
+    standard_table: Ringgit.units(rng.below(300_000)),
+    vegetarian_table: Ringgit.units(rng.below(300_000)),
+    halal_table: Ringgit.units(rng.below(300_000)),
+    vegetarian_plate: Ringgit.units(rng.below(100_000)),
+    halal_plate: Ringgit.units(rng.below(100_000)),
+    min_tables: rng.below(7),
+  }
+
   plan
 }
