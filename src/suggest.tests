@@ -1,5 +1,7 @@
 import ./banquet { Table, Wish }
+import ./driver { Driver, down }
 import ./household { Diet, Household }
+import ./model
 import ./samples { plan_of }
 
 // Returns where each household at table 2 is sent, or none if that table can't be emptied.
@@ -36,6 +38,16 @@ test "a table with their own people is preferred, and then one with their own di
   expect destinations(plan) == [3]
 }
 
+test "after that, their own side is preferred, and then the tightest fit" {
+  var plan = plan_of(["2", at(3, 6), at(5, 8), at(6, 7)])
+  expect destinations(plan) == [5]
+  plan.put_household(2, Household { ..plan.households[2], side: :groom })
+  expect destinations(plan) == [6]
+  plan.put_table(6, Table { menu: :halal })
+  plan.put_table(3, Table { menu: :halal })
+  expect destinations(plan) == [5]
+}
+
 test "the saving counts the plates that are needed afterward, and the venue's minimum" {
   var plan = plan_of(["2h 2h", at(3, 8)])
   plan.put_table(2, Table { menu: :halal })
@@ -53,11 +65,17 @@ type Spot = Int where 1 <= it <= 5
 type Few = Int where 1 <= it <= 3
 data Draw { spot: Spot, size: Few, diet: Diet, also_at: Spot? }
 
-fn drawn_plan(draws: [Draw], tables: [Table; 5], wishes: [(u8, u8, Wish)]) -> Banquet {
+fn drawn_plan(
+  draws: [Draw],
+  tables: [Table; 5],
+  pins: [Spot?],
+  wishes: [(u8, u8, Wish)],
+) -> Banquet {
   var plan = Banquet.empty()
   for index, details in tables {
     seats = 2 + details.seats % 9
-    plan.put_table(index + 1, Table { seats, menu: details.menu, is_pinned: index == 0 })
+    is_pinned = pins.any(pin => pin is some(spot) and spot == index + 1)
+    plan.put_table(index + 1, Table { seats, menu: details.menu, is_pinned })
   }
 
   for index, draw in draws.first_items(9) {
@@ -113,17 +131,78 @@ fn has_any_way(plan: Banquet, from: TableNumber, chosen: [Move]) -> Bool {
   plan.table_numbers().any(to => has_any_way(plan, from, chosen + [Move { row, to }]))
 }
 
-test "a way is found exactly when there is one, and it keeps every wish" (
-  draws: [Draw; 9],
-  tables: [Table; 5],
-  wishes: List<(u8, u8, Wish)>,
-) {
-  plan = drawn_plan(draws, tables, wishes)
-  for suggestion in suggestions(plan) {
-    if suggestion.finding is :way(proposed, _) {
+// Returns the plan with those guests' seats rewritten, without using the moves module.
+fn carried_out(plan: Banquet, from: TableNumber, proposed: [Move]) -> Banquet {
+  var after = copy plan
+  for move in proposed {
+    var party = plan.households[move.row]
+    for edit guest in party.guests {
+      if guest.seat == some(from) { guest.seat = move.to }
+    }
+
+    after.put_household(move.row, party)
+  }
+
+  after
+}
+
+fn expect_suggestions_are_right(plan: Banquet) {
+  found = suggestions(plan)
+  sparse = plan.table_numbers().filter(number => {
+    details = plan.table_at(number)
+    not details.is_pinned and 0 < plan.seated_at(number) <= details.seats / 2
+  })
+
+  expect found.map(each => each.from).sorted() == sparse
+
+  var savings = List<Ringgit>()
+  for at, suggestion in found {
+    if suggestion.finding is :way(proposed, saving) {
       expect is_allowed(plan, suggestion.from, proposed)
+      expect saving == model.total(plan) - model.total(carried_out(plan, suggestion.from, proposed))
+
+      // The ways come first, and the largest saving is at the top.
+      expect at == savings.size and savings.all(earlier => earlier >= saving)
+      savings.push(saving)
     } else {
       expect suggestion.finding == :no_way and not has_any_way(plan, suggestion.from, [])
+    }
+  }
+}
+
+test "every sparse table is reported, with a way exactly when there is one that keeps every wish" (
+  draws: [Draw; 9],
+  tables: [Table; 5],
+  pins: [Spot?; 3],
+  wishes: List<(u8, u8, Wish)>,
+) {
+  expect_suggestions_are_right(drawn_plan(draws, tables, pins, wishes))
+}
+
+test "that's also so with any prices and table numbers, and with guests who have no seat" (
+  seed: u64,
+) {
+  expect_suggestions_are_right(samples.random_plan(seed))
+}
+
+test "Enter on any line makes just the moves that it shows, and leaves pinned tables alone" (
+  seed: u64,
+) {
+  plan = samples.random_plan(seed)
+  for at, suggestion in suggestions(plan) {
+    var user = Driver(plan)
+    user.press("\t\t\t{down.repeat(at)}")
+    proposed = if suggestion.finding is :way(way, _) { way } else { [] }
+    for move in proposed {
+      party = plan.households[move.row]
+      expect user.shows("{party.name} ({party.seated_at(suggestion.from)}) to table {move.to}")
+    }
+
+    user.press("\r")
+    after = user.state.plan.value
+    expect after == carried_out(plan, suggestion.from, proposed)
+    for number, details in plan.tables {
+      expect not details.is_pinned or rows_at(after, number) == rows_at(plan, number)
     }
   }
 }
