@@ -33,7 +33,19 @@ type Failure { message: LogLine }
 // `saved` is the plan that this run last wrote to the folder.
 type State { app: App, saved: Frozen<Banquet>? = none }
 
+// Nothing is saved until this run has locked the folder, and then loaded its plan. That the lock is
+// held to the end is only tested.
+claim before io.save(_, _, _) { io.lock returned _ and load returned _ }
+claim before load(_) { io.lock returned _ }
+claim never uses files except [files.read, io.make_folders, io.lock, io.save]
+
 fn load(folder: Path) -> Banquet {
+  // A file that's there but can't be read, or isn't a plan, is never taken for a new plan.
+  claim if succeeds {
+    (last plan_file.decode returned plan and identical(result, plan))
+      or io.read failed io.Error { reason: :missing, .. }
+  }
+
   contents = io.read("{folder}/plan.json") catch e {
     if e.reason is :missing { return Banquet.new() }
     fail Failure { message: "can't read the plan: {e}" }

@@ -4,6 +4,7 @@ import system { FakeDisk, FakeEnv, FakeLog, FakeStdin, FakeStdout }
 import unix { FakeTerminal }
 import extra/tui
 import server/scenarios { HostProcess, becomes_true, read_file, run_command, start_command }
+import ./samples { plan_of }
 
 fn screen(program: HostProcess) -> Text {
   var pane = tui.Pane.new(80, 24, 0)
@@ -113,6 +114,63 @@ test "a file that isn't a plan is left alone" with scenarios {
     expect run_command("wedding", has_terminal: true).exit_code == 1
     expect read_file("wedding/plan.json") == "shopping list"
   })
+}
+
+test "a plan that we aren't allowed to read is left alone" with scenarios {
+  saved = plan_file.encode(plan_of(["2 2"]))
+  scenarios.run(main, autostart: false, files: [("wedding/plan.json", saved)], () => {
+    scenarios.main_host().edit_disk(disk => disk.denied = ["wedding/plan.json"])
+    ended = run_command("wedding", has_terminal: true)
+    expect ended.exit_code == 1 and (ended.stdout + ended.stderr).contains("can't read the plan")
+    expect read_file("wedding/plan.json") == saved and read_file("wedding/door-list.txt") is none
+  })
+}
+
+test "lists that are out of date are rewritten at the start, with no change made" with scenarios {
+  plan = plan_of(["2 2v -h"])
+  saved = plan_file.encode(plan)
+  scenarios.run(main, autostart: false, files: [("wedding/plan.json", saved)], () => {
+    scenarios.write_file("wedding/kitchen-order.txt", "out of date")
+    _ = open()
+    scenarios.wait(1s)
+    expect read_file("wedding/door-list.txt") == door_list.text(plan)
+    expect read_file("wedding/kitchen-order.txt") == order_sheet.text(plan)
+  })
+}
+
+test "a change that was half saved, and then undone, doesn't stay in the folder" with scenarios {
+  scenarios.run(main, autostart: false, () => {
+    program = open()
+    scenarios.wait(1s)
+    scenarios.main_host().edit_disk(disk => disk.denied = ["wedding/kitchen-order.txt"])
+    press(program, "aTan\r", "NOT SAVED")
+    expect saved_names() == ["Tan"]
+
+    scenarios.main_host().edit_disk(disk => disk.denied = [])
+    program.type_text("uq")
+    expect program.wait_for_exit(1s) == 0 and saved_names() == []
+  })
+}
+
+test "a power cut at any point in a save leaves the old plan or the new one"
+    with Fs, Disk, FileInfo, FileControl = FakeDisk.new() {
+  io.make_folders("wedding")
+  (before, after) = (plan_of(["2 2"]), plan_of(["2 2", "3v"]))
+  var state = State { app: App.new(before) }
+  save_changes("wedding", edit state)
+
+  state.app = App.new(after)
+  Disk.power_loss_after = each(0..20)
+  is_saved = {
+    save_changes("wedding", edit state)
+    true
+  } catch _ {
+    false
+  }
+
+  Disk.restart(each(0..10))
+  found = load("wedding")
+  expect found == after or (found == before and not is_saved)
 }
 
 test "it says so if there's no terminal" with scenarios {
