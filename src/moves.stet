@@ -1,5 +1,5 @@
-// Carries out the moves that empty a table. Its claims hold whatever moves it's given, so the
-// search that proposes them needs no proof.
+// Carries out the moves that empty a table. It does no harm whatever moves it's given, even ones
+// that were found for an earlier plan.
 import ./banquet { Banquet, Refusal, differ_only_in_households, headcount }
 import ./household { Guest, Household, TableNumber }
 
@@ -75,7 +75,7 @@ fn moved(party: Household, from: TableNumber, to: TableNumber) -> Household {
 
 // Every household at the table has a move, no pinned table is involved, and all who arrive at a
 // table fit there.
-spec fn are_allowed(plan: Banquet, from: TableNumber, moves: [Move]) -> Bool {
+pub spec fn are_allowed(plan: Banquet, from: TableNumber, moves: [Move]) -> Bool {
   not has_pin(plan, from)
     and (every row, party in plan.households {
       party.seated_at(from) == 0 or any move in moves { move.row == row }
@@ -89,7 +89,7 @@ spec fn are_allowed(plan: Banquet, from: TableNumber, moves: [Move]) -> Bool {
     }
 }
 
-spec fn arriving(plan: Banquet, from: TableNumber, moves: [Move], to: TableNumber) -> Int {
+pub spec fn arriving(plan: Banquet, from: TableNumber, moves: [Move], to: TableNumber) -> Int {
   moves.sum(move => if move.to == to and plan.households.get(move.row) is some(party) {
     party.seated_at(from)
   } else {

@@ -1,8 +1,10 @@
 // Searches for moves that would empty each sparse table. It's like packing bins, so it backtracks.
-import ./banquet { Banquet, Refusal }
+part suggest_specs
+
+import ./banquet { Banquet, Refusal, headcount }
 import ./bill
 import ./household { Guest, TableNumber }
-import ./moves { Move }
+import ./moves { Move, are_allowed, arriving }
 import ./prices { Ringgit }
 
 // A table of ten needs a few dozen steps. This keeps a huge one from freezing the screen.
@@ -25,6 +27,9 @@ data Group { rows: List<Size>, size: Int, choices: List<Size> }
 // Returns a finding for each table that's half full or less, the largest saving first. Each one is
 // for the plan as it stands, so two of them may want the same seats.
 pub fn suggestions(plan: Banquet, max_steps: Int = usual_max_steps) -> List<Suggestion> {
+  // The search never comes up with moves that would be refused.
+  claim before moves.empty_table(given, from, proposed) { are_allowed(given, from, proposed) }
+
   open = open_tables(plan)
   total = bill.total_for(plan)
   var found = List<Suggestion>()
@@ -41,9 +46,23 @@ pub fn suggestions(plan: Banquet, max_steps: Int = usual_max_steps) -> List<Sugg
 }
 
 fn open_tables(plan: Banquet) -> List<OpenTable> {
+  claim are_open(plan, result)
+
   var by_number = Map<TableNumber, OpenTable>()
   for row, party in plan.households {
-    for number, count in party.places() {
+    invariant every number: TableNumber { is_tallied(plan, by_number.get(number), number, row) }
+
+    places = party.places()
+    for number, count in places {
+      invariant every each: TableNumber {
+        is_tallied(
+          plan,
+          by_number.get(each),
+          each,
+          if places.has(each) and not _rest.has(each) { row + 1 } else { row },
+        )
+      }
+
       if plan.is_pinned(number) { continue }
       unused = OpenTable { number, free: plan.table_at(number).seats, rows: [] }
       edit open = by_number.get_or_insert(number, unused)
@@ -52,6 +71,8 @@ fn open_tables(plan: Banquet) -> List<OpenTable> {
     }
   }
 
+  prove every number, open in by_number { open.number == number and is_open(plan, open) }
+  prove by_number.values().all_distinct(open => open.number)
   by_number.values().sorted_by(open => open.number)
 }
 
@@ -62,6 +83,9 @@ fn find_way(
   source: OpenTable,
   max_steps: Int,
 ) -> Finding {
+  proved require are_open(plan, open) and is_open(plan, source)
+  claim before moves.empty_table(given, from, proposed) { are_allowed(given, from, proposed) }
+
   var groups =
     together_groups(plan, source.rows).map(rows => group_of(plan, open, source.number, rows))
   if groups.any(group => must_part(plan, group.rows, group.rows)) { return :no_way }
@@ -69,19 +93,17 @@ fn find_way(
 
   // The hardest to place go first, so that a dead end is met early.
   groups.sort_by(group => (group.choices.size, -group.size))
+  prove every group in groups { is_group(plan, open, source.number, group) }
+  prove every row in source.rows {
+    any group in groups { group.rows.has(row) }
+  }
+
   var search = Search { free: open.map(each => each.free), steps_left: max_steps }
   if not search.place_rest(plan, groups) {
     return if search.steps_left < 0 { :gave_up } else { :no_way }
   }
 
-  var proposed = List<Move>()
-  for at, group in groups {
-    for row in group.rows {
-      proposed.push(Move { row, to: open[search.chosen[at]].number })
-    }
-  }
-
-  proposed.sort_by(move => move.row)
+  proposed = moves_for(plan, open, source.number, groups, search.chosen)
   after = moves.empty_table(plan, source.number, proposed) catch refusal {
     panic("the search proposed a move that isn't allowed: {refusal.message()}")
   }
@@ -89,12 +111,84 @@ fn find_way(
   :way(proposed, total - bill.total_for(after))
 }
 
+fn moves_for(
+  plan: Banquet,
+  open: [OpenTable],
+  from: TableNumber,
+  groups: [Group],
+  chosen: [Size],
+) -> List<Move> {
+  proved require are_open(plan, open) and chosen.size == groups.size
+  proved require every at, group in groups {
+    is_group(plan, open, from, group) and group.choices.has(chosen[at])
+  }
+
+  claim every group in groups {
+    every row in group.rows {
+      any move in result { move.row == row }
+    }
+  }
+
+  claim every move in result {
+    move.to != from and any target in open { target.number == move.to }
+  }
+
+  claim every choice, target in open {
+    arriving(plan, from, result, target.number) == placed(groups, chosen, choice)
+  }
+
+  var proposed = List<Move>()
+  for at, group in groups {
+    invariant every done in groups[..at] {
+      every row in done.rows {
+        any move in proposed { move.row == row }
+      }
+    }
+
+    invariant every move in proposed {
+      move.to != from and any target in open { target.number == move.to }
+    }
+
+    invariant every choice, target in open {
+      arriving(plan, from, proposed, target.number) == placed(groups, chosen[..at], choice)
+    }
+
+    to = open[chosen[at]].number
+    added = group.rows.map(row => Move { row, to })
+    prove every number: TableNumber {
+      arriving(plan, from, added, number) == if number == to { group.size } else { 0 }
+    } by {
+      arrive_together(plan, from, group.rows, added, to, number)
+    }
+
+    proposed.extend(added)
+  }
+
+  proposed.sorted_by(move => move.row)
+}
+
 // Splits a table's households into sets that are linked by wishes to keep together.
 fn together_groups(plan: Banquet, rows: [Size]) -> List<List<Size>> {
+  claim every row in rows {
+    any group in result { group.has(row) }
+  }
+
   var groups = List<List<Size>>()
-  for row in rows {
+  for at, row in rows {
+    invariant every done in rows[..at] {
+      any group in groups { group.has(done) }
+    }
+
+    spec before = groups
     var joined: List<Size> = [row], separate = List<List<Size>>()
-    for group in take groups {
+    for seen, group in take groups {
+      invariant joined.has(row)
+      invariant every done in before[..seen] {
+        every other in done {
+          joined.has(other) or any kept in separate { kept.has(other) }
+        }
+      }
+
       if group.any(other => plan.wish_between(row, other) == :together) {
         joined.extend(group)
       } else {
@@ -109,10 +203,23 @@ fn together_groups(plan: Banquet, rows: [Size]) -> List<List<Size>> {
 }
 
 fn group_of(plan: Banquet, open: [OpenTable], from: TableNumber, rows: [Size]) -> Group {
+  claim result.rows == rows and is_group(plan, open, from, result)
+
   guests =
     rows.flat_map(row => plan.households[row].guests.filter(guest => guest.seat == some(from)))
+  prove guests.size
+    == rows.sum(row => plan.households[row].guests.filter(guest => guest.seat == some(from)).size)
+  prove every row in rows {
+    plan.households.get(row) is some(party)
+      and party.seated_at(from)
+        == plan.households[row].guests.filter(guest => guest.seat == some(from)).size
+  }
+
+  prove guests.size == leaving(plan, from, rows)
   var ranked = List<(Rank, Size)>()
   for at, target in open {
+    invariant every item in ranked { item.1 < open.size and open[item.1].number != from }
+
     if target.number != from and can_join(plan, rows, guests, target) {
       ranked.push((rank(plan, rows, guests, target), at))
     }
@@ -156,8 +263,23 @@ fn rank(plan: Banquet, rows: [Size], guests: [Guest], target: OpenTable) -> Rank
 type Search { free: List<Int>, steps_left: Int, chosen: List<Size> = [] }
 
 fn Search.place_rest(edit self, plan: Banquet, groups: [Group]) -> Bool {
+  proved require are_choices(groups, @chosen)
+
+  claim if result {
+    @chosen.size == groups.size and are_choices(groups, @chosen)
+  } else {
+    @chosen == old @chosen and @free == old @free
+  }
+
+  claim @free.size == (old @free).size and every choice, free in old @free {
+    @free[choice] + placed(groups, @chosen, choice) == free + placed(groups, old @chosen, choice)
+      and (free < 0 or @free[choice] >= 0)
+  }
+
   group = groups.get(@chosen.size) else return true
   for choice in group.choices {
+    invariant @chosen == old @chosen and @free == old @free
+
     @steps_left -= 1
     if @steps_left < 0 { return false }
     if group.size > @free[choice] or @meets_rival(plan, groups, choice) { continue }
