@@ -87,7 +87,6 @@ pub fn Household.set_count(edit self, number: TableNumber, count: Size, menu: Di
   if count > available { fail TooFewGuests { available } }
 
   while @seated_at(number) < count {
-    invariant nobody_leaves(old @guests, @guests)
     invariant @guests == old @guests or (old self).seated_at(number) < @seated_at(number) <= count
 
     next = @guests.find_where(guest => guest.seat is none and guest.diet == menu)
@@ -100,8 +99,6 @@ pub fn Household.set_count(edit self, number: TableNumber, count: Size, menu: Di
     invariant if count >= (old self).seated_at(number) {
       nobody_leaves(old @guests, @guests) and @seated_at(number) == count
     }
-
-    invariant if count <= (old self).seated_at(number) { nobody_leaves(@guests, old @guests) }
 
     next = @guests.find_last_where(guest => guest.seat == some(number) and guest.diet != menu)
       else @guests.find_last_where(guest => guest.seat == some(number))

@@ -9,12 +9,7 @@ pub proof fn guests_add_up(plan: Banquet) {
   claim order_for(plan).waiting.guests
     == count_confirmed(plan.households, guest => guest.seat is none)
 
-  order = order_for(plan)
-  prove every number, line in order.tables {
-    line.diners.guests == count_confirmed(plan.households, guest => guest.seat == some(number))
-  }
-
-  sum_by_table(order, plan, line => line.diners.guests, _ => true)
+  sum_by_table(order_for(plan), plan, line => line.diners.guests, _ => true)
 }
 
 // The kitchen cooks one plate of the right diet for each confirmed guest who needs one.
@@ -91,22 +86,6 @@ proof fn plates_at(plan: Banquet, seat: TableNumber?, diet: Diet, is_needed: Boo
     plan.households,
     guest => guest.seat == seat and needs_plate(guest, diet, plan),
   ) == if is_needed { eaters(plan.households, seat, diet) } else { 0 }
-
-  prove every guest: Guest {
-    (guest.seat == seat and needs_plate(guest, diet, plan))
-      == (is_needed and guest.seat == seat and guest.diet == diet)
-  }
-
-  if is_needed {
-    prove every party in plan.households {
-      party.guests.count(guest => guest.seat == seat and needs_plate(guest, diet, plan))
-        == party.guests.count(guest => guest.seat == seat and guest.diet == diet)
-    }
-  } else {
-    prove every party in plan.households {
-      party.guests.count(guest => guest.seat == seat and needs_plate(guest, diet, plan)) == 0
-    }
-  }
 }
 
 // If each table's line counts the guests there who match, the lines add up to all who are seated.

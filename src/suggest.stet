@@ -93,7 +93,6 @@ fn find_way(
 
   // The hardest to place go first, so that a dead end is met early.
   groups.sort_by(group => (group.choices.size, -group.size))
-  prove every group in groups { is_group(plan, open, source.number, group) }
   prove every row in source.rows {
     any group in groups { group.rows.has(row) }
   }
@@ -111,6 +110,7 @@ fn find_way(
   :way(proposed, total - bill.total_for(after))
 }
 
+// Sends each group to the table that was chosen for it. Only the claims use `plan` and `from`.
 fn moves_for(
   plan: Banquet,
   open: [OpenTable],
@@ -139,29 +139,12 @@ fn moves_for(
 
   var proposed = List<Move>()
   for at, group in groups {
-    invariant every done in groups[..at] {
-      every row in done.rows {
-        any move in proposed { move.row == row }
-      }
-    }
-
-    invariant every move in proposed {
-      move.to != from and any target in open { target.number == move.to }
-    }
-
     invariant every choice, target in open {
       arriving(plan, from, proposed, target.number) == placed(groups, chosen[..at], choice)
     }
 
     to = open[chosen[at]].number
-    added = group.rows.map(row => Move { row, to })
-    prove every number: TableNumber {
-      arriving(plan, from, added, number) == if number == to { group.size } else { 0 }
-    } by {
-      arrive_together(plan, from, group.rows, added, to, number)
-    }
-
-    proposed.extend(added)
+    proposed.extend(group.rows.map(row => Move { row, to }))
   }
 
   proposed.sorted_by(move => move.row)
@@ -174,11 +157,7 @@ fn together_groups(plan: Banquet, rows: [Size]) -> List<List<Size>> {
   }
 
   var groups = List<List<Size>>()
-  for at, row in rows {
-    invariant every done in rows[..at] {
-      any group in groups { group.has(done) }
-    }
-
+  for row in rows {
     spec before = groups
     var joined: List<Size> = [row], separate = List<List<Size>>()
     for seen, group in take groups {
@@ -209,17 +188,9 @@ fn group_of(plan: Banquet, open: [OpenTable], from: TableNumber, rows: [Size]) -
     rows.flat_map(row => plan.households[row].guests.filter(guest => guest.seat == some(from)))
   prove guests.size
     == rows.sum(row => plan.households[row].guests.filter(guest => guest.seat == some(from)).size)
-  prove every row in rows {
-    plan.households.get(row) is some(party)
-      and party.seated_at(from)
-        == plan.households[row].guests.filter(guest => guest.seat == some(from)).size
-  }
 
-  prove guests.size == leaving(plan, from, rows)
   var ranked = List<(Rank, Size)>()
   for at, target in open {
-    invariant every item in ranked { item.1 < open.size and open[item.1].number != from }
-
     if target.number != from and can_join(plan, rows, guests, target) {
       ranked.push((rank(plan, rows, guests, target), at))
     }
@@ -278,8 +249,6 @@ fn Search.place_rest(edit self, plan: Banquet, groups: [Group]) -> Bool {
 
   group = groups.get(@chosen.size) else return true
   for choice in group.choices {
-    invariant @chosen == old @chosen and @free == old @free
-
     @steps_left -= 1
     if @steps_left < 0 { return false }
     if group.size > @free[choice] or @meets_rival(plan, groups, choice) { continue }

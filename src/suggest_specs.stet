@@ -50,22 +50,3 @@ spec fn placed(groups: [Group], chosen: [Size], choice: Int) -> Int {
   placed(groups, chosen[..at], choice)
     + if last == choice and groups.get(at) is some(group) { group.size } else { 0 }
 }
-
-proof fn arrive_together(
-  plan: Banquet,
-  from: TableNumber,
-  rows: [Size],
-  added: [Move],
-  to: TableNumber,
-  number: TableNumber,
-) {
-  require added.size == rows.size,
-    every at, move in added { move.row == rows[at] and move.to == to }
-
-  claim arriving(plan, from, added, number)
-    == if number == to { leaving(plan, from, rows) } else { 0 }
-
-  if rows.size > 0 {
-    arrive_together(plan, from, rows[..rows.size - 1], added[..rows.size - 1], to, number)
-  }
-}
