@@ -11,6 +11,15 @@ test "a table can be filled, but not overfilled" {
   plan.set_count(1, 2, 4)
 }
 
+test "a count takes first the guests whose diet matches that table's dishes" {
+  (menu, seated) =
+    each((Menu.standard, "-h -v 2"), (Menu.vegetarian, "-h 2v -"), (Menu.halal, "2h -v -"))
+  var plan = plan_of(["-h -v -"])
+  plan.put_table(2, Table { menu })
+  plan.set_count(0, 2, 1)
+  expect plan.households[0] == party("A", seated)
+}
+
 test "only an empty table can be removed, and then nobody can sit there" {
   var plan = plan_of(["2 -"])
   expect plan.remove_table(2) fails Refusal.table_in_use(2)

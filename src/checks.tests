@@ -12,6 +12,12 @@ test "a wish is judged once both households have a seat" {
   expect texts(plan) == ["Keep apart: A and B share table 2.", "Waiting: 1 of D."]
 }
 
+test "a household with no seat breaks no wish, whichever of the two it is" {
+  var plan = plan_of(["-", "2", "-"])
+  plan.set_wish(1, each(0, 2), each(Wish.all))
+  expect texts(plan) == ["Waiting: 1 of A.", "Waiting: 1 of C."]
+}
+
 test "split families, lone children and guests at the wrong dishes are listed" {
   var plan = plan_of(["2 2c 3c", "5v 5"])
   plan.put_table(5, Table { menu: :vegetarian })

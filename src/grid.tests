@@ -11,6 +11,13 @@ test "typing counts seats a household, and marks it as split" {
   expect user.shows("Seated 0 3 1 0") and user.shows("Free 10 7 9 10")
 }
 
+test "a guest with both diets is in both columns, and free seats are the table's own" {
+  var plan = plan_of(["2vh 2h 2h 2v -c"])
+  plan.put_table(2, Table { seats: 12 })
+  user = Driver(plan)
+  expect user.shows("B A 5 1 2 3 1 · 4 ·") and user.shows("Free 10 8 10")
+}
+
 test "Space seats the rest of a household, and Delete sends them back to wait" {
   var user = Driver(plan_of(["1 - - 2"]))
   user.press(" ")

@@ -37,3 +37,15 @@ test "a household that declines gives up its seats" {
   user.press("ex\t\t{right}{right}\r")
   expect user.shows("B Ax 3 declined") and user.state.plan.seated_at(2) == 0
 }
+
+test "renaming a household keeps its side, reply, seats, diets and wishes" {
+  (reply, guests) =
+    each((Reply.confirmed, "2v 3hc -"), (Reply.awaited, "-vh"), (Reply.declined, "-h"))
+  var plan = plan_of(["-", "2"])
+  plan.put_household(0, Household { ..party("A", guests), side: each(Side.all), reply })
+  plan.set_wish(0, 1, :apart)
+  var user = Driver(plan)
+  user.press("ex\r")
+  plan.put_household(0, Household { ..plan.households[0], name: "Ax" })
+  expect user.state.plan.value == plan
+}

@@ -1,3 +1,4 @@
+import ./banquet { Table }
 import ./driver { Driver }
 import ./samples { plan_of }
 
@@ -22,7 +23,7 @@ test "a few who don't fit at the special table get plates" {
 
 test "the estimate uses the size that most tables have" {
   var plan = plan_of([])
-  for number in 2..=7 { plan.put_table(number, banquet.Table { seats: 12 }) }
+  for number in 2..=7 { plan.put_table(number, Table { seats: 12 }) }
   expect commonest_seats(plan) == 12 and commonest_seats(Banquet.empty()) == 10
 }
 
@@ -36,4 +37,32 @@ test "the page gives each table's costs, and a key orders the advised menu" {
   expect user.shows("5 2 1 0 [2,046] 1,588 2,246") and not user.shows("2,246 vegetarian")
   user.press("h")
   expect user.shows("2 3 0 2 2,304 2,004 [2,088]") and not user.shows("halal saves")
+}
+
+test "ordering a menu keeps the table's pin, name and seats" {
+  menu = each(Menu.all)
+  var plan = plan_of(["1h 1v", "2v"])
+  elders = Table { name: "Elders", seats: 12, menu: :halal, is_pinned: true }
+  plan.put_table(1, elders)
+  var user = Driver(plan)
+  user.press("\t\t{menu.name.first_bytes(1)}")
+  plan.put_table(1, Table { ..elders, menu })
+  expect user.state.plan.value == plan
+}
+
+test "special dishes are advised only for guests who need them, however cheap they are" {
+  (guests, advised) = each(
+    ("2 2", Menu.standard),
+    ("2v 2", Menu.standard),
+    ("2v 2vh", Menu.vegetarian),
+    ("2vh 2vh", Menu.standard),
+    ("2h 2v 2", Menu.halal),
+  )
+  [line] = kitchen.order_for(plan_of([guests])).tables.values() else panic("one table is in use")
+  expect cheapest_menu(line.diners, Prices { vegetarian_table: 1, halal_table: 2 }) == advised
+}
+
+test "the estimate is the same whether the guests are seated or waiting" {
+  plan = plan_of(["2h 2h 2 2 2", "3h 3 3 3 3 3 3 3 3 3", "5 5 5 5 -h"])
+  expect estimate(plan, kitchen.order_for(plan), :halal) == halal_estimate(4, 16)
 }

@@ -69,6 +69,18 @@ fn cells(line: Str) -> List<Text> {
   line.split_text("  ").map(cell => Text(cell.trim())).filter(cell => not cell.is_empty())
 }
 
+fn door_notes(guests: [Guest]) -> Text {
+  children = guests.count(guest => guest.is_child)
+  var notes = List<Text>()
+  if children > 0 { notes.push(children.with_noun("child", "children")) }
+  for meal in meals {
+    count = guests.count(guest => guest.diet.name.replace("_", " ") == meal)
+    if count > 0 { notes.push("{count} {meal}") }
+  }
+
+  notes.join(", ")
+}
+
 pub fn expect_door_list_is_right(plan: Banquet) {
   sheet = door_list.text(plan)
   (seated, waiting) = seated_and_waiting(plan)
@@ -80,12 +92,12 @@ pub fn expect_door_list_is_right(plan: Banquet) {
   for party in confirmed {
     [row] = rows.filter(line => line.starts_with("[ ]  {party.name}  "))
       else panic("{party.name} isn't listed once")
-    [side, total_guests, places, ..] =
-      cells(row.trim_prefix("[ ]  {party.name}")) else panic("a cell is missing")
-    expect side == party.side.label and total_guests == "{party.guests.size}"
+    details = cells(row.trim_prefix("[ ]  {party.name}"))
+    expect details[0] == party.side.label and details[1] == "{party.guests.size}"
+    expect details[3..].join("") == door_notes(party.guests)
 
     var listed = List<Text>()
-    for part in places.split_text(", ") {
+    for part in details[2].split_text(", ") {
       (place, count) = part.cut(' ')
       size = if count is some(digits) {
         digits.trim_prefix("(").trim_suffix(")").to_int()
