@@ -45,6 +45,9 @@ pub type Guests = List<Guest> where it.size > 0, "can't be empty"
 pub data Household { name: Name, side: Side, reply: Reply = :confirmed, guests: Guests }
 
 pub fn Household.seated_at(self, number: TableNumber) -> Size {
+  // Many claims count by this function, so it has one of its own.
+  claim result == @guests.filter(guest => guest.seat is some(seat) and seat == number).size
+
   @guests.count(guest => guest.seat == some(number))
 }
 

@@ -85,6 +85,7 @@ fn find_way(
 ) -> Finding {
   proved require are_open(plan, open) and is_open(plan, source)
   claim before moves.empty_table(given, from, proposed) { are_allowed(given, from, proposed) }
+  claim moves.empty_table never failed
 
   var groups =
     together_groups(plan, source.rows).map(rows => group_of(plan, open, source.number, rows))
