@@ -34,22 +34,54 @@ every key and `q` quits. Tab goes through the pages:
 | Door list, Kitchen | The two printed lists |
 
 ## What's proved
+The proofs are about the plan and the numbers that are worked out from it, in calls that don't
+panic. They stop short of the keys, the screen and the text of the files.
+
+Seating
 - No table ever has more guests than seats. Whoever has a seat has confirmed, and their table exists.
+  No two households have the same name.
 - A confirmed household's counts at each table and its count of waiting guests add up to its size.
   Each confirmed household is chosen for the door list exactly once.
-- When a suggestion is carried out, those in a household who sat together still do, nobody leaves or
-  joins a pinned table, nobody loses a seat, and only guests at the emptied table move. That the
-  moves fit, avoid pinned tables and leave the table empty is checked on every call, before a
-  suggestion is shown and again when it's taken.
-- The kitchen order has shared dishes for each table with a guest, and for no other. It has exactly
-  one suitable individual meal for each confirmed guest whose diet those dishes don't suit, or who
-  has a dietary need and is waiting.
-- The tables to pay for are those in the order, or the venue's minimum if that's more.
+- A count is accepted exactly when the table has room, and that many of the household are there or
+  waiting. Guests then go one way between that table and the waiting list. Everyone else keeps their
+  seat, and nobody's diet changes. A count that's refused changes nothing. Which of the household go
+  first is only tested.
+- A household is accepted exactly when its name and its seats are free. Changing a household or a
+  table changes no other.
+- A change of reply keeps the guests and their diets. They keep their seats if the reply is
+  "confirmed", and otherwise give them up.
+- When a household is removed, those that remain have the same wishes about each other as before.
+
+The kitchen order and the bill
+- The order has each table that has a guest, with that table's shared dishes, and no other table. It
+  has exactly one suitable individual meal for each confirmed guest whose diet those dishes don't
+  suit, or who has a dietary need and is waiting.
+- Its counts of guests and children are right for each table and for the waiting list. So are its
+  totals of guests seated, of tables with each menu, and of individual meals of each diet.
+- The tables to pay for are those in the order, or the venue's minimum if that's more. The bill is
+  each of those tables and each individual meal at its price.
+
+Suggested moves
+- The search only proposes moves that fit, avoid pinned tables and empty the sparse table, and such
+  moves are never refused. That it finds them whenever they exist is only tested.
+- When they're carried out, those in a household who sat together still do, nobody leaves or joins a
+  pinned table, and nobody loses a seat. Only guests at the emptied table move, and they go to the
+  table that was proposed for them. Diets, wishes, tables and prices stay as they were.
+- In case a suggestion is out of date, its fit, its pins and the empty table are also checked on
+  every call, when it's taken.
+
+Saving
+- No file is saved until the folder has been locked and its plan loaded. Loading starts a new plan
+  only if the file is missing, and never because it can't be read or isn't a plan.
 
 ## What's only tested
-- The screen, the keys, undo, the checks, all amounts of money and the comparison of meals.
-- Turning the two lists into text. A test presses random keys, and then checks both against the guests.
-- Finding the moves, and keeping to wishes in them. That's compared with trying every arrangement, on
-  small plans.
-- Saving and loading, including a full disk, a power cut, a damaged file and two runs at once.
+- The screen, the keys, the forms, undo, the checks and the comparison of meals.
+- Turning the two lists and the top line into text. A model that goes through the guests one at a
+  time checks every line of the kitchen order, each household on the door list, and the top line. It
+  runs after random keys, and on random plans.
+- That every sparse table gets an answer, that a way is found if there is one, that it keeps to
+  wishes and vegetarian tables, and what it saves. That's compared with trying every arrangement, on
+  small plans with any tables pinned. Which table is preferred is tested by examples.
+- That a saved plan reads back the same, including after a full disk or a power cut in the middle of
+  a save, that a damaged file is refused, and that a second run is kept out.
 - Size. With 999 tables and 6,000 guests, it opens and finds moves in about a quarter of a second each.
