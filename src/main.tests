@@ -173,6 +173,19 @@ test "a power cut at any point in a save leaves the old plan or the new one"
   expect found == after or (found == before and not is_saved)
 }
 
+test "a halal meal that was saved is still on the kitchen order after a power cut"
+    with Fs, Disk, FileInfo, FileControl = FakeDisk.new() {
+  io.make_folders("wedding")
+  var state = State { app: App.new(plan_of(["2"])) }
+  save_changes("wedding", edit state)
+  state.app = App.new(plan_of(["2h"]))
+  save_changes("wedding", edit state)
+
+  Disk.restart(each(0..10))
+  expect io.read_text("wedding/kitchen-order.txt") == order_sheet.text(state.app.plan)
+  expect io.read_text("wedding/door-list.txt") == door_list.text(state.app.plan)
+}
+
 test "it says so if there's no terminal" with scenarios {
   scenarios.run(main, autostart: false, () => {
     ended = run_command("wedding")
