@@ -39,6 +39,9 @@ claim before io.save(_, _, _) { io.lock returned _ and load returned _ }
 claim before load(_) { io.lock returned _ }
 claim never uses files except [files.read, io.make_folders, io.lock, io.save]
 
+// The lists are printed without starting the program, so they too have to outlast a power cut.
+claim before io.save(_, _, durable) { durable }
+
 fn load(folder: Path) -> Banquet {
   // A file that's there but can't be read, or isn't a plan, is never taken for a new plan.
   claim if succeeds {
