@@ -73,6 +73,7 @@ Suggested moves
 Saving
 - No file is saved until the folder has been locked and its plan loaded. Loading starts a new plan
   only if the file is missing, and never because it can't be read or isn't a plan.
+- Every save of a file asks for it to be synced to the disk.
 
 ## What's only tested
 - The screen, the keys, the forms, undo, the checks and the comparison of meals.

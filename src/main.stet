@@ -64,10 +64,8 @@ fn save_changes(folder: Path, edit state: State) {
   if state.saved == some(plan) { return }
   state.saved = none  // A save that fails may still have changed the folder.
   io.save("{folder}/plan.json", plan_file.encode(plan))
-
-  // Every run writes these again as it starts, so they needn't outlast a power cut.
-  io.save("{folder}/door-list.txt", door_list.text(plan), durable: false)
-  io.save("{folder}/kitchen-order.txt", order_sheet.text(plan), durable: false)
+  io.save("{folder}/door-list.txt", door_list.text(plan))
+  io.save("{folder}/kitchen-order.txt", order_sheet.text(plan))
   state.saved = plan
 }
 
