@@ -152,6 +152,16 @@ test "a change that was half saved, and then undone, doesn't stay in the folder"
   })
 }
 
+test "the kitchen order gets a new halal meal even if the door list can't be saved" with scenarios {
+  scenarios.run(main, autostart: false, () => {
+    program = open()
+    scenarios.wait(1s)
+    scenarios.main_host().edit_disk(disk => disk.denied = ["wedding/door-list.txt"])
+    press(program, "aAziz\t\t\t\t1\r", "NOT SAVED")
+    expect (read_file("wedding/kitchen-order.txt") else "").contains("1 halal")
+  })
+}
+
 test "a power cut at any point in a save leaves the old plan or the new one"
     with Fs, Disk, FileInfo, FileControl = FakeDisk.new() {
   io.make_folders("wedding")
