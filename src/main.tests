@@ -162,6 +162,38 @@ test "the kitchen order gets a new halal meal even if the door list can't be sav
   })
 }
 
+test "whichever files can't be written, one is named, and the others follow the saved plan"
+    with Fs, Disk, FileInfo, FileControl = FakeDisk.new() {
+  io.make_folders("wedding")
+  var state = State { app: App.new(plan_of(["2"])) }
+  save_changes("wedding", edit state)
+
+  var denied = List<Text>()
+  for name in io.list_names("wedding") {
+    if each(false, true) { denied.push(name) }
+  }
+
+  Fs.denied = denied.map(name => "wedding/{name}")
+  state.app = App.new(plan_of(["2h", "3v"]))
+  var problem = ""
+  save_changes("wedding", edit state) catch e { problem = "{e}" }
+  expect if denied.is_empty() {
+    problem.is_empty()
+  } else {
+    denied.any(name => problem.contains(name))
+  }
+
+  Fs.denied = []
+  saved = load("wedding")
+  expect denied.has("plan.json") or saved == state.app.plan.value
+  for (name, text) in [
+    ("door-list.txt", door_list.text(saved)),
+    ("kitchen-order.txt", order_sheet.text(saved)),
+  ] {
+    expect denied.has(name) or io.read_text("wedding/{name}") == text
+  }
+}
+
 test "a power cut at any point in a save leaves the old plan or the new one"
     with Fs, Disk, FileInfo, FileControl = FakeDisk.new() {
   io.make_folders("wedding")
