@@ -64,9 +64,16 @@ fn save_changes(folder: Path, edit state: State) {
   if state.saved == some(plan) { return }
   state.saved = none  // A save that fails may still have changed the folder.
   io.save("{folder}/plan.json", plan_file.encode(plan))
-  io.save("{folder}/door-list.txt", door_list.text(plan))
-  io.save("{folder}/kitchen-order.txt", order_sheet.text(plan))
+  save_lists(folder, plan)
   state.saved = plan
+}
+
+// If one list can't be saved, the other is still brought up to date.
+fn save_lists(folder: Path, plan: Banquet) {
+  var door_problem: io.Error? = none
+  io.save("{folder}/door-list.txt", door_list.text(plan)) catch e { door_problem = e }
+  io.save("{folder}/kitchen-order.txt", order_sheet.text(plan))
+  if door_problem is some(problem) { fail problem }
 }
 
 // The user can carry on after a failure, and the save is tried again.
