@@ -66,3 +66,15 @@ test "the estimate is the same whether the guests are seated or waiting" {
   plan = plan_of(["2h 2h 2 2 2", "3h 3 3 3 3 3 3 3 3 3", "5 5 5 5 -h"])
   expect estimate(plan, kitchen.order_for(plan), :halal) == halal_estimate(4, 16)
 }
+
+test "halal vegetarians help to fill a halal table" {
+  var user = Driver(plan_of(["-h ".repeat(8), "-vh -vh", "- ".repeat(10)]))
+  user.press("\t\t")
+  expect user.shows("1 whole table +RM 200 cheaper")
+}
+
+test "the page doesn't say that there are no halal guests if they're all vegetarian too" {
+  var user = Driver(plan_of(["-vh -vh -"]))
+  user.press("\t\t")
+  expect not user.shows("No halal guests") and not user.shows("No vegetarian guests")
+}
