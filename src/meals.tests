@@ -1,5 +1,7 @@
 import ./banquet { Table }
 import ./driver { Driver }
+import ./household { Diet, Guest, Household, TableNumber }
+import ./model
 import ./samples { plan_of }
 
 fn halal_estimate(halal: Size, others: Size, min_tables: prices.TableCount = 0) -> Estimate? {
@@ -77,4 +79,59 @@ test "the page doesn't say that there are no halal guests if they're all vegetar
   var user = Driver(plan_of(["-vh -vh -"]))
   user.press("\t\t")
   expect not user.shows("No halal guests") and not user.shows("No vegetarian guests")
+}
+
+// The rest compares the estimate with the bills for real seatings.
+type TableSize = Int where 1 <= it <= 6
+
+// Fills tables of that menu with the `special` guests, and then standard ones with the `others`.
+fn seated(special: [Diet], others: [Diet], menu: Menu, seats: Seats, rates: Prices) -> Banquet {
+  var plan = Banquet.empty()
+  plan.prices = rates
+  for (diets, dishes) in [(special, menu), (others, Menu.standard)] {
+    for tableful in diets.chunks(seats) {
+      number = TableNumber(plan.tables.size + 1)
+      plan.put_table(number, Table { seats, menu: dishes })
+      guests = tableful.map(diet => Guest { diet, seat: number })
+      plan.add_household(Household { name: "{number}", side: :bride, guests })
+    }
+  }
+
+  plan
+}
+
+test "the estimate is what the best seating at special tables would really add to the bill" (
+  diets: [Diet; 12],
+  seats: TableSize,
+  is_halal: Bool,
+  seed: u64,
+) {
+  (menu, rates) =
+    (if is_halal { Menu.halal } else { Menu.vegetarian }, samples.random_plan(seed).prices)
+  theirs = diets.filter(diet => diet.name == menu.name)
+  both = diets.filter(diet => diet == :halal_vegetarian)
+  rest = diets.filter(diet => diet.name != menu.name and diet != :halal_vegetarian)
+  plain = seated([], diets, menu, seats, rates)
+  found = estimate(plain, kitchen.order_for(plain), menu) else {
+    expect theirs.is_empty()
+    return
+  }
+
+  var bills = List<Ringgit>()
+  for some_theirs in 1..=theirs.size {
+    for some_both in 0..=both.size {
+      special = theirs[..some_theirs] + both[..some_both]
+      others = theirs[some_theirs..] + both[some_both..] + rest
+
+      // No table is added just for halal vegetarians, who wouldn't eat its dishes.
+      if special.size.ceil_div(seats) <= theirs.size.ceil_div(seats) {
+        bills.push(model.total(seated(special, others, menu, seats, rates)))
+      }
+    }
+  }
+
+  without_the_diet = theirs.map(_ => Diet.ordinary) + both + rest
+  baseline = model.total(seated([], without_the_diet, menu, seats, rates))
+  expect baseline + found.with_plates == model.total(plain)
+  expect bills.min() == baseline + found.with_tables
 }
