@@ -48,7 +48,8 @@ Meals and money
 - Vegetarian dishes are advised only for a table where everyone is vegetarian. Halal dishes are
   advised if a guest needs them and they're the cheapest.
 - The overall comparison takes one diet at a time, and supposes that everyone is seated afresh at
-  tables of the commonest size, with the special tables kept for that diet.
+  tables of the commonest size, with the special tables kept for that diet. Halal vegetarians take
+  any spare seats at those, and have their individual meals either way.
 
 Suggested moves
 - A table is sparse if it has a guest and is half full or less.

@@ -23,7 +23,9 @@ pub fn cheapest_menu(diners: Diners, rates: Prices) -> Menu {
 }
 
 // What one diet adds to the cost of a banquet of standard tables, served in each of two ways. It
-// supposes that the confirmed guests are seated afresh, with no seat wasted.
+// supposes that the confirmed guests are seated afresh, with no seat wasted. Halal vegetarians need
+// their plates either way, so they aren't among its `guests`, but they take any spare seats at the
+// special tables.
 pub data Estimate {
   guests: Int,
   with_plates: Ringgit,
@@ -39,6 +41,7 @@ pub fn estimate(plan: Banquet, order: Order, menu: Menu) -> Estimate? {
   everyone = order.tables.values().map(line => line.diners) + [order.waiting]
   total = everyone.sum(diners => diners.guests)
   guests = everyone.sum(diners => diners.needs.of(menu.diet))
+  halal_vegetarians = everyone.sum(diners => diners.needs.halal_vegetarian)
   seats = commonest_seats(plan)
   rates = plan.prices
   baseline = banquet_cost(total, 0, menu, seats, rates)
@@ -46,7 +49,7 @@ pub fn estimate(plan: Banquet, order: Order, menu: Menu) -> Estimate? {
   var options = List<Estimate>()
   for tables in 1..=guests.ceil_div(seats) {
     leftover_plates = max(guests - tables * seats, 0)
-    others = total - guests + leftover_plates
+    others = total - min(guests + halal_vegetarians, tables * seats)
     options.push(Estimate {
       guests,
       with_plates: rates.of_plate(menu.diet) * guests,

@@ -79,6 +79,7 @@ test "the page doesn't say that there are no halal guests if they're all vegetar
   var user = Driver(plan_of(["-vh -vh -"]))
   user.press("\t\t")
   expect not user.shows("No halal guests") and not user.shows("No vegetarian guests")
+  expect user.shows("2 halal vegetarian, with individual meals at any table.")
 }
 
 // The rest compares the estimate with the bills for real seatings.

@@ -31,6 +31,11 @@ pub fn show(edit state: App) {
     show_estimate(menu, meals.estimate(plan, order, menu))
   }
 
+  both = order.plates_of(:halal_vegetarian)
+  if both > 0 {
+    ui.label("  {both} halal vegetarian, with individual meals at any table.")
+  }
+
   ui.label("")
   ui.label("As seated now: each menu's cost, with the individual meals that it needs", style: bold)
   var lines = order.tables.map((number, line) => (number, line))
@@ -55,7 +60,7 @@ pub fn show(edit state: App) {
 }
 
 fn show_estimate(menu: Menu, estimate: Estimate?) {
-  found = estimate else return ui.label("  No {menu.label} guests.")
+  found = estimate else return ui.label("  Nobody needs a {menu.label} table.")
   plates = found.guests.with_noun("individual meal", "individual meals")
   leftover = if found.leftover_plates > 0 {
     " and {found.leftover_plates.with_noun("meal", "meals")}"
