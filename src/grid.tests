@@ -18,6 +18,14 @@ test "a guest with both diets is in both columns, and free seats are the table's
   expect user.shows("B A 5 1 2 3 1 · 4 ·") and user.shows("Free 10 8 10")
 }
 
+test "typing a household's two halal guests at a halal table seats those two" {
+  var plan = plan_of(["-v -vh -h"])
+  plan.put_table(1, Table { menu: :halal })
+  var user = Driver(plan)
+  user.press("2\r")
+  expect user.state.plan.households[0] == party("A", "-v 1vh 1h")
+}
+
 test "Space seats the rest of a household, and Delete sends them back to wait" {
   var user = Driver(plan_of(["1 - - 2"]))
   user.press(" ")

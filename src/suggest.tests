@@ -1,4 +1,4 @@
-import ./banquet { Table, Wish }
+import ./banquet { Menu, Table, Wish }
 import ./driver { Driver, down }
 import ./household { Diet, Household }
 import ./model
@@ -36,6 +36,12 @@ test "a table with their own people is preferred, and then one with their own di
   expect destinations(plan) == [5]
   plan.set_wish(0, 1, :together)
   expect destinations(plan) == [3]
+}
+
+test "a halal vegetarian is sent to a halal or vegetarian table before a standard one" {
+  var plan = plan_of(["2vh", at(3, 9), at(5, 6)])
+  plan.put_table(5, Table { menu: each(Menu.halal, Menu.vegetarian) })
+  expect destinations(plan) == [5]
 }
 
 test "after that, their own side is preferred, and then the tightest fit" {
