@@ -1,3 +1,4 @@
+import ./household { Guest }
 import ./samples { party, plan_of }
 
 test "a table can be filled, but not overfilled" {
@@ -18,6 +19,34 @@ test "a count takes first the guests whose diet matches that table's dishes" {
   plan.put_table(2, Table { menu })
   plan.set_count(0, 2, 1)
   expect plan.households[0] == party("A", seated)
+}
+
+test "a count leaves at a table as many as it can of those whom its dishes are meant for" (
+  drawn: [(Diet, Bool); 5],
+  menu: Menu,
+) {
+  guests = drawn.map(((diet, is_seated)) => Guest { diet, seat: if is_seated { 2 } else { none } })
+  for count in 0..=guests.size {
+    var plan = Banquet.empty()
+    plan.put_table(2, Table { menu })
+    plan.add_household(Household { name: "A", side: :bride, guests })
+    is_raised = count > plan.seated_at(2)
+    plan.set_count(0, 2, count)
+
+    // First those who can share the dishes, and then all whom the grid counts under that diet.
+    for diets in [[menu.diet], Diet.all.filter(diet => diet.label.contains(menu.diet.label))] {
+      theirs = guests.filter(guest => diets.has(guest.diet))
+      others_here = guests.count(guest => guest.seat is not none and not diets.has(guest.diet))
+      most = if is_raised {
+        min(theirs.size, count - others_here)
+      } else {
+        min(theirs.count(guest => guest.seat is not none), count)
+      }
+
+      after = plan.households[0].guests
+      expect after.count(guest => guest.seat is not none and diets.has(guest.diet)) == most
+    }
+  }
 }
 
 test "only an empty table can be removed, and then nobody can sit there" {
