@@ -29,7 +29,8 @@ Seating
 - A count that would overfill a table is refused. A higher count takes only guests who are waiting,
   and never takes one from another table.
 - Guests whose diet matches a table's dishes are the first to be seated there and the last to leave.
-  Otherwise guests are seated in the order of their list.
+  At a halal or vegetarian table, halal vegetarians come next. Otherwise guests are seated in the
+  order of their list.
 - A household is split if it's at two or more tables. Having some guests waiting isn't a split.
 - Changing a reply from confirmed gives up the household's seats.
 - Two households can't have the same name, even in different case.
@@ -58,6 +59,7 @@ Suggested moves
   that are to be kept together move together.
 - A table with their own people is preferred, then their own dishes, then their own side, and then
   the tightest fit. The first arrangement that works is shown, even if it saves nothing or costs more.
+  For a halal vegetarian, both halal and vegetarian dishes count as their own.
 - The search gives up on a table after 50,000 steps, and says so.
 
 Files

@@ -38,6 +38,12 @@ pub table diet_of(is_vegetarian: Bool, is_halal: Bool) -> Diet {
   true  | true  => :halal_vegetarian
 }
 
+// A halal vegetarian counts as halal and as vegetarian when a table is chosen for them, though they
+// need a meal of their own at either.
+pub fn Diet.counts_as(self, other: Diet) -> Bool {
+  self == other or (self == :halal_vegetarian and other != :ordinary)
+}
+
 pub data Guest { diet: Diet = :ordinary, is_child: Bool = false, seat: TableNumber? = none }
 
 pub type Guests = List<Guest> where it.size > 0, "can't be empty"
@@ -74,7 +80,8 @@ pub fn Household.is_split(self) -> Bool { @places().size > 1 }
 pub data TooFewGuests { available: Size }
 
 // Seats guests who are waiting, or sends some back to wait, until `count` are at that table. Those
-// whose diet is the table's `menu` are the first to sit down and the last to leave.
+// whose diet is the table's `menu` are the first to sit down and the last to leave, and next are
+// those whose diet counts as that.
 pub fn Household.set_count(edit self, number: TableNumber, count: Size, menu: Diet) {
   claim fails
     == (count > (old @guests).count(guest => guest.seat is none) + (old self).seated_at(number))
@@ -93,6 +100,7 @@ pub fn Household.set_count(edit self, number: TableNumber, count: Size, menu: Di
     invariant @guests == old @guests or (old self).seated_at(number) < @seated_at(number) <= count
 
     next = @guests.find_where(guest => guest.seat is none and guest.diet == menu)
+      else @guests.find_where(guest => guest.seat is none and guest.diet.counts_as(menu))
       else @guests.find_where(guest => guest.seat is none)
       else panic("enough guests are waiting")
     @guests[next].seat = number
@@ -103,7 +111,10 @@ pub fn Household.set_count(edit self, number: TableNumber, count: Size, menu: Di
       nobody_leaves(old @guests, @guests) and @seated_at(number) == count
     }
 
-    next = @guests.find_last_where(guest => guest.seat == some(number) and guest.diet != menu)
+    next = @guests.find_last_where(
+      guest => guest.seat == some(number) and not guest.diet.counts_as(menu)
+    )
+      else @guests.find_last_where(guest => guest.seat == some(number) and guest.diet != menu)
       else @guests.find_last_where(guest => guest.seat == some(number))
       else panic("someone is at the table")
     @guests[next].seat = none

@@ -225,7 +225,7 @@ fn rank(plan: Banquet, rows: [Size], guests: [Guest], target: OpenTable) -> Rank
   has_their_side = target.rows.any(other => plan.households[other].side == side)
   (
     not has_their_people,
-    guests.count(guest => guest.diet != dishes),
+    guests.count(guest => not guest.diet.counts_as(dishes)),
     not has_their_side,
     target.free,
   )
