@@ -34,6 +34,16 @@ test "a file that breaks a rule is refused" {
   expect message.contains(reason)
 }
 
+test "a file with opposite wishes about one pair of households is refused" {
+  contents = `{"tables": [], "households": [`
+    + `{"name": "A", "side": "bride", "guests": [{}]}, {"name": "B", "side": "bride", "guests": [{}]}], `
+    + `"wishes": [{"first": "A", "second": "B", "wish": "apart"}, `
+    + `{"first": "B", "second": "A", "wish": "together"}]}`
+  expect decode(contents) fails Unreadable {
+    reason: "B and A are to be kept both together and apart.",
+  }
+}
+
 const demo: [u8] = embed "../demo/plan.json"
 
 test "the demo opens, with what it leaves out filled in" {
