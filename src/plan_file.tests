@@ -44,6 +44,29 @@ test "a file with opposite wishes about one pair of households is refused" {
   }
 }
 
+test "every wish in a file is kept, and it's refused only if that's impossible" (
+  drawn: [(u8, Wish); 3],
+) {
+  plan = plan_of(["-", "-", "-"])
+  pairs = [(0, 1), (1, 0), (0, 2), (2, 0), (1, 2), (2, 1)]
+  wanted = drawn.map(((choice, wish)) => (pairs[choice % pairs.size], wish))
+  wishes = wanted.map(((pair, wish)) => {
+    SavedWish { first: plan.households[pair.0].name, second: plan.households[pair.1].name, wish }
+  })
+
+  contents = json.encode(Saved { tables: plan.tables, households: plan.households, wishes })
+  loaded = decode(contents) catch _ {
+    expect wanted.any(((pair, wish)) => {
+      wish == :apart
+        and (wanted.has((pair, :together)) or wanted.has(((pair.1, pair.0), :together)))
+    })
+
+    return
+  }
+
+  for (pair, wish) in wanted { expect loaded.wish_between(pair.0, pair.1) == wish }
+}
+
 const demo: [u8] = embed "../demo/plan.json"
 
 test "the demo opens, with what it leaves out filled in" {
