@@ -52,6 +52,12 @@ fn rebuild(saved: Saved) -> Banquet {
       fail Unreadable { reason: "A wish names {each.first} twice." }
     }
 
+    if plan.wish_between(first, second) is some(earlier) and earlier != each.wish {
+      fail Unreadable {
+        reason: "{each.first} and {each.second} are to be kept both together and apart.",
+      }
+    }
+
     plan.set_wish(first, second, each.wish)
   }
 
