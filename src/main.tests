@@ -56,6 +56,20 @@ test "the last change is saved after Ctrl-C, which isn't a success" with scenari
   })
 }
 
+test "redrawing with Ctrl-L between the digits of a count doesn't change it" with scenarios {
+  scenarios.run(main, autostart: false, () => {
+    press(open(), "aTan\t10\r1\x0c0\r", "10 seated, 0 waiting")
+  })
+}
+
+test "Ctrl-C quits while a count that doesn't fit is being typed" with scenarios {
+  scenarios.run(main, autostart: false, () => {
+    program = open()
+    program.type_text("aTan\r9\x03")
+    expect program.wait_for_exit(1s) == 130
+  })
+}
+
 test "the last change is saved after a signal" with scenarios {
   scenarios.run(main, autostart: false, () => {
     program = open()
