@@ -19,6 +19,18 @@ test "leaving the grid enters the count that was being typed" {
   expect user.state.page != :seating and user.state.plan.seated_at(1) == 2
 }
 
+test "no key with Ctrl enters a half-typed count, or moves it to another cell" {
+  // Ctrl with H, I, J and M is how a terminal sends Backspace, Tab and Enter.
+  letters = "ABDEFGKLNOPQRSTUVWXYZ".bytes.map(letter => "{Char(letter - '@')}")
+  arrows = "ABCD".chars.map(arrow => "\x1b[1;5{arrow}")
+  plan = plan_of(["1 ".repeat(10), "-"])
+  var user = Driver(plan)
+  user.press("1{each(letters + arrows)}")
+  expect user.state.plan.value == plan
+  user.press("0\r")
+  expect user.state.plan.value == plan and user.state.notice.is_empty()
+}
+
 test "? shows every key on one screen" {
   var user = Driver(plan_of([]))
   user.press("?")
