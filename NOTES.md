@@ -28,6 +28,8 @@ Seating
 - A child takes a seat, and costs the same as an adult.
 - A count that would overfill a table is refused. A higher count takes only guests who are waiting,
   and never takes one from another table.
+- A count that's being typed is entered by any other command. Keys with Ctrl leave it as it is, so
+  Ctrl-C quits without it.
 - Guests whose diet matches a table's dishes are the first to be seated there and the last to leave.
   At a halal or vegetarian table, halal vegetarians come next. Otherwise guests are seated in the
   order of their list.

@@ -22,9 +22,11 @@ import ./table_form
 
 pub fn show(edit state: App) {
   ui.intercept_keys(event => {
-    :key(key, _) = event else return false
+    :key(key, mods) = event else return false
     state.notice.clear()
-    not state.typed.is_empty() and grid.edit_count(edit state, key)
+
+    // Keys with Ctrl redraw, suspend or interrupt, and have nothing to do with the count.
+    not state.typed.is_empty() and not mods.has_ctrl and grid.edit_count(edit state, key)
   })
 
   page_titles(state)
