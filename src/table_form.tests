@@ -12,6 +12,12 @@ test "a new table gets the next number, or a free one that's typed" {
   expect user.state.table_number() == 4
 }
 
+test "after a lucky table 999, a new table is still offered a free number" {
+  var user = Driver(plan_of([]))
+  user.press("{right}{right}{right}Xn999\rn\r")
+  expect user.state.plan.table_numbers() == [1, 2, 3, 5, 6, 7, 8, 9, 10, 11, 999]
+}
+
 test "a table's seats, menu, pin and name can be changed" {
   var user = Driver(plan_of(["2 2 2"]))
   user.press("{right}t2\r")
