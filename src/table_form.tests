@@ -18,6 +18,17 @@ test "after a lucky table 999, a new table is still offered a free number" {
   expect user.state.plan.table_numbers() == [1, 2, 3, 5, 6, 7, 8, 9, 10, 11, 999]
 }
 
+test "the number that's offered is accepted, whichever tables there are" {
+  var plan = Banquet.empty()
+  for number in [1, 2, 997, 998, 999] {
+    if each(false, true) { plan.put_table(number, Table {}) }
+  }
+
+  var user = Driver(plan)
+  user.press("n\r")
+  expect user.state.plan.tables.size == plan.tables.size + 1
+}
+
 test "a table's seats, menu, pin and name can be changed" {
   var user = Driver(plan_of(["2 2 2"]))
   user.press("{right}t2\r")
