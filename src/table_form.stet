@@ -17,10 +17,11 @@ pub data TableForm {
   pin: Size = 0,
 }
 
-// The next number is offered, and not the first that's free, since many banquets leave out 4.
+// The next number is offered, and not the first that's free, since many banquets leave out 4. If
+// there's a table 999, it's the next after the run of numbers below that.
 pub fn open_new(edit state: App) {
-  last = state.plan.table_numbers().last() else 0
-  number = TableNumber.of(last + 1) else last
+  following = state.plan.table_numbers().filter_map(used => TableNumber.of(used + 1))
+  number = following.last_where(next => not state.plan.tables.has(next)) else 1
   state.dialog = :table(TableForm { is_new: true, number })
 }
 
