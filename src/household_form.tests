@@ -32,6 +32,12 @@ test "a mistake keeps the form open, and says what's wrong" {
   expect not user.shows("New household") and user.state.plan.value == plan_of(["-"])
 }
 
+test "a name that's pasted with an invisible character isn't a second household" {
+  var user = Driver(plan_of(["-"]))
+  user.press("a\x1b[200~\u{2060}A\x1b[201~\r")
+  expect user.shows("already a household called A")
+}
+
 test "a household that declines gives up its seats" {
   var user = Driver(plan_of(["2 2 -"]))
   user.press("ex\t\t{right}{right}\r")
