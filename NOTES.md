@@ -35,7 +35,8 @@ Seating
   order of their list.
 - A household is split if it's at two or more tables. Having some guests waiting isn't a split.
 - Changing a reply from confirmed gives up the household's seats.
-- Two households can't have the same name, even in different case.
+- Two households can't have the same name, even in different case. Invisible characters are dropped
+  from a name as it's entered, apart from joiners and variation selectors.
 - A new household has 1 to 999 guests. Its children are the last in its list, and its special diets
   go to the first. A guest gets both diets only if the two counts add up to more than the household.
 - Two households are together if they share a table, and apart if they share none. Typing may break

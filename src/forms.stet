@@ -47,13 +47,24 @@ fn labeled(label: Str, field: fn()) {
 }
 
 // Runs of spaces become one, since two spaces separate the columns of the printed lists.
+// Pasted text may hold invisible characters, which would let one name pass for two.
 pub fn read_name(typed: Str) -> Name {
-  name = unicode.words(typed).join(" ")
-  if not is_name(name) {
+  visible = unicode.split_where(typed, is_stray).join("")
+  name = unicode.words(visible).join(" ")
+  if not is_name(name)
+      or name.chars.all(char => char == ' ' or unicode.is_default_ignorable(char)) {
     fail BadField { message: "Type a name, in printable characters." }
   }
 
   name
+}
+
+// Joiners and variation selectors are invisible too, but they change how their neighbors are drawn.
+fn is_stray(char: Char) -> Bool {
+  is_joiner = char is '\u{200c}' | '\u{200d}'
+  unicode.is_default_ignorable(char)
+    and not is_joiner
+    and unicode.category(char) != :nonspacing_mark
 }
 
 // A blank field stands for `usual`, which it shows as its placeholder.
