@@ -28,6 +28,7 @@ data Group { rows: List<Size>, size: Int, choices: List<Size> }
 // for the plan as it stands, so two of them may want the same seats.
 pub fn suggestions(plan: Banquet, max_steps: Int = usual_max_steps) -> List<Suggestion> {
   // The search never comes up with moves that would be refused.
+  claim every each in result { is_allowed_finding(plan, each.from, each.finding) }
   claim before moves.empty_table(given, from, proposed) { are_allowed(given, from, proposed) }
 
   open = open_tables(plan)
@@ -85,6 +86,7 @@ fn find_way(
 ) -> Finding {
   proved require are_open(plan, open) and is_open(plan, source)
   claim before moves.empty_table(given, from, proposed) { are_allowed(given, from, proposed) }
+  claim is_allowed_finding(plan, source.number, result)
   claim moves.empty_table never failed
 
   var groups =
@@ -104,6 +106,7 @@ fn find_way(
   }
 
   proposed = moves_for(plan, open, source.number, groups, search.chosen)
+  prove are_allowed(plan, source.number, proposed)
   after = moves.empty_table(plan, source.number, proposed) catch refusal {
     panic("the search proposed a move that isn't allowed: {refusal.message()}")
   }

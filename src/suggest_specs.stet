@@ -1,6 +1,10 @@
 // The terms for proving that the search's moves are allowed. None of this runs.
 part of suggest
 
+spec fn is_allowed_finding(plan: Banquet, from: TableNumber, finding: Finding) -> Bool {
+  if finding is :way(proposed, _) { are_allowed(plan, from, proposed) } else { true }
+}
+
 spec fn are_open(plan: Banquet, open: [OpenTable]) -> Bool {
   open.all_distinct(each => each.number) and every each in open { is_open(plan, each) }
 }
