@@ -9,6 +9,14 @@
   together stay together.
 - Are the "people to keep together or apart" households or single guests? I assumed households. One
   person can be entered as a household of one.
+- Should a suggestion leave room for a household's waiting guests? I assumed not. If two are seated
+  and two are waiting, it may send the first two to a table's last seats, so that the others can't
+  join them. It could instead prefer or require a table with room for all four.
+- Will the two families edit one plan at the same time, as through a synced folder? I assumed not.
+  plan.json is read only at the start, so a change made to it from outside is overwritten by the next
+  change here. The program could instead notice that, and ask which to keep.
+- Should the tables to pay for include those that waiting guests will need? I assumed not, so the
+  figure can be too low until everyone is seated.
 
 ## What must always hold
 1. Every confirmed guest is either seated once or listed as waiting.
@@ -67,6 +75,8 @@ Suggested moves
 
 Files
 - Only one run can have a folder open. Undo goes back to the start of that run.
-- The two lists are rewritten at each start and each change, so edits to them are lost.
+- The two lists are rewritten at each start and each change, so edits to them are lost. After a
+  crash in the middle of a save, they may be behind the plan until the next start.
+- A plan.json that keeps two households both together and apart is refused.
 - A save that fails is shown and tried again. If it still fails at the end, the plan is printed and
   the exit code is 1.

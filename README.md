@@ -76,7 +76,8 @@ Saving
 - Every save of a file asks for it to be synced to the disk.
 
 ## What's only tested
-- The screen, the keys, the forms, undo, the checks and the comparison of meals.
+- The screen, the keys, the forms, undo, the checks and the comparison of meals. The overall
+  comparison is checked against the bills for real seatings, with random diets and prices.
 - Turning the two lists and the top line into text. A model that goes through the guests one at a
   time checks every line of the kitchen order, each household on the door list, and the top line. It
   runs after random keys, and on random plans.
@@ -85,4 +86,6 @@ Saving
   small plans with any tables pinned. Which table is preferred is tested by examples.
 - That a saved plan reads back the same, including after a full disk or a power cut in the middle of
   a save, that a damaged file is refused, and that a second run is kept out.
+- That the saved lists outlast a power cut, and that one is saved even if the other can't be.
 - Size. With 999 tables and 6,000 guests, it opens and finds moves in about a quarter of a second each.
+  The time to open grows with the square of the guests, to about 2 seconds for 18,000.
