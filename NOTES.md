@@ -1,22 +1,9 @@
 # Notes
 
 ## Open questions about the spec
-- Does "every stated dietary need" include guests who haven't confirmed? I assumed not. The kitchen
-  order covers every confirmed guest, seated or waiting, and says how many haven't replied.
-- Is a vegetarian dish halal? I assumed not, since it may be cooked with wine or beside pork. A guest
-  who needs both gets an individual halal vegetarian meal.
-- May a suggestion move a household that's already split? I assumed so, as long as those who sit
-  together stay together.
-- Are the "people to keep together or apart" households or single guests? I assumed households. One
-  person can be entered as a household of one.
-- Should a suggestion leave room for a household's waiting guests? I assumed not. If two are seated
-  and two are waiting, it may send the first two to a table's last seats, so that the others can't
-  join them. It could instead prefer or require a table with room for all four.
-- Will the two families edit one plan at the same time, as through a synced folder? I assumed not.
-  plan.json is read only at the start, so a change made to it from outside is overwritten by the next
-  change here. The program could instead notice that, and ask which to keep.
-- Should the tables to pay for include those that waiting guests will need? I assumed not, so the
-  figure can be too low until everyone is seated.
+- Should quitting look for a change from outside when nothing here is waiting to be saved? I assumed
+  so, since the other family may have saved over our changes, and the open plan is then the only
+  copy. So someone who only looked at the plan may also get a set-aside folder, and exit code 1.
 
 ## What must always hold
 1. Every confirmed guest is either seated once or listed as waiting.
@@ -26,6 +13,10 @@
 5. The kitchen order includes a suitable meal for every stated dietary need.
 6. We pay for each table that has a guest, and for no empty one beyond the venue's minimum.
 7. Our plan is still there when we come back, and a file that can't be read is never overwritten.
+8. A plan that someone else saved in our folder is never overwritten unseen, and ours is never
+   dropped to make way for it.
+9. A suggested move never takes the seats that a household at that table needs for its waiting
+   guests.
 
 ## Other rules
 Seating
@@ -43,20 +34,27 @@ Seating
   order of their list.
 - A household is split if it's at two or more tables. Having some guests waiting isn't a split.
 - Changing a reply from confirmed gives up the household's seats.
-- Two households can't have the same name, even in different case. Invisible characters are dropped
-  from a name as it's entered, apart from joiners and variation selectors.
+- Two households can't have the same name, even in different case. A new or changed name is also
+  refused if it differs from another only by case and full-width forms of ASCII characters. A saved
+  plan with such a pair opens, and either can be edited while it keeps its name.
+- Names show as typed, but invisible characters are dropped from one as it's entered, apart from
+  joiners and variation selectors.
 - A new household has 1 to 999 guests. Its children are the last in its list, and its special diets
   go to the first. A guest gets both diets only if the two counts add up to more than the household.
-- Two households are together if they share a table, and apart if they share none. Typing may break
-  a wish, which is then listed under Checks.
+- Wishes are between households, so one person has to be a household of one to have their own. Two
+  households are together if they share a table, and apart if they share none. Typing may break a
+  wish, which is then listed under Checks.
 
 Meals and money
+- Guests who haven't confirmed get no meals. The kitchen order says how many haven't replied.
+- Vegetarian isn't halal. A guest who needs both gets an individual halal vegetarian meal.
 - A table's dishes are standard, vegetarian or halal, and change only when the user says so.
 - An individual meal is charged on top of its table. A halal vegetarian one has the halal price.
 - Prices are from RM 0 to RM 1,000,000, include tax and service, and don't depend on a table's seats.
 - Empty tables that make up the venue's minimum are charged at the standard price.
-- Waiting guests add their special meals to the bill, but no tables. The order says that they're
-  still to be seated.
+- Waiting guests add their special meals to the bill, but the tables to pay for leave out those that
+  they will need. The order says that they're still to be seated.
+- At 80 columns, every amount below RM 1,000,000 is shown whole.
 - Vegetarian dishes are advised only for a table where everyone is vegetarian. Halal dishes are
   advised if a guest needs them and they're the cheapest.
 - The overall comparison takes one diet at a time, and supposes that everyone is seated afresh at
@@ -65,6 +63,13 @@ Meals and money
 
 Suggested moves
 - A table is sparse if it has a guest and is half full or less.
+- A split household may move, if those who sit together stay together.
+- After the moves, each table that received anyone has a free seat for every waiting guest of every
+  household that then sits there. A split household's waiting guests count once at each such table,
+  and a household with nobody seated holds no seats. If no arrangement leaves that room, the table
+  is kept.
+- Waiting guests stay waiting, their diets play no part, and typing may still use their seats. While
+  any household is partly seated, the page says that room is being left.
 - Guests go only to tables already in use, never to one with a household that they're to be kept
   apart from, and to a vegetarian table only if they're vegetarian. Households at the sparse table
   that are to be kept together move together.
@@ -72,11 +77,22 @@ Suggested moves
   the tightest fit. The first arrangement that works is shown, even if it saves nothing or costs more.
   For a halal vegetarian, both halal and vegetarian dishes count as their own.
 - The search gives up on a table after 50,000 steps, and says so.
+- Every move of a suggestion can be read before it's made, however many there are.
 
 Files
-- Only one run can have a folder open. Undo goes back to the start of that run.
+- Only one run on a computer can have a folder open. Undo goes back to the start of that run, or to
+  when it last took a plan from outside.
+- Before each save, and on quitting, plan.json is compared with the plan that this run last read or
+  wrote. Our own half-finished save isn't a change, and a missing file is written afresh.
+- If it holds a different plan, theirs wins and nothing is merged. Ours is first saved in a new
+  subfolder, set-aside-N, with the lowest free N from 1. Then theirs is shown, both lists are
+  rewritten from it, and any form, half-typed count, undo and redo are dropped. A notice says so
+  until the next key. On quitting it's printed instead, and the exit code is 1.
+- If plan.json can't be read or isn't a plan, or ours can't be set aside, it and both lists are left
+  alone. That's a failed save.
 - The two lists are rewritten at each start and each change, so edits to them are lost. After a
   crash in the middle of a save, they may be behind the plan until the next start.
 - A plan.json that keeps two households both together and apart is refused.
 - A save that fails is shown and tried again. If it still fails at the end, the plan is printed and
   the exit code is 1.
+- Loading may take time that grows with the square of the guests. That's fast enough.
