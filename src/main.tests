@@ -4,7 +4,7 @@ import system { FakeDisk, FakeEnv, FakeLog, FakeStdin, FakeStdout }
 import unix { FakeTerminal }
 import extra/tui
 import server/scenarios { HostProcess, becomes_true, read_file, run_command, start_command }
-import ./samples { plan_of }
+import ./samples { party, plan_of }
 
 fn screen(program: HostProcess) -> Text {
   var pane = tui.Pane.new(80, 24, 0)
@@ -240,6 +240,91 @@ test "a halal meal that was saved is still on the kitchen order after a power cu
   Disk.restart(each(0..10))
   expect io.read_text("wedding/kitchen-order.txt") == order_sheet.text(state.app.plan)
   expect io.read_text("wedding/door-list.txt") == door_list.text(state.app.plan)
+}
+
+// The other family saves in the same folder.
+fn plan_with(households: [(Str, Str)]) -> Banquet {
+  var plan = Banquet.new()
+  for (name, guests) in households { plan.add_household(party(name, guests)) }
+  plan
+}
+
+fn just_tan() -> Text { plan_file.encode(plan_with([("Tan", "2 2")])) }
+
+fn tan_and_aziz() -> Text {
+  plan_file.encode(plan_with([("Tan", "2 2"), ("Aziz", "3h 3h 3h 3h")]))
+}
+
+fn tan_and_lim() -> Text {
+  plan_file.encode(plan_with([("Tan", "2 2"), ("Lim", "- -")]))
+}
+
+// Opens a plan with Tan, and then puts something else in its file.
+fn open_and_replace(contents: Str) -> HostProcess {
+  scenarios.write_file("wedding/plan.json", just_tan())
+  program = open()
+  scenarios.wait(1s)
+  scenarios.write_file("wedding/plan.json", contents)
+  program
+}
+
+test "a household from outside is kept, and our plan is set aside, at each clash" with scenarios {
+  scenarios.run(main, autostart: false, () => {
+    program = open_and_replace(tan_and_aziz())
+    press(program, "aLim\t2\r", "The plan was changed elsewhere. Ours is now in set-aside-1.")
+    shown = screen(program)
+    expect shown.contains("6 seated, 0 waiting · 0 split · pay for 2 tables · RM 4,608")
+    expect shown.contains("B Tan") and shown.contains("B Aziz") and not shown.contains("Lim")
+    expect read_file("wedding/plan.json") == tan_and_aziz()
+    expect (read_file("wedding/kitchen-order.txt") else "").contains("4 halal")
+    expect (read_file("wedding/door-list.txt") else "").contains("Aziz")
+    press(program, "u", "There's nothing to undo.")
+    expect not screen(program).contains("set-aside")
+
+    scenarios.write_file("wedding/plan.json", just_tan())
+    press(program, "aOng\r", "set-aside-2")
+    expect read_file("wedding/set-aside-1/plan.json") == tan_and_lim()
+    program.type_text("q")
+    expect program.wait_for_exit(1s) == 0 and read_file("wedding/plan.json") == just_tan()
+
+    press(start_command("wedding/set-aside-1", has_terminal: true), "", "B Lim")
+    press(start_command("wedding/set-aside-2", has_terminal: true), "", "B Ong")
+  })
+}
+
+test "half an edit is left alone, and our plan is printed at the end" with scenarios {
+  scenarios.run(main, autostart: false, () => {
+    program = open_and_replace("half an edit")
+    lists = (read_file("wedding/door-list.txt"), read_file("wedding/kitchen-order.txt"))
+    press(program, "aLim\t2\r", "NOT SAVED")
+    program.type_text("q")
+    expect program.wait_for_exit(1s) == 1 and read_file("wedding/plan.json") == "half an edit"
+    expect program.terminal_output().replace("\r", "").contains(tan_and_lim())
+    expect (read_file("wedding/door-list.txt"), read_file("wedding/kitchen-order.txt")) == lists
+  })
+}
+
+test "once half an edit is taken back, our plan is saved and nothing is set aside" with scenarios {
+  scenarios.run(main, autostart: false, () => {
+    program = open_and_replace("half an edit")
+    press(program, "aLim\t2\r", "NOT SAVED")
+    scenarios.write_file("wedding/plan.json", just_tan())
+    program.type_text("q")
+    expect program.wait_for_exit(1s) == 0 and saved_names() == ["Tan", "Lim"]
+    expect read_file("wedding/set-aside-1/plan.json") is none
+  })
+}
+
+test "a change from outside that's found on quitting is reported" with scenarios {
+  scenarios.run(main, autostart: false, () => {
+    program = open_and_replace(tan_and_aziz())
+    program.type_text("aLim\t2\r" + each("q", "\x03"))
+    expect program.wait_for_exit(1s) == 1
+    expect program.terminal_output().contains("changed elsewhere. Ours is now in set-aside-1.")
+    expect read_file("wedding/plan.json") == tan_and_aziz()
+    expect read_file("wedding/set-aside-1/plan.json") == tan_and_lim()
+    expect (read_file("wedding/kitchen-order.txt") else "").contains("4 halal")
+  })
 }
 
 test "it says so if there's no terminal" with scenarios {
