@@ -327,6 +327,74 @@ test "a change from outside that's found on quitting is reported" with scenarios
   })
 }
 
+// A save's `fault` is the number of calls to the disk that pass before one fails.
+type CallCount = Int where 0 <= it <= 80
+type Step = we_add | they_add | they_damage | they_delete | save | failing_save(fault: CallCount)
+
+// The plans in the subfolders, by the name of each. One that has no plan would open as a new one.
+fn plans_set_aside() -> Map<Text, Banquet> {
+  names = io.list_names("wedding").filter(name => name.starts_with("set-aside-"))
+  Map.of(names, name => (name, plan_file.decode(io.read("wedding/{name}/plan.json"))))
+}
+
+fn lists() -> (Text, Text) {
+  (io.read_text("wedding/door-list.txt"), io.read_text("wedding/kitchen-order.txt"))
+}
+
+test "however both families' saves and a failing disk take turns, neither plan is lost" (
+  steps: [Step; 12],
+) with Fs, Disk, FileInfo, FileControl = FakeDisk.new() {
+  io.make_folders("wedding")
+  var state = State { app: App.new(Banquet.new()) }
+  save_changes("wedding", edit state)
+
+  // `unseen` is what they've put in plan.json, until it's on our screen.
+  var unseen: Text? = none, is_changed = false
+  for at, step in steps {
+    match step {
+      :we_add => is_changed =
+        state.app.change((edit plan) => { plan.add_household(party("Ours {at}", "-v")) })
+      :they_add => unseen = plan_file.encode(plan_with([("Theirs {at}", "2h")]))
+      :they_damage => unseen = "half an edit"
+      :they_delete => unseen = none
+      :save | :failing_save(_) => {}
+    }
+
+    if step is :they_add | :they_damage { io.save("wedding/plan.json", unseen else "") }
+    if step is :they_delete { io.remove("wedding/plan.json") }
+    if step is not :save | :failing_save(_) { continue }
+
+    (ours, earlier, old_lists) = (copy state.app.plan.value, plans_set_aside(), lists())
+    if step is :failing_save(fault) { Fs.failing_calls = [fault] }
+    var is_saved = true
+    save_changes("wedding", edit state) catch _ { is_saved = false }
+    Fs.failing_calls = []
+
+    (shown, aside) = (copy state.app.plan.value, plans_set_aside())
+    expect earlier.all((name, plan) => aside.get(name) == some(plan))
+    expect is_saved or step != :save or unseen == "half an edit"
+    if unseen is some(theirs) {
+      expect io.read_text("wedding/plan.json") == theirs
+      if shown == ours {
+        expect lists() == old_lists and not (is_saved and is_changed)
+        continue
+      }
+
+      expect shown == plan_file.decode(theirs)
+      expect aside.get("set-aside-{earlier.size + 1}") == some(ours)
+      unseen = none
+    } else {
+      expect shown == ours and aside == earlier
+    }
+
+    if is_saved {
+      expect lists() == (door_list.text(shown), order_sheet.text(shown))
+      expect not is_changed or plan_file.decode(io.read("wedding/plan.json")) == shown
+      is_changed = false
+    }
+  }
+}
+
 test "it says so if there's no terminal" with scenarios {
   scenarios.run(main, autostart: false, () => {
     ended = run_command("wedding")
