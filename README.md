@@ -33,6 +33,24 @@ every key and `q` quits. Tab goes through the pages:
 | Moves | Moves that would empty a sparse table, and what they save. Enter makes them |
 | Door list, Kitchen | The two printed lists |
 
+## Sharing a folder
+Both families can work in one synced folder. Before each save, and on quitting, the program looks at
+plan.json. If someone else has saved a different plan there, theirs wins and nothing is merged. Yours
+is first saved in a new subfolder, set-aside-1 or the lowest number that's free, which opens like any
+plan:
+
+    tmp/main our-wedding/set-aside-1
+
+Then theirs is shown, and both lists are rewritten from it. Any open form or half-typed count is
+dropped, and there's nothing to undo. A notice says where yours went, until the next key. On quitting
+it's printed instead, and the exit code is 1.
+
+If plan.json can't be read or isn't a plan, or yours can't be set aside, it and the lists are left
+alone. The screen says NOT SAVED, and the save is tried again. If it still fails when you quit, your
+plan is printed. A missing plan.json is written afresh.
+
+There's a limit: a change that arrives during a save itself can be missed, and is then overwritten.
+
 ## What's proved
 The proofs are about the plan and the numbers that are worked out from it, in calls that don't
 panic. They stop short of the keys, the screen and the text of the files.
@@ -73,7 +91,11 @@ Suggested moves
 Saving
 - No file is saved until the folder has been locked and its plan loaded. Loading starts a new plan
   only if the file is missing, and never because it can't be read or isn't a plan.
-- Every save of a file asks for it to be synced to the disk.
+- Every save of plan.json or a list asks for it to be synced to the disk, and begins by loading
+  plan.json again. Nothing is written if that fails.
+- If that finds a plan that the run doesn't know, it becomes the open plan. The one that was open is
+  only replaced once it has been saved in a new file. Keeping track of which plans the run knows, and
+  the new file's name, are only tested.
 
 ## What's only tested
 - The screen, the keys, the forms, undo, the checks and the comparison of meals. The overall
@@ -86,6 +108,7 @@ Saving
   small plans with any tables pinned. Which table is preferred is tested by examples.
 - That a saved plan reads back the same, including after a full disk or a power cut in the middle of
   a save, that a damaged file is refused, and that a second run is kept out.
+- That neither family's plan is lost, with saves, damage and disk failures in any order.
 - That the saved lists outlast a power cut, and that one is saved even if the other can't be.
 - Size. With 999 tables and 6,000 guests, it opens and finds moves in about a quarter of a second each.
   The time to open grows with the square of the guests, to about 2 seconds for 18,000.

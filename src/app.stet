@@ -123,6 +123,16 @@ pub fn App.redo(edit self) {
   @show_plan(later)
 }
 
+// Shows a plan that someone else saved. Whatever was under way belongs to ours, so it's dropped.
+pub fn App.take_theirs(edit self, take theirs: Frozen<Banquet>, set_aside_in: Str) {
+  @past.clear()
+  @future.clear()
+  @dialog = :closed
+  @typed.clear()
+  @show_plan(theirs)
+  @notice = "The plan was changed elsewhere. Ours is now in {set_aside_in}."
+}
+
 fn App.show_plan(edit self, take plan: Frozen<Banquet>) {
   @plan = plan
   @move_cursor(0, 0)  // Its row or column may be gone.

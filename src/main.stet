@@ -30,42 +30,165 @@ fn keyboard_only() -> ui.Options { ui.Options { uses_mouse: false, uses_alt: fal
 
 type Failure { message: LogLine }
 
-// `saved` is the plan that this run last wrote to the folder.
-type State { app: App, saved: Frozen<Banquet>? = none }
+Failure is Shown {
+  fn text(self) -> LogLine { @message }
+}
+
+// What plan.json held at some time. Comparing its bytes is far quicker than decoding them again.
+type Version { plan: Frozen<Banquet>, contents: Frozen<List<u8>> }
+
+type State {
+  app: App,
+  // What this run last read from plan.json or wrote to it. After a save that failed, there are two,
+  // since the file may hold either.
+  known: List<Version> = [],
+  // The plan that needn't be written to plan.json again, and the same for the two lists.
+  saved: Frozen<Banquet>? = none,
+  listed: Frozen<Banquet>? = none,
+  // The subfolder that this run last tried to set its plan aside in.
+  last_aside: Text? = none,
+}
 
 // Nothing is saved until this run has locked the folder, and then loaded its plan. That the lock is
 // held to the end is only tested.
-claim before io.save(_, _, _) { io.lock returned _ and load returned _ }
-claim before load(_) { io.lock returned _ }
-claim never uses files except [files.read, io.make_folders, io.lock, io.save]
+claim before io.save(_, _, _) { io.lock returned _ }
+claim before io.save_new(_, _, _) { io.lock returned _ }
+claim before load(_, _) { io.lock returned _ }
+claim never uses files except [files.read, io.make_folders, io.lock, io.save, set_aside]
+claim never uses io.save except [update_files]
+claim never uses set_aside except [catch_up]
 
 // The lists are printed without starting the program, so they too have to outlast a power cut.
 claim before io.save(_, _, durable) { durable }
 
-fn load(folder: Path) -> Banquet {
+// Returns none if there's no file.
+fn load(folder: Path, known: [Version] = []) -> Version? {
   // A file that's there but can't be read, or isn't a plan, is never taken for a new plan.
   claim if succeeds {
-    (last plan_file.decode returned plan and identical(result, plan))
-      or io.read failed io.Error { reason: :missing, .. }
+    if result is some(found) {
+      (last plan_file.decode returned plan and identical(found.plan.value, plan))
+        or (last io.read returned contents
+          and found.contents.value == contents
+          and known.has(found))
+    } else {
+      io.read failed io.Error { reason: :missing, .. }
+    }
   }
 
   contents = io.read("{folder}/plan.json") catch e {
-    if e.reason is :missing { return Banquet.new() }
+    if e.reason is :missing { return none }
     fail Failure { message: "can't read the plan: {e}" }
   }
 
-  plan_file.decode(contents) catch e {
+  if known.first_where(version => version.contents.value == contents) is some(version) {
+    return version
+  }
+
+  plan = plan_file.decode(contents) catch e {
     fail Failure { message: "plan.json isn't a valid plan: {system.unquoted_line(e.reason)}" }
   }
+
+  Version { plan: Frozen.of(plan), contents: Frozen.of(contents) }
 }
 
 fn save_changes(folder: Path, edit state: State) {
+  if state.listed == some(state.app.plan) { return }
+  state.listed = none  // A save that fails may still have changed the folder.
+  update_files(folder, edit state)
+}
+
+// Writes whichever files are out of date.
+fn update_files(folder: Path, edit state: State) {
+  // Each save begins with a look at plan.json, and writes nothing if that fails.
+  claim before io.save(_, _, _) { load returned _ and catch_up returned _ }
+
+  catch_up(folder, edit state)
   plan = state.app.plan
-  if state.saved == some(plan) { return }
-  state.saved = none  // A save that fails may still have changed the folder.
-  io.save("{folder}/plan.json", plan_file.encode(plan))
-  save_lists(folder, plan)
-  state.saved = plan
+  if state.saved != some(plan) {
+    contents = Frozen.of(plan_file.encode(plan).into_bytes())
+    state.saved = none
+    state.known.push(Version { plan, contents })
+    io.save("{folder}/plan.json", contents.value)
+    state.known = [Version { plan, contents }]
+    state.saved = plan
+  }
+
+  if state.listed != some(plan) {
+    save_lists(folder, plan)
+    state.listed = plan
+  }
+}
+
+// If someone else has saved a different plan, this sets ours aside and takes theirs.
+fn catch_up(folder: Path, edit state: State) {
+  claim before set_aside(_, _, _) { load returned _ }
+
+  // Our plan stays open, unless it has been set aside.
+  claim state.app.plan == old state.app.plan
+    or (last set_aside(_, ours, _) returned _ and ours == (old state.app.plan).value)
+
+  // If the file holds a plan that this run didn't know, that's now open, and isn't written again.
+  claim if succeeds {
+    last load returned found
+      and if found is some(version) {
+        (any earlier in old state.known { earlier.plan == version.plan })
+          or (state.app.plan == version.plan and state.saved == some(version.plan))
+      } else {
+        true
+      }
+  }
+
+  found = load(folder, state.known) else {
+    state.saved = none
+    state.known.truncate(1)  // A save that failed didn't leave its plan there.
+    return
+  }
+
+  if not state.known.any(version => version.plan == found.plan) {
+    name = set_aside(folder, state.app.plan, edit state.last_aside) catch e {
+      fail Failure { message: "changed elsewhere, and can't set ours aside: {e}" }
+    }
+
+    state.app.take_theirs(found.plan, name)
+    state.saved = found.plan
+  }
+
+  state.known = [found]
+}
+
+// Saves the plan in a new subfolder, and returns its name. A failing disk may not let a try be
+// tidied away, so the next one uses the same subfolder, unless that has a plan.
+fn set_aside(folder: Path, plan: Banquet, edit last_tried: Text?) -> Text {
+  claim if succeeds {
+    last io.save_new(_, contents, _) returned _ and contents == plan_file.encode(plan).bytes
+  }
+
+  claim never uses files except [
+    files.read,
+    io.make_folders,
+    io.save_new,
+    io.remove_folder_if_empty,
+  ]
+
+  var number = 0
+  loop {
+    number += 1
+    name = "set-aside-{number}"
+    subfolder: Path = "{folder}/{name}"
+    file: Path = "{subfolder}/plan.json"
+    if io.exists(subfolder) and (last_tried != some(name) or io.exists(file)) { continue }
+
+    last_tried = name
+    {
+      io.make_folders(subfolder)
+      io.save_new(file, plan_file.encode(plan))
+    } catch e {
+      _ = io.remove_folder_if_empty(subfolder) catch _ { false }
+      fail e
+    }
+
+    return name
+  }
 }
 
 // If one list can't be saved, the other is still brought up to date.
@@ -99,7 +222,12 @@ fn run(folder: Path) -> ui.Ending {
     fail Failure { message: "can't use the folder: {e}" }
   }
 
-  var state = State { app: App.new(load(folder)) }
+  var state = if load(folder) is some(found) {
+    State { app: App.new(found.plan.value), known: [found] }
+  } else {
+    State { app: App.new(Banquet.new()) }
+  }
+
   (ending, received) = terminal.full_screen(time_to_stop, screen => with ScreenIo = screen.io() {
     ui.run(
       edit state,
@@ -116,12 +244,25 @@ fn run(folder: Path) -> ui.Ending {
   // If a signal stopped the program, it exits by that signal once main has returned.
   if received is some(signal) { Signals.exit_with_signal(signal) }
 
-  save_changes(folder, edit state) catch e {
+  save_at_end(folder, edit state)
+  ending
+}
+
+// This looks at plan.json even if nothing is left to save, since someone may have saved over ours.
+fn save_at_end(folder: Path, edit state: State) {
+  state.app.notice.clear()  // If there's one afterward, it says where our plan was set aside.
+  update_files(folder, edit state) catch e {
+    if not state.app.notice.is_empty() {
+      fail Failure { message: "{system.unquoted_line(state.app.notice)} Can't save the lists: {e}" }
+    }
+
     Console.print(plan_file.encode(state.app.plan))
     fail Failure { message: "can't save, so the plan is printed above: {e}" }
   }
 
-  ending
+  if not state.app.notice.is_empty() {
+    fail Failure { message: system.unquoted_line(state.app.notice) }
+  }
 }
 
 fn main() -> u8 {

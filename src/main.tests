@@ -24,6 +24,10 @@ fn open() -> HostProcess {
   program
 }
 
+fn saved_plan() -> Banquet {
+  load("wedding")?.plan.value else panic("plan.json is missing")
+}
+
 fn saved_names() -> List<Text> {
   contents = read_file("wedding/plan.json") else return []
   plan_file.decode(contents).households.map(party => party.name)
@@ -198,7 +202,7 @@ test "whichever files can't be written, one is named, and the others follow the 
   }
 
   Fs.denied = []
-  saved = load("wedding")
+  saved = saved_plan()
   expect denied.has("plan.json") or saved == state.app.plan.value
   for (name, text) in [
     ("door-list.txt", door_list.text(saved)),
@@ -225,7 +229,7 @@ test "a power cut at any point in a save leaves the old plan or the new one"
   }
 
   Disk.restart(each(0..10))
-  found = load("wedding")
+  found = saved_plan()
   expect found == after or (found == before and not is_saved)
 }
 
@@ -282,7 +286,7 @@ test "a household from outside is kept, and our plan is set aside, at each clash
     expect not screen(program).contains("set-aside")
 
     scenarios.write_file("wedding/plan.json", just_tan())
-    press(program, "aOng\r", "set-aside-2")
+    press(program, "aOng\r", "Ours is now in set-aside-2.")
     expect read_file("wedding/set-aside-1/plan.json") == tan_and_lim()
     program.type_text("q")
     expect program.wait_for_exit(1s) == 0 and read_file("wedding/plan.json") == just_tan()
@@ -327,13 +331,102 @@ test "a change from outside that's found on quitting is reported" with scenarios
   })
 }
 
+test "quitting keeps our saved change if they've since saved over it" with scenarios {
+  scenarios.run(main, autostart: false, () => {
+    program = open_and_replace(just_tan())
+    press(program, "aLim\t2\r", "B Lim")
+    scenarios.wait(1s)
+    scenarios.write_file("wedding/plan.json", tan_and_aziz())
+    program.type_text("q")
+    expect program.wait_for_exit(1s) == 1 and read_file("wedding/plan.json") == tan_and_aziz()
+    expect read_file("wedding/set-aside-1/plan.json") == tan_and_lim()
+    expect (read_file("wedding/kitchen-order.txt") else "").contains("4 halal")
+  })
+}
+
+test "quitting says where our plan went even if a list can't be saved" with scenarios {
+  scenarios.run(main, autostart: false, () => {
+    program = open_and_replace(tan_and_aziz())
+    scenarios.main_host().edit_disk(disk => disk.denied = ["wedding/door-list.txt"])
+    program.type_text("aLim\t2\rq")
+    expect program.wait_for_exit(1s) == 1
+    expect program.terminal_output().contains("in set-aside-1. Can't save the lists")
+  })
+}
+
+test "a clash closes a form, drops a half-typed count and leaves nothing to redo" with scenarios {
+  scenarios.run(main, autostart: false, () => {
+    program = open_and_replace(tan_and_aziz())
+    unfinished = each("ex", "\r", "k", "t", "$", "7")
+    press(program, "aLim\raOng\raNg\ru{unfinished}", "Ours is now in set-aside-1.")
+    expect not screen(program).contains("esc c") and not screen(program).contains("7_")
+    press(program, "U", "There's nothing to redo.")
+    program.type_text("q")
+    expect program.wait_for_exit(1s) == 0 and read_file("wedding/plan.json") == tan_and_aziz()
+  })
+}
+
+test "the same plan, laid out differently, isn't a change from outside" with scenarios {
+  scenarios.run(main, autostart: false, () => {
+    program = open_and_replace(just_tan().replace("\n", ""))
+    program.type_text("aLim\t2\rq")
+    expect program.wait_for_exit(1s) == 0 and read_file("wedding/plan.json") == tan_and_lim()
+  })
+}
+
+test "while our plan can't be set aside, it stays open and nothing is overwritten" with scenarios {
+  scenarios.run(main, autostart: false, () => {
+    program = open_and_replace(tan_and_aziz())
+    door = read_file("wedding/door-list.txt")
+    scenarios.set_disk_fault(:full)
+    press(program, "aLim\t2\r", "NOT SAVED")
+    scenarios.wait(2s)
+    expect screen(program).contains("B Lim") and read_file("wedding/door-list.txt") == door
+
+    scenarios.set_disk_fault(:ok)
+    press(program, "", "Ours is now in set-aside-1.")
+    expect read_file("wedding/plan.json") == tan_and_aziz()
+    expect read_file("wedding/set-aside-1/plan.json") == tan_and_lim()
+  })
+}
+
+test "a plan is set aside under the lowest free number, and outlasts a power cut"
+    with Fs, Disk, FileInfo, FileControl = FakeDisk.new() {
+  io.make_folders("wedding/set-aside-1")
+  io.make_folders("wedding/set-aside-4")
+  io.save("wedding/set-aside-2", "a file")
+  plan = plan_of(["2h"])
+  var last_tried: Text? = none
+  expect set_aside("wedding", plan, edit last_tried) == "set-aside-3"
+  Disk.restart(each(0..10))
+  expect load("wedding/set-aside-3")?.plan.value == some(plan)
+}
+
+test "a save of ours that failed at any point isn't taken for theirs"
+    with Fs, Disk, FileInfo, FileControl = FakeDisk.new() {
+  io.make_folders("wedding")
+  var state = State { app: App.new(plan_of(["2"])) }
+  save_changes("wedding", edit state)
+  if each(false, true) { io.remove("wedding/plan.json") }
+  for (guests, fault) in [("3", each(0..8)), ("4", each(0..8))] {
+    state.app = App.new(plan_of([guests]))
+    Fs.failing_changes = [fault]
+    save_changes("wedding", edit state) catch _ {}
+  }
+
+  Fs.failing_changes = []
+  state.app = App.new(plan_of([each("2", "3", "4", "5")]))
+  save_changes("wedding", edit state)
+  expect saved_plan() == state.app.plan.value and plans_set_aside().is_empty()
+}
+
 // A save's `fault` is the number of calls to the disk that pass before one fails.
 type CallCount = Int where 0 <= it <= 80
 type Step = we_add | they_add | they_damage | they_delete | save | failing_save(fault: CallCount)
 
-// The plans in the subfolders, by the name of each. One that has no plan would open as a new one.
+// The plans in the subfolders, by the name of each.
 fn plans_set_aside() -> Map<Text, Banquet> {
-  names = io.list_names("wedding").filter(name => name.starts_with("set-aside-"))
+  names = io.list_names("wedding").filter(name => io.exists("wedding/{name}/plan.json"))
   Map.of(names, name => (name, plan_file.decode(io.read("wedding/{name}/plan.json"))))
 }
 
@@ -372,6 +465,7 @@ test "however both families' saves and a failing disk take turns, neither plan i
 
     (shown, aside) = (copy state.app.plan.value, plans_set_aside())
     expect earlier.all((name, plan) => aside.get(name) == some(plan))
+    expect io.list_names("wedding").count(name => name.starts_with("set-aside-")) <= aside.size + 1
     expect is_saved or step != :save or unseen == "half an edit"
     if unseen is some(theirs) {
       expect io.read_text("wedding/plan.json") == theirs
