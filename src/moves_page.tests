@@ -34,3 +34,37 @@ test "a table that has just been pinned isn't in the moves" {
   user.press("\t\t\t\t{right}{right}t\t\t{right}\r\t\t\t\r")
   expect user.shows("Keep table 2") and user.state.plan.seated_at(2) == 1
 }
+
+fn moves_page_for(households: [Str]) -> Driver {
+  var user = Driver(plan_of(households))
+  user.press("\t\t\t")
+  user
+}
+
+test "a household is sent where its waiting guests can join it" {
+  var user = moves_page_for(["2 2 - -", "3 ".repeat(8), "4 ".repeat(6)])
+  expect user.shows("Empty table 2 (2 of 10): saves RM 1,888") and user.shows("A (2) to table 4")
+  user.press("\r")
+  expect user.shows("16 seated, 2 waiting")
+  user.press("\t\t\t\t{right}{right}{right} ")
+  expect user.shows("18 seated, 0 waiting · 0 split · pay for 2 tables · RM 3,776")
+
+  expect moves_page_for(["2 2 - -", "3 ".repeat(8)]).shows("Keep table 2")
+}
+
+test "seats are held for a household that's already at the table, but not for one with no seat" {
+  others: List<Text> = ["3 3 3 3 3 3 - -", "- - - -"]
+  expect moves_page_for(["2 2 2", others[0], others[1]]).shows("Keep table 2")
+  expect moves_page_for(["2 2", others[0], others[1]]).shows("A (2) to table 3")
+}
+
+test "a split household's waiting guests count once at the table where it's joined up" {
+  user = moves_page_for(["2 3 3 3 3 3 3 - -", "2"])
+  expect user.shows("A (1) to table 3") and user.shows("B (1) to table 3")
+  expect moves_page_for(["2 3 3 3 3 3 3 - -", "2 -"]).shows("Keep table 2")
+}
+
+test "the page says that room is being left just while a household is partly seated" {
+  (guests, is_partly_seated) = each(("2 -", true), ("1 -", true), ("2 2", false), ("- -", false))
+  expect moves_page_for([guests, "3 ".repeat(6)]).shows("room is being left") == is_partly_seated
+}
