@@ -69,7 +69,7 @@ test "a search that's cut short doesn't say that there's no way" {
 // The rest compares the search with trying every assignment, on a few small tables.
 type Spot = Int where 1 <= it <= 5
 type Few = Int where 1 <= it <= 3
-data Draw { spot: Spot, size: Few, diet: Diet, also_at: Spot? }
+data Draw { spot: Spot, size: Few, diet: Diet, also_at: Spot?, waiting: Few? }
 
 fn drawn_plan(
   draws: [Draw],
@@ -87,6 +87,7 @@ fn drawn_plan(
   for index, draw in draws.first_items(9) {
     var guests = List.filled(draw.size, Guest { diet: draw.diet, seat: TableNumber(draw.spot) })
     if draw.also_at is some(spot) { guests.push(Guest { seat: TableNumber(spot) }) }
+    if draw.waiting is some(count) { guests.grow_by(count, Guest {}) }
     plan.add_household(Household { name: "{index}", side: :bride, guests }) catch Refusal(_) {}
   }
 
@@ -116,6 +117,10 @@ fn is_allowed(plan: Banquet, from: TableNumber, proposed: [Move]) -> Bool {
     load =
       plan.seated_at(move.to) + arriving.sum(other => plan.households[other.row].seated_at(from))
     neighbors = rows_at(plan, move.to) + arriving.map(other => other.row)
+    waiting = Set.of(neighbors).keys().sum(row => {
+      plan.households[row].guests.count(guest => guest.seat is none)
+    })
+
     eats_meat = plan.households[move.row].guests.any(guest => {
       guest.seat == some(from) and guest.diet is :ordinary | :halal
     })
@@ -123,7 +128,7 @@ fn is_allowed(plan: Banquet, from: TableNumber, proposed: [Move]) -> Bool {
     move.to != from
       and not details.is_pinned
       and plan.seated_at(move.to) > 0
-      and load <= details.seats
+      and load + waiting <= details.seats
       and not (details.menu == :vegetarian and eats_meat)
       and neighbors.all(other => plan.wish_between(move.row, other) != :apart)
       and proposed.all(
@@ -152,6 +157,15 @@ fn carried_out(plan: Banquet, from: TableNumber, proposed: [Move]) -> Banquet {
   after
 }
 
+// Seats the waiting guests of each household at the table, as Space would.
+fn expect_everyone_can_join(plan: Banquet, number: TableNumber) {
+  var joined = copy plan
+  for row in rows_at(plan, number) {
+    party = plan.households[row]
+    expect joined.set_count(row, number, party.seated_at(number) + party.waiting()) succeeds
+  }
+}
+
 fn expect_suggestions_are_right(plan: Banquet) {
   found = suggestions(plan)
   sparse = plan.table_numbers().filter(number => {
@@ -165,7 +179,9 @@ fn expect_suggestions_are_right(plan: Banquet) {
   for at, suggestion in found {
     if suggestion.finding is :way(proposed, saving) {
       expect is_allowed(plan, suggestion.from, proposed)
-      expect saving == model.total(plan) - model.total(carried_out(plan, suggestion.from, proposed))
+      after = carried_out(plan, suggestion.from, proposed)
+      expect saving == model.total(plan) - model.total(after)
+      for move in proposed { expect_everyone_can_join(after, move.to) }
 
       // The ways come first, and the largest saving is at the top.
       expect at == savings.size and savings.all(earlier => earlier >= saving)
@@ -183,6 +199,10 @@ test "every sparse table is reported, with a way exactly when there is one that 
   wishes: List<(u8, u8, Wish)>,
 ) {
   expect_suggestions_are_right(drawn_plan(draws, tables, pins, wishes))
+
+  // With nobody waiting, more of the answers turn on the wishes.
+  all_seated = draws.map(draw => Draw { ..draw, waiting: none })
+  expect_suggestions_are_right(drawn_plan(all_seated, tables, pins, wishes))
 }
 
 test "that's also so with any prices and table numbers, and with guests who have no seat" (
