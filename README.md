@@ -30,7 +30,7 @@ every key and `q` quits. Tab goes through the pages:
 | Seating | The grid. `/` marks a split household, and `*` a pinned table |
 | Checks | Who is waiting or split, wishes that aren't met, and children with no adult of their own |
 | Meals | Individual special meals against a whole special table, overall and for each table |
-| Moves | Moves that would empty a sparse table, and what they save. Enter makes them |
+| Moves | Moves that would empty a sparse table and leave room for waiting relatives, and what they save. Enter makes them |
 | Door list, Kitchen | The two printed lists |
 
 ## Sharing a folder
@@ -80,13 +80,16 @@ The kitchen order and the bill
   each of those tables and each individual meal at its price.
 
 Suggested moves
-- The search only proposes moves that fit, avoid pinned tables and empty the sparse table, and such
-  moves are never refused. That it finds them whenever they exist is only tested.
+- The search only proposes moves that fit, leave room for waiting guests, avoid pinned tables and
+  empty the sparse table, and such moves are never refused. That it finds them whenever they exist is
+  only tested.
+- The room that's left is a free seat, at each table that received anyone, for every waiting guest of
+  every household that then sits there.
 - When they're carried out, those in a household who sat together still do, nobody leaves or joins a
   pinned table, and nobody loses a seat. Only guests at the emptied table move, and they go to the
   table that was proposed for them. Diets, wishes, tables and prices stay as they were.
-- In case a suggestion is out of date, its fit, its pins and the empty table are also checked on
-  every call, when it's taken.
+- In case a suggestion is out of date, its fit, that room, its pins and the empty table are also
+  checked on every call, when it's taken.
 
 Saving
 - No file is saved until the folder has been locked and its plan loaded. Loading starts a new plan

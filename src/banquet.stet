@@ -78,6 +78,7 @@ pub Banquet is Equal
 
 pub type Refusal =
   | overfull(number: TableNumber, seats: Int, guests: Int)
+  | no_room_for_waiting(TableNumber)
   | no_such_table(TableNumber)
   | table_in_use(TableNumber)
   | pinned(TableNumber)
@@ -88,6 +89,7 @@ pub fn Refusal.message(self) -> Text {
   match self {
     :overfull(number, seats, guests) =>
       "Table {number} would have {guests} guests in {seats.with_noun("seat", "seats")}."
+    :no_room_for_waiting(number) => "Table {number} would have no room for its waiting guests."
     :no_such_table(number) => "There's no table {number}."
     :table_in_use(number) => "Table {number} still has guests."
     :pinned(number) => "Table {number} is pinned."

@@ -62,6 +62,21 @@ pub fn Household.waiting(self) -> Size {
   if @reply == :confirmed { @guests.count(guest => guest.seat is none) } else { 0 }
 }
 
+// The seats that the household has at a table, and those that its waiting guests need to join them.
+pub fn Household.seats_needed_at(self, number: TableNumber) -> Int {
+  claim result
+    == if @guests.any(guest => guest.seat == some(number)) {
+      @guests.count(
+        guest => guest.seat == some(number) or (guest.seat is none and @reply == :confirmed)
+      )
+    } else {
+      0
+    }
+
+  seated = @seated_at(number)
+  if seated > 0 { seated + @waiting() } else { 0 }
+}
+
 // Returns how many of the household sit at each table that has any of them.
 pub fn Household.places(self) -> Map<TableNumber, Int> {
   claim every number: TableNumber { (result.get(number) else 0) == @seated_at(number) }
@@ -76,6 +91,8 @@ pub fn Household.places(self) -> Map<TableNumber, Int> {
 }
 
 pub fn Household.is_split(self) -> Bool { @places().size > 1 }
+
+pub fn Household.is_partly_seated(self) -> Bool { 0 < @waiting() < @guests.size }
 
 pub data TooFewGuests { available: Size }
 

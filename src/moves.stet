@@ -26,6 +26,14 @@ pub fn empty_table(plan: Banquet, from: TableNumber, moves: [Move]) -> Banquet {
   // Whoever moves goes to the table that was shown for their household.
   claim if succeeds { follows(plan.households, result.households, moves) }
 
+  // Each table that receives anyone still has seats for the waiting guests of all who sit there.
+  claim if succeeds {
+    every move in moves {
+      plan.tables.get(move.to) is some(details)
+        and seats_needed(result.households, move.to) <= details.seats
+    }
+  }
+
   if plan.is_pinned(from) { fail Refusal.pinned(from) }
   var after = copy plan
   for at, move in moves {
@@ -40,8 +48,15 @@ pub fn empty_table(plan: Banquet, from: TableNumber, moves: [Move]) -> Banquet {
     }
 
     invariant every number: TableNumber {
-      headcount(after.households, number)
-        <= headcount(plan.households, number) + arriving(plan, from, moves[..at], number)
+      number == from
+        or seats_needed(after.households, number)
+          <= seats_needed(plan.households, number) + arriving(plan, from, moves[..at], number)
+    }
+
+    invariant every row in 0..plan.households.size {
+      every number: TableNumber {
+        number == from or brought(after, from, row, number) <= brought(plan, from, row, number)
+      }
     }
 
     invariant every row in 0..plan.households.size {
@@ -50,11 +65,49 @@ pub fn empty_table(plan: Banquet, from: TableNumber, moves: [Move]) -> Banquet {
 
     if plan.is_pinned(move.to) { fail Refusal.pinned(move.to) }
     prove arriving(plan, from, moves[..at + 1], move.to) <= arriving(plan, from, moves, move.to)
-    after.put_household(move.row, moved(after.households[move.row], from, move.to))
+    make_move(edit after, from, move)
   }
 
   if after.seated_at(from) > 0 { fail Refusal.table_in_use(from) }
+  for move in moves {
+    details = after.tables.get(move.to) else fail Refusal.no_such_table(move.to)
+    needed = after.households.sum(party => party.seats_needed_at(move.to))
+    if needed > details.seats { fail Refusal.no_room_for_waiting(move.to) }
+  }
+
   after
+}
+
+fn make_move(edit plan: Banquet, from: TableNumber, move: Move) {
+  require move.row < plan.households.size
+
+  spec before = old plan
+  claim if move.to != from
+      and before.tables.get(move.to) is some(details)
+      and seats_needed(before.households, move.to) + brought(before, from, move.row, move.to)
+        <= details.seats {
+    succeeds
+  }
+
+  claim if succeeds {
+    every number: TableNumber {
+      number == from
+        or seats_needed(plan.households, number)
+          <= seats_needed(before.households, number)
+            + if number == move.to { brought(before, from, move.row, number) } else { 0 }
+    }
+  }
+
+  claim if succeeds {
+    every row in 0..plan.households.size {
+      every number: TableNumber {
+        number == from or brought(plan, from, row, number) <= brought(before, from, row, number)
+      }
+    }
+  }
+
+  prove headcount(plan.households, move.to) <= seats_needed(plan.households, move.to)
+  plan.put_household(move.row, moved(plan.households[move.row], from, move.to))
 }
 
 fn moved(party: Household, from: TableNumber, to: TableNumber) -> Household {
@@ -63,6 +116,8 @@ fn moved(party: Household, from: TableNumber, to: TableNumber) -> Household {
       == (if number == from { 0 } else { party.seated_at(number) })
         + (if number == to { party.seated_at(from) } else { 0 })
   }
+
+  claim result.waiting() == party.waiting()
 
   guests = party.guests.map(guest => if guest.seat == some(from) {
     Guest { ..guest, seat: to }
@@ -74,7 +129,7 @@ fn moved(party: Household, from: TableNumber, to: TableNumber) -> Household {
 }
 
 // Every household at the table has a move, no pinned table is involved, and all who arrive at a
-// table fit there.
+// table fit there, with seats left for the waiting guests of every household that's then there.
 pub spec fn are_allowed(plan: Banquet, from: TableNumber, moves: [Move]) -> Bool {
   not has_pin(plan, from)
     and (every row, party in plan.households {
@@ -84,17 +139,27 @@ pub spec fn are_allowed(plan: Banquet, from: TableNumber, moves: [Move]) -> Bool
       move.to != from
         and plan.tables.get(move.to) is some(details)
         and not details.is_pinned
-        and headcount(plan.households, move.to) + arriving(plan, from, moves, move.to)
+        and seats_needed(plan.households, move.to) + arriving(plan, from, moves, move.to)
           <= details.seats
     }
 }
 
+// The guests at a table, and the waiting guests of their households.
+pub spec fn seats_needed(households: [Household], number: TableNumber) -> Int {
+  households.sum(party => party.seats_needed_at(number))
+}
+
+// How many more seats are needed at table `to` after the moves.
 pub spec fn arriving(plan: Banquet, from: TableNumber, moves: [Move], to: TableNumber) -> Int {
-  moves.sum(move => if move.to == to and plan.households.get(move.row) is some(party) {
-    party.seated_at(from)
-  } else {
-    0
-  })
+  moves.sum(move => if move.to == to { brought(plan, from, move.row, to) } else { 0 })
+}
+
+// A household that's already at the table has seats there for its waiting guests.
+pub spec fn brought(plan: Banquet, from: TableNumber, row: Int, to: TableNumber) -> Int {
+  claim result >= 0
+
+  party = plan.households.get(row) else return 0
+  party.seated_at(from) + if party.seated_at(to) == 0 { party.waiting() } else { 0 }
 }
 
 spec fn follows(before: [Household], after: [Household], moves: [Move]) -> Bool {

@@ -10,6 +10,10 @@ import ./prices { Ringgit }
 import ./suggest { Suggestion }
 
 pub fn show(edit state: App) {
+  if state.plan.households.any(party => party.is_partly_seated()) {
+    ui.text("Where a household is partly seated, room is being left for its waiting guests.")
+  }
+
   found = copy state.suggestions
   if found.is_empty() {
     return pages.empty_page("Every unpinned table in use is over half full.")

@@ -4,7 +4,7 @@ part suggest_specs
 import ./banquet { Banquet, Refusal, headcount }
 import ./bill
 import ./household { Guest, TableNumber }
-import ./moves { Move, are_allowed, arriving }
+import ./moves { Move, are_allowed, arriving, brought, seats_needed }
 import ./prices { Ringgit }
 
 // A table of ten needs a few dozen steps. This keeps a huge one from freezing the screen.
@@ -18,11 +18,16 @@ pub type Finding =
 pub data Suggestion { from: TableNumber, finding: Finding }
 
 // A table that has guests, and isn't pinned. Filling an empty one would save nothing.
-data OpenTable { number: TableNumber, free: Int, rows: List<Size> }
+// `spare` is what's left of its free seats once its households' waiting guests have theirs, and may
+// be negative.
+data OpenTable { number: TableNumber, free: Int, spare: Int, rows: List<Size> }
 
 // Households at the sparse table that have to move together, and the tables that could take them,
-// as positions among the open tables, the best first.
-data Group { rows: List<Size>, size: Int, choices: List<Size> }
+// the best first.
+data Group { rows: List<Size>, size: Int, choices: List<Choice> }
+
+// A position among the open tables, and how many of that table's spare seats the group would need.
+data Choice { target: Size, seats: Int }
 
 // Returns a finding for each table that's half full or less, the largest saving first. Each one is
 // for the plan as it stands, so two of them may want the same seats.
@@ -65,9 +70,11 @@ fn open_tables(plan: Banquet) -> List<OpenTable> {
       }
 
       if plan.is_pinned(number) { continue }
-      unused = OpenTable { number, free: plan.table_at(number).seats, rows: [] }
+      seats = plan.table_at(number).seats
+      unused = OpenTable { number, free: seats, spare: seats, rows: [] }
       edit open = by_number.get_or_insert(number, unused)
       open.free -= count
+      open.spare -= party.seats_needed_at(number)
       open.rows.push(row)
     }
   }
@@ -92,7 +99,7 @@ fn find_way(
   var groups =
     together_groups(plan, source.rows).map(rows => group_of(plan, open, source.number, rows))
   if groups.any(group => must_part(plan, group.rows, group.rows)) { return :no_way }
-  if groups.sum(group => group.size) > open.sum(each => each.free) - source.free { return :no_way }
+  if is_short_of_seats(open, source, groups) { return :no_way }
 
   // The hardest to place go first, so that a dead end is met early.
   groups.sort_by(group => (group.choices.size, -group.size))
@@ -100,7 +107,7 @@ fn find_way(
     any group in groups { group.rows.has(row) }
   }
 
-  var search = Search { free: open.map(each => each.free), steps_left: max_steps }
+  var search = Search { spare: open.map(each => each.spare), steps_left: max_steps }
   if not search.place_rest(plan, groups) {
     return if search.steps_left < 0 { :gave_up } else { :no_way }
   }
@@ -114,13 +121,23 @@ fn find_way(
   :way(proposed, total - bill.total_for(after))
 }
 
+// This is quick, where the search could run out of steps before it had tried every arrangement.
+fn is_short_of_seats(open: [OpenTable], source: OpenTable, groups: [Group]) -> Bool {
+  var needed = 0
+  for group in groups {
+    needed += group.choices.min_by(choice => choice.seats)?.seats else return true
+  }
+
+  needed > open.sum(each => if each.number == source.number { 0 } else { max(each.spare, 0) })
+}
+
 // Sends each group to the table that was chosen for it. Only the claims use `plan` and `from`.
 fn moves_for(
   plan: Banquet,
   open: [OpenTable],
   from: TableNumber,
   groups: [Group],
-  chosen: [Size],
+  chosen: [Choice],
 ) -> List<Move> {
   proved require are_open(plan, open) and chosen.size == groups.size
   proved require every at, group in groups {
@@ -134,20 +151,20 @@ fn moves_for(
   }
 
   claim every move in result {
-    move.to != from and any target in open { target.number == move.to }
+    move.to != from and any target in open { target.number == move.to and target.spare >= 0 }
   }
 
-  claim every choice, target in open {
-    arriving(plan, from, result, target.number) == placed(groups, chosen, choice)
+  claim every position, target in open {
+    arriving(plan, from, result, target.number) == placed(chosen, position)
   }
 
   var proposed = List<Move>()
   for at, group in groups {
-    invariant every choice, target in open {
-      arriving(plan, from, proposed, target.number) == placed(groups, chosen[..at], choice)
+    invariant every position, target in open {
+      arriving(plan, from, proposed, target.number) == placed(chosen[..at], position)
     }
 
-    to = open[chosen[at]].number
+    to = open[chosen[at].target].number
     proposed.extend(group.rows.map(row => Move { row, to }))
   }
 
@@ -190,21 +207,32 @@ fn group_of(plan: Banquet, open: [OpenTable], from: TableNumber, rows: [Size]) -
 
   guests =
     rows.flat_map(row => plan.households[row].guests.filter(guest => guest.seat == some(from)))
-  prove guests.size
-    == rows.sum(row => plan.households[row].guests.filter(guest => guest.seat == some(from)).size)
 
-  var ranked = List<(Rank, Size)>()
+  var ranked = List<(Rank, Choice)>()
   for at, target in open {
-    if target.number != from and can_join(plan, rows, guests, target) {
-      ranked.push((rank(plan, rows, guests, target), at))
+    invariant every each in ranked { is_choice(plan, open, from, rows, each.1) }
+
+    if target.number == from or not can_join(plan, rows, guests, target) { continue }
+    seats = rows.sum(row => seats_brought(plan, from, row, target.number))
+    if seats <= target.spare {
+      ranked.push((rank(plan, rows, guests, target), Choice { target: at, seats }))
     }
   }
 
-  Group { rows: copy rows, size: guests.size, choices: ranked.sorted().map(((_, at)) => at) }
+  choices = ranked.sorted_by(((order, _)) => order).map(((_, choice)) => choice)
+  Group { rows: copy rows, size: guests.size, choices }
+}
+
+// A household's waiting guests need seats too, unless it's already at that table.
+fn seats_brought(plan: Banquet, from: TableNumber, row: Size, to: TableNumber) -> Int {
+  claim result == brought(plan, from, row, to)
+
+  party = plan.households[row]
+  party.seated_at(from) + if party.seated_at(to) == 0 { party.waiting() } else { 0 }
 }
 
 fn can_join(plan: Banquet, rows: [Size], guests: [Guest], target: OpenTable) -> Bool {
-  guests.size <= target.free
+  guests.size <= target.spare
     and not must_part(plan, rows, target.rows)
     and (plan.table_at(target.number).menu != :vegetarian
       or guests.all(guest => guest.diet.is_vegetarian))
@@ -217,7 +245,7 @@ fn must_part(plan: Banquet, ours: [Size], theirs: [Size]) -> Bool {
 type Rank = (Bool, Int, Bool, Int)
 
 // The lowest rank is the best table. It has their own people, then their own dishes, then their own
-// side of the family, and then the fewest seats to spare.
+// side of the family, and then the fewest free seats.
 fn rank(plan: Banquet, rows: [Size], guests: [Guest], target: OpenTable) -> Rank {
   has_their_people = rows.any(row => {
     target.rows.any(other => other == row or plan.wish_between(row, other) == :together)
@@ -235,7 +263,7 @@ fn rank(plan: Banquet, rows: [Size], guests: [Guest], target: OpenTable) -> Rank
 }
 
 // `chosen` has an open table for each group that's been placed so far.
-type Search { free: List<Int>, steps_left: Int, chosen: List<Size> = [] }
+type Search { spare: List<Int>, steps_left: Int, chosen: List<Choice> = [] }
 
 fn Search.place_rest(edit self, plan: Banquet, groups: [Group]) -> Bool {
   proved require are_choices(groups, @chosen)
@@ -243,34 +271,36 @@ fn Search.place_rest(edit self, plan: Banquet, groups: [Group]) -> Bool {
   claim if result {
     @chosen.size == groups.size and are_choices(groups, @chosen)
   } else {
-    @chosen == old @chosen and @free == old @free
+    @chosen == old @chosen and @spare == old @spare
   }
 
-  claim @free.size == (old @free).size and every choice, free in old @free {
-    @free[choice] + placed(groups, @chosen, choice) == free + placed(groups, old @chosen, choice)
-      and (free < 0 or @free[choice] >= 0)
+  claim @spare.size == (old @spare).size and every target, spare in old @spare {
+    @spare[target] + placed(@chosen, target) == spare + placed(old @chosen, target)
+      and (spare < 0 or @spare[target] >= 0)
   }
 
   group = groups.get(@chosen.size) else return true
   for choice in group.choices {
     @steps_left -= 1
     if @steps_left < 0 { return false }
-    if group.size > @free[choice] or @meets_rival(plan, groups, choice) { continue }
+    if choice.seats > @spare[choice.target] or @meets_rival(plan, groups, choice.target) {
+      continue
+    }
 
-    @free[choice] -= group.size
+    @spare[choice.target] -= choice.seats
     @chosen.push(choice)
     if @place_rest(plan, groups) { return true }
     _ = @chosen.pop()
-    @free[choice] += group.size
+    @spare[choice.target] += choice.seats
   }
 
   false
 }
 
 // Whether the next group has to keep apart from one that's already been sent to that table.
-fn Search.meets_rival(self, plan: Banquet, groups: [Group], choice: Size) -> Bool {
+fn Search.meets_rival(self, plan: Banquet, groups: [Group], target: Size) -> Bool {
   for at, earlier in @chosen {
-    if earlier == choice and must_part(plan, groups[@chosen.size].rows, groups[at].rows) {
+    if earlier.target == target and must_part(plan, groups[@chosen.size].rows, groups[at].rows) {
       return true
     }
   }

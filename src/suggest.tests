@@ -66,6 +66,27 @@ test "a search that's cut short doesn't say that there's no way" {
   expect suggestions(plan_of(["2", "2", at(3, 8)]), max_steps: 1)[0].finding == :gave_up
 }
 
+test "a large table is kept, with no long search, if waiting guests need too many of the seats" {
+  // Twenty households of one would fit in the free seats, but not in those that are left over.
+  (each_moving, staying) = each(("2", "{at(3, 30)}{"- ".repeat(21)}"), ("2 -", "{at(3, 30)}-"))
+  var plan = plan_of([])
+  for number in 2..=4 { plan.put_table(number, Table { seats: 60 }) }
+  plan.add_household(samples.party("Lim", staying))
+  plan.add_household(samples.party("Ong", at(4, 50)))
+  for index in 0..20 {
+    plan.add_household(samples.party("Tan {index}", each_moving))
+  }
+
+  expect suggestions(plan).first_where(found => found.from == 2)?.finding == :no_way
+}
+
+test "the tightest fit goes by free seats, and the diets of waiting guests play no part" {
+  expect destinations(plan_of(["2", at(3, 6) + "- - -", at(5, 7)])) == [5]
+  var plan = plan_of(["2v -", at(3, 6)])
+  plan.put_table(3, Table { menu: :vegetarian })
+  expect destinations(plan) == [3]
+}
+
 // The rest compares the search with trying every assignment, on a few small tables.
 type Spot = Int where 1 <= it <= 5
 type Few = Int where 1 <= it <= 3

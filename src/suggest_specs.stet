@@ -13,12 +13,13 @@ spec fn is_open(plan: Banquet, open: OpenTable) -> Bool {
   is_open_so_far(plan, open, plan.households.size)
 }
 
-// The table isn't pinned, and its free seats and rows are right for the first `done` households.
+// The table isn't pinned, and its seats and rows are right for the first `done` households.
 spec fn is_open_so_far(plan: Banquet, open: OpenTable, done: Int) -> Bool {
   0 <= done <= plan.households.size
     and plan.tables.get(open.number) is some(details)
     and not details.is_pinned
     and open.free == details.seats - headcount(plan.households[..done], open.number)
+    and open.spare == details.seats - seats_needed(plan.households[..done], open.number)
     and every row in 0..done {
       plan.households[row].seated_at(open.number) == 0 or open.rows.has(row)
     }
@@ -30,27 +31,34 @@ spec fn is_tallied(plan: Banquet, tally: OpenTable?, number: TableNumber, done: 
   }
 
   0 <= done <= plan.households.size
-    and (plan.is_pinned(number) or headcount(plan.households[..done], number) == 0)
+    and (plan.is_pinned(number)
+      or (headcount(plan.households[..done], number) == 0
+        and seats_needed(plan.households[..done], number) == 0))
 }
 
-// Its size is that of its households at the sparse table, and its choices are other open tables.
 spec fn is_group(plan: Banquet, open: [OpenTable], from: TableNumber, group: Group) -> Bool {
-  group.size == leaving(plan, from, group.rows)
-    and every choice in group.choices { choice < open.size and open[choice].number != from }
+  every choice in group.choices { is_choice(plan, open, from, group.rows, choice) }
 }
 
-spec fn leaving(plan: Banquet, from: TableNumber, rows: [Size]) -> Int {
-  rows.sum(row => if plan.households.get(row) is some(party) { party.seated_at(from) } else { 0 })
+// It's another open table, with the seats that those households would need there.
+spec fn is_choice(
+  plan: Banquet,
+  open: [OpenTable],
+  from: TableNumber,
+  rows: [Size],
+  choice: Choice,
+) -> Bool {
+  open.get(choice.target) is some(target)
+    and target.number != from
+    and target.spare >= 0
+    and choice.seats == rows.sum(row => brought(plan, from, row, target.number))
 }
 
-spec fn are_choices(groups: [Group], chosen: [Size]) -> Bool {
+spec fn are_choices(groups: [Group], chosen: [Choice]) -> Bool {
   chosen.size <= groups.size and every at, choice in chosen { groups[at].choices.has(choice) }
 }
 
-// How many guests have been sent to that open table.
-spec fn placed(groups: [Group], chosen: [Size], choice: Int) -> Int {
-  last = chosen.last() else return 0
-  at = chosen.size - 1
-  placed(groups, chosen[..at], choice)
-    + if last == choice and groups.get(at) is some(group) { group.size } else { 0 }
+// How many of that open table's spare seats have been taken.
+spec fn placed(chosen: [Choice], target: Int) -> Int {
+  chosen.sum(choice => if choice.target == target { choice.seats } else { 0 })
 }
