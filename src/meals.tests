@@ -41,6 +41,14 @@ test "the page gives each table's costs, and a key orders the advised menu" {
   expect user.shows("2 3 0 2 2,304 2,004 [2,088]") and not user.shows("halal saves")
 }
 
+test "a table's cost of RM 10,000 or more is shown with its cents" {
+  var plan = plan_of(["2h ".repeat(6)])
+  plan.prices = Prices { standard_table: 8888.80, halal_plate: 688.80 }
+  var user = Driver(plan)
+  user.press("\t\t")
+  expect user.shows("[13,021.60]") and user.shows("halal saves RM 10,933.60")
+}
+
 test "ordering a menu keeps the table's pin, name and seats" {
   menu = each(Menu.all)
   var plan = plan_of(["1h 1v", "2v"])

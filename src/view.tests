@@ -1,7 +1,8 @@
+import ./banquet { Table }
 import ./driver { Driver }
 import ./model
 import ./plan_file
-import ./samples { plan_of }
+import ./samples { party, plan_of }
 
 test "Tab and Shift-Tab go round the pages" {
   var user = Driver(plan_of(["2 2v"]))
@@ -35,6 +36,20 @@ test "? shows every key on one screen" {
   var user = Driver(plan_of([]))
   user.press("?")
   expect user.shows("ON THE SEATING GRID") and user.shows("q Quit.")
+}
+
+test "a top line that's too long for the screen keeps its amount and its counts" {
+  var plan = plan_of(["- ".repeat(100)])
+  plan.prices.standard_table = 2188.80
+  plan.prices.min_tables = 121
+  for number in 1..=100 {
+    plan.put_table(number, Table {})
+    plan.add_household(party("Family {number}", "{number} ".repeat(10)))
+  }
+
+  user = Driver(plan)
+  expect user.shows("1000 seated, 100 waiting · 0 split · pay for 121 tables (100 used)")
+  expect user.shows("RM 264,844.80")
 }
 
 // The rest presses keys at random, and then reads the printed lists as their users would.
