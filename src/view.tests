@@ -1,7 +1,9 @@
+import random
 import ./banquet { Table }
 import ./driver { Driver }
 import ./model
 import ./plan_file
+import ./prices { Price, Prices, Ringgit }
 import ./samples { party, plan_of }
 
 test "Tab and Shift-Tab go round the pages" {
@@ -50,6 +52,50 @@ test "a top line that's too long for the screen keeps its amount and its counts"
   user = Driver(plan)
   expect user.shows("1000 seated, 100 waiting · 0 split · pay for 121 tables (100 used)")
   expect user.shows("RM 264,844.80")
+}
+
+// Returns each number below a million, along with any RM that's before it on its line.
+fn amounts_on(screen: Str) -> List<Text> {
+  words =
+    screen.replace("RM ", "RM_").replace("[", " ").replace("]", " ").words().map(word => Text(word))
+  words.filter(word => {
+    digits = word.trim_prefix("+").trim_prefix("-").trim_prefix("RM_").replace(",", "")
+    Ringgit.read(digits) is some(amount) and amount < 1_000_000
+  })
+}
+
+// It's as likely to have any number of digits.
+fn random_price(edit rng: random.Rng) -> Price {
+  Ringgit.units(rng.below(Int(10).pow(4 + rng.below(5))))
+}
+
+test "at 80 columns, every page has each amount below a million that a wide screen has" (
+  seed: u64,
+  is_large: Bool,
+) {
+  set_time_limit(120s)
+  var plan = samples.random_plan(seed), rng = random.new(seed)
+  plan.prices = Prices {
+    standard_table: random_price(edit rng),
+    vegetarian_table: random_price(edit rng),
+    halal_table: random_price(edit rng),
+    vegetarian_plate: random_price(edit rng),
+    halal_plate: random_price(edit rng),
+    min_tables: rng.below(200),
+  }
+
+  if is_large {
+    plan.add_household(party("Waiting", "- ".repeat(1000)))
+    plan.put_table(88, Table { seats: 99 })
+    plan.add_household(party("Seated", "88vh ".repeat(99)))
+  }
+
+  var narrow = Driver(plan, (80, 70)), wide = Driver(plan, (160, 70))
+  for keys in ["\t\t", "\t", "\t\t", "\t$"] {
+    narrow.press(keys)
+    wide.press(keys)
+    expect amounts_on(narrow.screen) == amounts_on(wide.screen)
+  }
 }
 
 // The rest presses keys at random, and then reads the printed lists as their users would.
