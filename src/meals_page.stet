@@ -8,16 +8,21 @@ import ./bill
 import ./household { TableNumber }
 import ./kitchen { Order, Plates, TableOrder }
 import ./meals { Estimate }
+import ./pages
 import ./prices { Prices, Ringgit }
+
+// A column of costs widens as needed, up to the longest amount below a million.
+const min_cost_width = 10
+const max_cost_width = "[999,999.99]".size
 
 const columns = [
   ui.TableColumn { title: "Table", width: :fixed(5), align: :right },
   ui.TableColumn { title: "All", width: :fixed(3), align: :right },
   ui.TableColumn { title: "Veg", width: :fixed(3), align: :right },
   ui.TableColumn { title: "Hal", width: :fixed(3), align: :right },
-  ui.TableColumn { title: "Standard", width: :fixed(10), align: :right },
-  ui.TableColumn { title: "Vegetarian", width: :fixed(10), align: :right },
-  ui.TableColumn { title: "Halal", width: :fixed(10), align: :right },
+  ui.TableColumn { title: "Standard", width: :at_most(max_cost_width), align: :right },
+  ui.TableColumn { title: "Vegetarian", width: :at_most(max_cost_width), align: :right },
+  ui.TableColumn { title: "Halal", width: :at_most(max_cost_width), align: :right },
   ui.TableColumn { title: "Advice" },
 ]
 
@@ -42,10 +47,12 @@ pub fn show(edit state: App) {
   lines.retain(((_, line)) => line.menu != :standard or line.diners.needs != Plates {})
   lines.sort_by(((number, _)) => number)
   state.selected = ui.table_list("tables", columns, lines.size, state.selected, (row, column) => {
-    ui.label(
-      cell_text(lines[row].0, lines[row].1, column, plan.prices),
-      align: columns[column].align,
-    )
+    (number, line) = lines[row]
+    if column == columns.size - 1 {
+      pages.wrap_between(advice(line, plan.prices), " ")
+    } else {
+      ui.label(cell_text(number, line, column, plan.prices), align: columns[column].align)
+    }
   })
 
   (number, _) = lines.get(state.selected) else return
@@ -89,18 +96,18 @@ fn cell_text(number: TableNumber, line: TableOrder, column: Size, rates: Prices)
     1 => "{line.diners.guests}"
     2 => "{needs.vegetarian + needs.halal_vegetarian}"
     3 => "{needs.halal + needs.halal_vegetarian}"
-    4..=6 => {
+    else => {
       menu = Menu.all[column - 4]
       amount = prices.format(bill.table_cost(line.diners, menu, rates)).trim_prefix("RM ")
-      if menu == line.menu { "[{amount}]" } else { "{amount} " }
+      marked = if menu == line.menu { "[{amount}]" } else { "{amount} " }
+      marked.pad_start(min_cost_width)
     }
-    else => advice(line, rates)
   }
 }
 
-fn advice(line: TableOrder, rates: Prices) -> Text {
+fn advice(line: TableOrder, rates: Prices) -> List<Text> {
   best = meals.cheapest_menu(line.diners, rates)
   saving =
     bill.table_cost(line.diners, line.menu, rates) - bill.table_cost(line.diners, best, rates)
-  if saving > 0 { "{best.label} saves {prices.format(saving)}" } else { "" }
+  if saving > 0 { ["{best.label} saves", prices.format(saving)] } else { [] }
 }

@@ -30,7 +30,7 @@ pub fn show(edit state: App) {
   })
 
   page_titles(state)
-  ui.label(summary(state.plan), style: Style { bold: true })
+  pages.wrap_between(summary(state.plan), " · ", Style { bold: true })
   if state.page != :seating { ui.separator() }
   match state.page {
     :seating => grid.show(edit state)
@@ -65,7 +65,7 @@ fn page_titles(state: App) {
   ui.styled_text(runs, wraps: false)
 }
 
-fn summary(plan: Banquet) -> Text {
+fn summary(plan: Banquet) -> List<Text> {
   order = kitchen.order_for(plan)
   cost = bill.bill_for(order, plan.prices)
   used = if cost.unused_tables > 0 { " ({cost.used_tables} used)" } else { "" }
@@ -74,7 +74,7 @@ fn summary(plan: Banquet) -> Text {
     "{plan.households.count(party => party.is_split())} split",
     "pay for {cost.paid_tables().with_noun("table", "tables")}{used}",
     prices.format(cost.total),
-  ].join(" · ")
+  ]
 }
 
 fn status_lines(state: App) {
