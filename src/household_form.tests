@@ -1,4 +1,5 @@
-import ./driver { Driver, escape, right }
+import ./driver { Driver, down, escape, right }
+import ./plan_file
 import ./samples { party, plan_of }
 
 test "a household is added with its children and meals" {
@@ -36,6 +37,38 @@ test "a name that's pasted with an invisible character isn't a second household"
   var user = Driver(plan_of(["-"]))
   user.press("a\x1b[200~\u{2060}A\x1b[201~\r")
   expect user.shows("already a household called A")
+}
+
+// Opens a file whose households have these names, as if it had been written by hand.
+fn saved_with(first: Str, second: Str) -> Driver {
+  contents = plan_file.encode(plan_of(["2", "3"]))
+  Driver(plan_file.decode(contents.replace(`"A"`, "\"{first}\"").replace(`"B"`, "\"{second}\"")))
+}
+
+test "a name in full-width brackets or letters isn't a second household" {
+  (keys, existing) = each(
+    ("a陈家（怡保）", "陈家(怡保)"),
+    ("aｔａｎ", "Tan"),
+    ("{down}e\x7f\x7f\x7f陈家（怡保）", "陈家(怡保)"),
+  )
+  var user = saved_with("陈家(怡保)", "Tan")
+  user.press("{keys}\r")
+  expect user.shows("already a household called {existing}.") and user.state.past.is_empty()
+}
+
+test "a name with full-width brackets is shown as it was typed" {
+  var user = saved_with("陈家(怡保)", "Tan")
+  user.press("a林家（槟城）\r")
+  expect user.shows("B 林家（槟城） 1")
+}
+
+test "a saved plan with both widths of a name opens, and the reply of either can be changed" {
+  (first, second) = each(("Tan", "ｔａｎ"), ("Tan Lim", "Tan\u{3000}Lim"))
+  row = each(0, 1)
+  var user = saved_with(first, second)
+  user.press("{down.repeat(row)}e\t\t{right}\r")
+  expect user.state.plan.households[row].reply == :awaited
+  expect user.state.plan.households.map(each => each.name) == [first, second]
 }
 
 test "a household that declines gives up its seats" {
