@@ -70,6 +70,43 @@ test "two households can't have one name, but one can respell its own" {
   plan.put_household(0, party("a", "-"))
 }
 
+// Returns each way to type that ASCII character, in either case and either width.
+fn ways_to_type(code: Int) -> List<Text> {
+  ascii = "{Char(u8(code))}"
+  wide = List.filled_by(0x70, at => 0xff00 + at) + [0x3000]
+  chars: List<Text> = wide.filter_map(each => Char.of(u32(each))).map(char => "{char}")
+  [ascii.lower_ascii(), ascii.upper_ascii()]
+    + chars.filter(char => unicode.nfkc(char).equals_no_case_ascii(ascii))
+}
+
+test "a new or changed name is refused in any case and width of any ASCII character" {
+  ways = ways_to_type(each(0x20..=0x7e))
+  expect ways.size > 2
+  for first in ways {
+    for second in ways {
+      var plan = plan_of(["-"])
+      plan.add_household(party("陈{first}家", "-"))
+      twin = party("陈{second}家", "-")
+      expect plan.add_household(twin) fails Refusal.name_taken("陈{first}家")
+      expect plan.put_household(0, twin) fails Refusal.name_taken("陈{first}家")
+      expect plan.put_household(1, twin) succeeds
+    }
+  }
+}
+
+test "names that differ in any other way are both accepted" {
+  var plan = Banquet.new()
+  for code in 0x21..=0x7e {
+    if code is not 0x41..=0x5a {
+      plan.add_household(party(ways_to_type(code).last() else "", "-"))
+    }
+  }
+
+  for name in ["①", "²", "ｶ", "カ", "￥", "¥", "｟", "⦅", "é", "【"] {
+    expect plan.add_household(party(name, "-")) succeeds
+  }
+}
+
 test "removing a household frees its seats" {
   var plan = plan_of(["2 2", "2"])
   plan.remove_household(0)
