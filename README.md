@@ -64,8 +64,9 @@ Seating
   waiting. Guests then go one way between that table and the waiting list. Everyone else keeps their
   seat, and nobody's diet changes. A count that's refused changes nothing. Which of the household go
   first is only tested.
-- A household is accepted exactly when its name and its seats are free. Changing a household or a
-  table changes no other.
+- A household is accepted exactly when its name and its seats are free. A new or changed name also
+  mustn't look like another. Which names look alike, by case and full-width forms, is only tested.
+- Changing a household or a table changes no other.
 - A change of reply keeps the guests and their diets. They keep their seats if the reply is
   "confirmed", and otherwise give them up.
 - When a household is removed, those that remain have the same wishes about each other as before.

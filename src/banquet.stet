@@ -1,7 +1,7 @@
 // The seating plan: the tables, and the households that sit at them. Every change to either goes
 // through this module, which refuses one that would break its claims.
 import unicode
-import ./household { Diet, Household, Name, TableNumber, is_reseated_at, nobody_leaves }
+import ./household { Diet, Household, Name, TableNumber, is_reseated_at, look_key, nobody_leaves }
 import ./prices { Prices }
 
 pub const usual_seats = 10
@@ -150,6 +150,19 @@ pub fn Banquet.remove_table(edit self, number: TableNumber) {
 }
 
 pub fn Banquet.add_household(edit self, take party: Household) {
+  claim succeeds
+    == ((old self).is_name_free(party.name)
+      and (old self).looks_different(party.name, none)
+      and (old self).has_seats_for(party, none))
+  claim @households == if succeeds { old @households + [party] } else { old @households }
+  claim differ_only_in_households(old self, self)
+
+  @check_look(party.name, replacing: none)
+  @restore_household(party)
+}
+
+// Adds a household from a saved plan, which may have names that look alike.
+pub fn Banquet.restore_household(edit self, take party: Household) {
   claim succeeds == ((old self).is_name_free(party.name) and (old self).has_seats_for(party, none))
   claim @households == if succeeds { old @households + [party] } else { old @households }
   claim differ_only_in_households(old self, self)
@@ -165,6 +178,8 @@ pub fn Banquet.put_household(edit self, index: Size, take party: Household) {
   claim succeeds
     == ((unicode.name_key(party.name) == unicode.name_key((old @households)[index].name)
         or (old self).is_name_free(party.name))
+      and (party.name == (old @households)[index].name
+        or (old self).looks_different(party.name, index))
       and (old self).has_seats_for(party, (old @households)[index]))
   claim @households.size == old @households.size and differ_only_in_households(old self, self)
   claim if succeeds { @households[index] == party } else { @households == old @households }
@@ -173,6 +188,7 @@ pub fn Banquet.put_household(edit self, index: Size, take party: Household) {
   }
 
   current = @households[index]
+  if party.name != current.name { @check_look(party.name, replacing: index) }
   if unicode.name_key(party.name) != unicode.name_key(current.name) { @check_name(party.name) }
   @check_seats(party, replacing: current)
   @households[index] = party
@@ -252,6 +268,23 @@ fn Banquet.check_name(self, name: Str) {
 
 spec fn Banquet.is_name_free(self, name: Str) -> Bool {
   every party in @households { unicode.name_key(party.name) != unicode.name_key(name) }
+}
+
+fn Banquet.check_look(self, name: Str, replacing: Size?) {
+  claim succeeds == @looks_different(name, replacing)
+
+  key = look_key(name)
+  for row, other in @households {
+    if replacing != some(row) and look_key(other.name) == key {
+      fail Refusal.name_taken(other.name)
+    }
+  }
+}
+
+spec fn Banquet.looks_different(self, name: Str, replacing: Size?) -> Bool {
+  every row, other in @households {
+    replacing == some(row) or look_key(other.name) != look_key(name)
+  }
 }
 
 // Fails unless the household's seats are free, once those of the one it's replacing are given up.

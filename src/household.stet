@@ -12,6 +12,22 @@ pub fn is_name(text: Str) -> Bool {
   not unicode.trim(text).is_empty() and not text.chars.any(char => char.is_unsafe_to_print())
 }
 
+// Names look alike if they differ only by case and by the full-width forms of ASCII characters,
+// which a Chinese keyboard types.
+pub fn look_key(name: Str) -> Text {
+  var narrowed = ""
+  for char in name.chars { narrowed.push_char(narrow(char)) }
+  unicode.name_key(narrowed)
+}
+
+fn narrow(char: Char) -> Char {
+  match char {
+    '\u{3000}' => ' '
+    '！'..='～' => Char(u8(Int(char) - Int('！') + '!'))
+    else => char
+  }
+}
+
 pub table Side | label: Str {
   bride        | "Bride"
   groom        | "Groom"

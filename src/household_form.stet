@@ -60,7 +60,13 @@ pub fn show(edit state: App, take opened: HouseholdForm) -> Dialog {
 }
 
 fn HouseholdForm.save(self, edit plan: Banquet) {
-  name = forms.read_name(@name)
+  // A name that wasn't touched isn't tidied, which could turn it into another household's.
+  name = if @row is some(at) and plan.households[at].name == @name {
+    plan.households[at].name
+  } else {
+    forms.read_name(@name)
+  }
+
   (side, reply) = (Side.all[@side], Reply.all[@reply])
   row = @row else return plan.add_household(Household { name, side, reply, guests: @read_guests() })
 

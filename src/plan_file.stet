@@ -1,5 +1,6 @@
 // The plan as JSON. A file may have been edited by hand, so what's read is entered into a new plan
-// by the same calls that the keys use, and is refused for the same reasons.
+// by the same calls that the keys use, and is refused for the same reasons, except that its names
+// may look alike.
 import json { Json }
 import ./banquet { Banquet, Refusal, Table, Wish }
 import ./household { Household, TableNumber }
@@ -45,7 +46,7 @@ fn rebuild(saved: Saved) -> Banquet {
   var plan = Banquet.empty()
   plan.prices = saved.prices
   for number, details in saved.tables { plan.put_table(number, details) }
-  for party in saved.households { plan.add_household(party) }
+  for party in saved.households { plan.restore_household(party) }
   for each in saved.wishes {
     (first, second) = (position_of(plan, each.first), position_of(plan, each.second))
     if first == second {
