@@ -1,7 +1,7 @@
 import ./banquet { Table }
-import ./driver { Driver, right }
+import ./driver { Driver, down, right }
 import ./prices { Prices }
-import ./samples { plan_of }
+import ./samples { party, plan_of }
 
 test "Enter makes the moves, the other suggestions are worked out again, and u takes them back" {
   plan = plan_of(["2 2", "3 3 3", "5 5 5 5 5 5 5", "-"])
@@ -67,4 +67,20 @@ test "a split household's waiting guests count once at the table where it's join
 test "the page says that room is being left just while a household is partly seated" {
   (guests, is_partly_seated) = each(("2 -", true), ("1 -", true), ("2 2", false), ("- -", false))
   expect moves_page_for([guests, "3 ".repeat(6)]).shows("room is being left") == is_partly_seated
+}
+
+test "each of twenty moves can be brought into sight, and Enter then makes them all" {
+  var plan = plan_of([])
+  plan.put_table(2, Table { seats: 40 })
+  plan.put_table(3, Table { seats: 60 })
+  for number in 1..=20 { plan.add_household(party("Family {number}", "2")) }
+  plan.add_household(party("Lim", "3 ".repeat(35)))
+  var user = Driver(plan)
+  user.press("\t\t\t")
+  var seen = copy user.screen
+  user.press(each(down, "\x1b[6~", "\x1b[F"))  // Down, Page Down and End
+  seen.add(user.screen)
+  for number in 1..=20 { expect seen.contains("Family {number} (1) to table 3") }
+  user.press("\r")
+  expect user.state.plan.seated_at(3) == 55
 }
