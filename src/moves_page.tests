@@ -1,3 +1,4 @@
+import random
 import ./banquet { Table }
 import ./driver { Driver, down, right }
 import ./prices { Prices }
@@ -83,4 +84,52 @@ test "each of twenty moves can be brought into sight, and Enter then makes them 
   for number in 1..=20 { expect seen.contains("Family {number} (1) to table 3") }
   user.press("\r")
   expect user.state.plan.seated_at(3) == 55
+}
+
+type HouseholdCount = Int where 1 <= it <= 30
+type ScreenRows = Int where 14 <= it <= 30
+
+test "Down shows every move whole, and Enter makes all of a suggestion from anywhere in it" (
+  counts: [HouseholdCount; 2],
+  rows: ScreenRows,
+  seed: u64,
+) {
+  set_time_limit(120s)
+  var plan = plan_of([]), rng = random.new(seed)
+  for number in 2..=4 { plan.put_table(number, Table { seats: 90 }) }
+  plan.add_household(party("Lim", "4 ".repeat(46) + "- ".repeat(rng.below(2))))
+  for at, count in counts {
+    for index in 0..count {
+      // Some of the names are long enough to wrap.
+      name = "Family {at}.{index}" + " and 陈家".repeat(rng.below(3) * rng.below(9))
+      plan.add_household(party(name, "{2 + at}"))
+    }
+  }
+
+  var user = Driver(plan, (80, rows)), seen = "", emptied = List<Int>()
+  user.press("\t\t\t")
+  loop {
+    seen.add(user.screen.replace("┃", "").words().list().join(""))
+    var trial = Driver(plan, (80, rows))
+    trial.press("\t\t\t{down.repeat(emptied.size)}\r")
+    [from] = [2, 3].filter(number => trial.state.plan.seated_at(TableNumber(number)) == 0)
+      else panic("Enter empties one table")
+    expect user.shows("Empty table {from}")
+    emptied.push(from)
+
+    before = (copy user.screen, user.state.selected)
+    user.press(down)
+    if (user.screen, user.state.selected) == before { break }
+  }
+
+  emptied.dedup()
+  expect emptied == [2, 3]
+  for suggestion in suggest.suggestions(plan) {
+    :way(proposed, _) = suggestion.finding else panic("there's room for everyone")
+    for move in proposed {
+      expect seen.contains(
+        "{plan.households[move.row].name} (1) to table {move.to}".replace(" ", "")
+      )
+    }
+  }
 }
