@@ -105,6 +105,7 @@ Saving
 - The screen, the keys, the forms, undo, the checks and the comparison of meals. The overall
   comparison is checked against the bills for real seatings, with random diets and prices.
 - That every amount below RM 1,000,000 is whole at 80 columns, with random prices.
+- That every move of a long suggestion can be read, on screens of 14 to 30 rows.
 - Turning the two lists and the top line into text. A model that goes through the guests one at a
   time checks every line of the kitchen order, each household on the door list, and the top line. It
   runs after random keys, and on random plans.

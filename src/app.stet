@@ -41,6 +41,8 @@ pub data App {
   column: Size = 0,
   // The selected line, on the pages that have a list.
   selected: Size = 0,
+  // The first move that's shown of the selected suggestion, if that's too long for the screen.
+  first_move: Size = 0,
   // The search is too slow to run for every frame, so it's kept while the page of moves is open.
   suggestions: Frozen<List<Suggestion>> = Frozen.of([]),
   // The digits of a count that hasn't been entered yet.
@@ -65,6 +67,7 @@ pub fn App.turn_page(edit self, step: Int) {
 
 fn App.refresh_suggestions(edit self) {
   @suggestions = Frozen.of(if @page == :moves { suggest.suggestions(@plan) } else { [] })
+  @first_move = 0
 }
 
 // Moves the cursor, and stops it at the edge of the grid.

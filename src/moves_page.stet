@@ -9,6 +9,12 @@ import ./pages
 import ./prices { Ringgit }
 import ./suggest { Suggestion }
 
+const scroll_bar_width = 2
+
+// An item of the list: a suggestion's position, and the range of its moves that the item shows. The
+// list scrolls by whole items, so a suggestion that's taller than it has several parts.
+data Part { suggestion: Size, first: Size, end: Size }
+
 pub fn show(edit state: App) {
   if state.plan.households.any(party => party.is_partly_seated()) {
     ui.text("Where a household is partly seated, room is being left for its waiting guests.")
@@ -19,8 +25,18 @@ pub fn show(edit state: App) {
     return pages.empty_page("Every unpinned table in use is over half full.")
   }
 
-  state.selected =
-    ui.list("suggestions", found.size, state.selected, at => describe(state.plan, found[at]))
+  ui.with_size((columns, rows) => {
+    parts = parts_of(state.plan, found, max(columns - scroll_bar_width, 1), rows)
+    current = parts.find_last_where(
+      part => (part.suggestion, part.first) <= (state.selected, state.first_move)
+    ) else panic("the first part begins at the first move")
+    next = ui.list("suggestions", parts.size, current, at => {
+      describe(state.plan, found[parts[at].suggestion], parts[at])
+    })
+
+    (state.selected, state.first_move) = (parts[next].suggestion, parts[next].first)
+  })
+
   chosen = found[state.selected]
   if chosen.finding is :way(proposed, _) and ui.is_pressed(:enter) {
     if state.change((edit plan) => plan = moves.empty_table(plan, chosen.from, proposed)) {
@@ -29,17 +45,60 @@ pub fn show(edit state: App) {
   }
 }
 
-fn describe(plan: Banquet, suggestion: Suggestion) {
+fn parts_of(plan: Banquet, found: [Suggestion], columns: Size, rows: Size) -> List<Part> {
+  var parts = List<Part>()
+  for at, suggestion in found {
+    :way(proposed, saving) = suggestion.finding else {
+      parts.push(Part { suggestion: at, first: 0, end: 0 })
+      continue
+    }
+
+    heights = proposed.map(move => height(move_text(plan, suggestion.from, move), columns))
+    room = rows - height(heading(plan, suggestion.from, proposed, saving), columns)
+
+    // If there are several parts, each ends in a line that says so.
+    room_in_part = if heights.sum() <= room { room } else { room - 1 }
+    var first = 0
+    for next in 1..heights.size {
+      if heights[first..=next].sum() > room_in_part {
+        parts.push(Part { suggestion: at, first, end: next })
+        first = next
+      }
+    }
+
+    parts.push(Part { suggestion: at, first, end: heights.size })
+  }
+
+  parts
+}
+
+fn height(text: Str, columns: Size) -> Size {
+  if tui.display_width(text) <= columns { return 1 }
+  tui.wrap([tui.Run { text, style: Style {} }], columns).size
+}
+
+fn describe(plan: Banquet, suggestion: Suggestion, part: Part) {
   from = suggestion.from
   table_text = "table {from} ({plan.seated_at(from)} of {plan.table_at(from).seats})"
   match suggestion.finding {
     :way(proposed, saving) => {
-      ui.text("Empty {table_text}: {effect(saving)}", style: Style { bold: true })
-      for move in proposed { ui.text("    {move_text(plan, from, move)}") }
+      ui.text(heading(plan, from, proposed, saving), style: Style { bold: true })
+      for move in proposed[part.first..part.end] { ui.text(move_text(plan, from, move)) }
+      if part.end - part.first < proposed.size {
+        ui.label(
+          "    Moves {part.first + 1}-{part.end} of {proposed.size}. ↑↓ shows the rest, and Enter makes them all."
+        )
+      }
     }
     :no_way => ui.text("Keep {table_text}: no tables in use can take them all.")
     :gave_up => ui.text("No answer for {table_text}: there were too many arrangements to try.")
   }
+}
+
+// Every heading is measured for each frame, so this counts only the households that move.
+fn heading(plan: Banquet, from: TableNumber, proposed: [Move], saving: Ringgit) -> Text {
+  seated = proposed.sum(move => plan.households[move.row].seated_at(from))
+  "Empty table {from} ({seated} of {plan.table_at(from).seats}): {effect(saving)}"
 }
 
 fn effect(saving: Ringgit) -> Text {
@@ -50,7 +109,7 @@ fn effect(saving: Ringgit) -> Text {
 fn move_text(plan: Banquet, from: TableNumber, move: Move) -> Text {
   party = plan.households[move.row]
   rejoins = if party.seated_at(move.to) > 0 { ", joining their household" } else { "" }
-  "{party.name} ({party.seated_at(from)}) to table {move.to}{rejoins}"
+  "    {party.name} ({party.seated_at(from)}) to table {move.to}{rejoins}"
 }
 
 pub fn hint(plan: Banquet) -> Text {

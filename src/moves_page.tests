@@ -133,3 +133,11 @@ test "Down shows every move whole, and Enter makes all of a suggestion from anyw
     }
   }
 }
+
+test "the last suggestion can be taken on a screen of any size" {
+  var user = Driver(plan_of(["2", "3", "4", "5"]))
+  user.press("\t\t\t\x1b[F")
+  user.session.resize((each(1, 20, 80), each(1, 6, 7, 8)))
+  user.press("\r\r")
+  expect user.state.past.size == 2
+}
