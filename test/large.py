@@ -1,5 +1,6 @@
 #!/usr/bin/env python3
 # Opens a plan with all 999 tables in the built program, visits every page and takes a suggestion.
+# Then the other family saves over it.
 import fcntl, json, os, pty, re, select, struct, subprocess, sys, termios, time
 
 TABLES = 999
@@ -37,6 +38,11 @@ def press(keys, expected):
     print(f"{time.time() - start:6.2f} s  {expected}")
 
 
+def tables_in_use(path):
+    with open(path) as file:
+        return len({guest.get("seat") for each in json.load(file)["households"] for guest in each["guests"]} - {None})
+
+
 try:
     press("", f"{guests} seated, 0 waiting")
     press("\x1b[B", "Family 1 ·")
@@ -46,6 +52,16 @@ try:
     press("\r", f"pay for {TABLES - 1} tables")
     press("\t", "DOOR LIST")
     press("\t", "KITCHEN ORDER")
+
+    deadline = time.time() + 60
+    while tables_in_use("large/plan.json") != TABLES - 1:
+        assert time.time() < deadline, "the moves weren't saved"
+        time.sleep(0.1)
+    households.append({"name": "Aziz", "side": "groom", "guests": [{"diet": "halal"}]})
+    with open("theirs.json", "w") as file:
+        json.dump({"tables": tables, "households": households}, file)
+    os.replace("theirs.json", "large/plan.json")
+    press("\t\taLim\r", "set-aside-1.")
     os.write(terminal, b"q")
     deadline = time.time() + 60
     while program.poll() is None and time.time() < deadline:
@@ -57,3 +73,5 @@ finally:
 
 with open("large/door-list.txt") as file:
     assert file.read().count("[ ]") == len(households)
+assert tables_in_use("large/plan.json") == TABLES
+assert tables_in_use("large/set-aside-1/plan.json") == TABLES - 1
