@@ -97,9 +97,9 @@ Saving
   only if the file is missing, and never because it can't be read or isn't a plan.
 - Every save of plan.json or a list asks for it to be synced to the disk, and begins by loading
   plan.json again. Nothing is written if that fails.
-- If that finds a plan that the run doesn't know, it becomes the open plan. The one that was open is
-  only replaced once it has been saved in a new file. Keeping track of which plans the run knows, and
-  the new file's name, are only tested.
+- If that finds a plan that the run doesn't know, it becomes the open plan, or else the save fails.
+  The one that was open is only replaced once it has been saved in a new file. Keeping track of which
+  plans the run knows, and the new file's name, are only tested.
 
 ## What's only tested
 - The screen, the keys, the forms, undo, the checks and the comparison of meals. The overall
