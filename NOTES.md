@@ -1,9 +1,10 @@
 # Notes
 
 ## Open questions about the spec
-- Should quitting look for a change from outside when nothing here is waiting to be saved? I assumed
-  so, since the other family may have saved over our changes, and the open plan is then the only
-  copy. So someone who only looked at the plan may also get a set-aside folder, and exit code 1.
+- On Arrange, is "someone of its circle", or of its side, judged by that guest's own household or by
+  their party? I assumed their own household. A party's circle and side only say what it looks for.
+- Do seats that are held for waiting relatives count as "free seats" when a table is chosen? I
+  assumed so, as on the grid and in Moves. They never count when deciding whether a party fits.
 
 ## What must always hold
 1. Every confirmed guest is either seated once or listed as waiting.
@@ -17,6 +18,10 @@
    dropped to make way for it.
 9. A suggested move never takes the seats that a household at that table needs for its waiting
    guests.
+10. Taking an arrangement never leaves a seated guest without a seat, and never breaks a wish that
+    wasn't already broken.
+11. Like a suggested move, an arrangement never overfills a table, splits a household, disturbs a
+    pinned table or takes the seats that waiting relatives need.
 
 ## Other rules
 Seating
@@ -44,6 +49,9 @@ Seating
 - Wishes are between households, so one person has to be a household of one to have their own. Two
   households are together if they share a table, and apart if they share none. Typing may break a
   wish, which is then listed under Checks.
+- A household may have a circle, which is tidied as a name is. Blank means none. Circles that differ
+  only by case or full-width forms are the same, and each shows as it was typed.
+- The form for a new household starts with the circle of the last household in the grid.
 
 Meals and money
 - Guests who haven't confirmed get no meals. The kitchen order says how many haven't replied.
@@ -79,11 +87,36 @@ Suggested moves
 - The search gives up on a table after 50,000 steps, and says so.
 - Every move of a suggestion can be read before it's made, however many there are.
 
+Arrangements
+- Seat the waiting moves nobody who has a seat. Start afresh first unseats each party that sits at
+  just one table, unless that's pinned, and can't be taken if anyone would end up losing their seat.
+  Either changes only seats, as one undo step. If no seat would change, Enter does nothing.
+- Confirmed households that are joined by together wishes, directly or through other confirmed ones,
+  are one party, with the circle and side of its first in the grid. So is a lone household.
+- A party's waiting guests all go to one table, or all keep waiting. It's halal, or vegetarian, if
+  all of those guests are, and may be both.
+- Parties with waiting guests take one turn each: those with someone seated, then halal or
+  vegetarian ones, then circle by circle, then the rest. Within each, the most waiting guests go
+  first, then grid order. Circles go by their first household in the grid, whatever its reply.
+- A table can take a party only if it isn't pinned, nobody in the party sits elsewhere, they fit with
+  the room that a suggested move leaves for waiting relatives, no household that gains seats is to be
+  kept apart from one that's then there, and the party is vegetarian if the table is.
+- Of those, it gets the first kind that there is: (1) a halal table for a halal party, or a vegetarian
+  one for a vegetarian party; (2) one with someone of its circle; (3) one with someone of its side,
+  and free seats for the party and everyone else of its circle who's waiting; (4) an empty standard
+  table; (5) an empty halal table; (6) any other. Ties go to the fewest free seats (for 4 and 5, the
+  most), then the lowest number. Having no circle isn't sharing one.
+- Those of a circle who are waiting include any who have had their turn and got no table.
+- A household is new at a table if it has more guests there than in the plan as it stands.
+- All of a proposal can be read at 80 by 24, even one that can't be taken. With 999 tables and 6,000
+  guests, either appears within two seconds.
+
 Files
 - Only one run on a computer can have a folder open. Undo goes back to the start of that run, or to
   when it last took a plan from outside.
-- Before each save, and on quitting, plan.json is compared with the plan that this run last read or
-  wrote. Our own half-finished save isn't a change, and a missing file is written afresh.
+- Before each save, and on quitting even if nothing is unsaved, plan.json is compared with the plan
+  that this run last read or wrote. Our own half-finished save isn't a change, and a missing file is
+  written afresh.
 - If it holds a different plan, theirs wins and nothing is merged. Ours is first saved in a new
   subfolder, set-aside-N, with the lowest free N from 1. Then theirs is shown, both lists are
   rewritten from it, and any form, half-typed count, undo and redo are dropped. A notice says so
