@@ -51,12 +51,15 @@ fn labeled(label: Str, field: fn()) {
 pub fn read_name(typed: Str) -> Name {
   visible = unicode.split_where(typed, is_stray).join("")
   name = unicode.words(visible).join(" ")
-  if not is_name(name)
-      or name.chars.all(char => char == ' ' or unicode.is_default_ignorable(char)) {
+  if not is_name(name) or looks_blank(name) {
     fail BadField { message: "Type a name, in printable characters." }
   }
 
   name
+}
+
+pub fn looks_blank(typed: Str) -> Bool {
+  unicode.words(typed).all(word => word.chars.all(char => unicode.is_default_ignorable(char)))
 }
 
 // Joiners and variation selectors are invisible too, but they change how their neighbors are drawn.

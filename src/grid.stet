@@ -204,17 +204,19 @@ fn draw_table(
   put_cell(edit frame, left, footer + 1, "{details.seats - seated}", dim)
 }
 
-// The household comes first, since its name may be cut short in the grid.
-pub fn describe_cursor(state: App) -> Text {
+// The household comes first, since its name may be cut short in the grid. There are several parts
+// if it has a circle, so that the line can wrap and the circle doesn't crowd out the table.
+pub fn describe_cursor(state: App) -> List<Text> {
+  place = describe_table(state)
+  party = state.plan.households.get(state.row) else return [place]
+  if party.circle is some(circle) { return [party.name, circle, place] }
+  if state.table_number() is none { [place] } else { ["{party.name} · {place}"] }
+}
+
+fn describe_table(state: App) -> Text {
   number = state.table_number() else return "There are no tables. Press n to add one."
   details = state.plan.table_at(number)
-  var text = if state.plan.households.get(state.row) is some(party) {
-    "{party.name} · "
-  } else {
-    ""
-  }
-
-  text.add("Table {number}")
+  var text = "Table {number}"
   if details.name is some(name) { text.add(" ({name})") }
   text.add(": {state.plan.seated_at(number)} of {details.seats}, {details.menu.label}")
   if details.is_pinned { text.add(", pinned") }

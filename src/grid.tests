@@ -72,3 +72,12 @@ test "undo and redo step through the changes, and skip what changed nothing" {
   user.press("1\rU")
   expect user.shows("nothing to redo") and user.state.plan.value == plan_of(["1 -", "-"])
 }
+
+test "a long name and circle don't crowd out the table under the grid" {
+  var plan = plan_of([])
+  name = "Ah Gong & Ah Ma Tan, with Auntie Mei Ling"
+  plan.add_household(Household { ..party(name, "1"), circle: "Mum's cousins from Ipoh" })
+  user = Driver(plan)
+  expect user.shows("{name} · Mum's cousins from Ipoh")
+  expect user.shows("Table 1 (Elders): 1 of 10, standard, pinned")
+}

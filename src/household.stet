@@ -64,7 +64,14 @@ pub data Guest { diet: Diet = :ordinary, is_child: Bool = false, seat: TableNumb
 
 pub type Guests = List<Guest> where it.size > 0, "can't be empty"
 
-pub data Household { name: Name, side: Side, reply: Reply = :confirmed, guests: Guests }
+pub data Household {
+  name: Name,
+  side: Side,
+  reply: Reply = :confirmed,
+  // The relatives or friends that they know, such as "Mum's cousins".
+  circle: Name? = none,
+  guests: Guests,
+}
 
 pub fn Household.seated_at(self, number: TableNumber) -> Size {
   // Many claims count by this function, so it has one of its own.

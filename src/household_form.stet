@@ -1,8 +1,8 @@
-// The form that adds a household, or changes its name, side or reply.
+// The form that adds a household, or changes its name, side, reply or circle.
 import ./app { App, Dialog }
 import ./banquet { Banquet }
 import ./forms
-import ./household { Guest, Guests, Household, Reply, Side }
+import ./household { Guest, Guests, Household, Name, Reply, Side }
 
 const max_typed_guests = 999
 
@@ -15,12 +15,15 @@ pub data HouseholdForm {
   children: Text = "",
   vegetarian: Text = "",
   halal: Text = "",
+  circle: Text = "",
 }
 
-// Each family tends to enter its own list in one go, so the side is that of the last household.
+// Each family tends to enter its own list in one go, so the side and the circle are those of the
+// last household.
 pub fn open_new(edit state: App) {
-  side = state.plan.households.last()?.side else Side.bride
-  state.dialog = :household(HouseholdForm { side: Int(side) })
+  last = state.plan.households.last()
+  side = last?.side else Side.bride
+  state.dialog = :household(HouseholdForm { side: Int(side), circle: last?.circle else "" })
 }
 
 pub fn open_selected(edit state: App) {
@@ -30,6 +33,7 @@ pub fn open_selected(edit state: App) {
     name: party.name,
     side: Int(party.side),
     reply: Int(party.reply),
+    circle: party.circle else "",
   })
 }
 
@@ -48,6 +52,7 @@ pub fn show(edit state: App, take opened: HouseholdForm) -> Dialog {
 
     forms.choice_field("Side", Side.all.map(side => side.label), edit form.side)
     forms.choice_field("Reply", Reply.all.map(reply => reply.label), edit form.reply)
+    forms.text_field("Circle", edit form.circle, "none")
   })
 
   if outcome == :canceled { return :closed }
@@ -67,12 +72,20 @@ fn HouseholdForm.save(self, edit plan: Banquet) {
     forms.read_name(@name)
   }
 
-  (side, reply) = (Side.all[@side], Reply.all[@reply])
-  row = @row else return plan.add_household(Household { name, side, reply, guests: @read_guests() })
+  (side, reply, circle) = (Side.all[@side], Reply.all[@reply], @read_circle(plan))
+  row = @row
+    else return plan.add_household(Household { name, side, reply, circle, guests: @read_guests() })
 
-  var party = Household { ..plan.households[row], name, side }
+  var party = Household { ..plan.households[row], name, side, circle }
   party.set_reply(reply)
   plan.put_household(row, party)
+}
+
+// A circle that's already in the plan isn't tidied, which could part it from the others in it.
+fn HouseholdForm.read_circle(self, plan: Banquet) -> Name? {
+  if forms.looks_blank(@circle) { return none }
+  plan.households.first_where(party => party.circle is some(known) and known == @circle)?.circle
+    else forms.read_name(@circle)
 }
 
 // The counts don't say who is which. The vegetarians come first, then the halal guests, and the

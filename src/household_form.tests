@@ -88,3 +88,34 @@ test "renaming a household keeps its side, reply, seats, diets and wishes" {
   plan.put_household(0, Household { ..plan.households[0], name: "Ax" })
   expect user.state.plan.value == plan
 }
+
+const back_to_last_field = "\x1b[Z"
+const clear_field = "\x15"
+
+test "the circle is the last field, and a new household is offered the last household's" {
+  var user = Driver(plan_of([]))
+  user.press("aTan\t\t\t\t\t\t\t Mum's  cousins\r")
+  expect user.shows("Tan · Mum's cousins · Table 1")
+  user.press("aLim")
+  expect user.shows("Circle Mum's cousins")
+  user.press("\re\t\t\t{clear_field}Office\raOng\r")
+  expect user.state.plan.households.map(each => each.circle else "")
+    == ["Mum's cousins", "Office", "Office"]
+}
+
+test "a blank circle is none, which is then what's offered" {
+  var user = Driver(plan_of([]))
+  user.press("aTan{back_to_last_field}Office\raLim{back_to_last_field}{clear_field}")
+  user.press("\x1b[200~{each("", " ", "\u{3000}", "\u{2060} \u{200d}")}\x1b[201~\raOng\r")
+  expect user.state.plan.households.map(each => each.circle is none) == [false, true, true]
+  expect user.shows("Ong · Table 1")
+}
+
+test "a circle that wasn't touched stays as the file had it" {
+  var plan = plan_of([])
+  plan.add_household(Household { ..party("Tan", "-"), circle: "Old  friends" })
+  var user = Driver(plan)
+  user.press("ex\raLim\r")
+  expect user.state.plan.households.map(each => each.circle else "")
+    == ["Old  friends", "Old  friends"]
+}

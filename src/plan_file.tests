@@ -5,6 +5,7 @@ test "a plan reads back as it was" {
   plan.put_table(88, Table { name: "同事 \"A\"", seats: 12, menu: :halal })
   plan.prices.halal_plate = 99.95
   plan.set_wish(1, 0, :apart)
+  plan.put_household(1, Household { ..plan.households[1], circle: "ｃｏｕｓｉｎｓ" })
   expect decode(encode(plan)) == plan
 }
 
@@ -72,4 +73,5 @@ const demo: [u8] = embed "../demo/plan.json"
 test "the demo opens, with what it leaves out filled in" {
   plan = decode(demo)
   expect plan.households.size == 16 and plan.is_pinned(1) and plan.prices == Prices {}
+  expect plan.households.all(party => party.circle is none)
 }

@@ -82,7 +82,7 @@ fn status_lines(state: App) {
   if state.dialog is :closed and not state.notice.is_empty() {
     ui.text(state.notice, style: Style { color: :yellow, bold: true })
   } else {
-    ui.label(hint(state))
+    pages.wrap_between(hint(state), " · ")
   }
 
   if state.save_problem is some(problem) {
@@ -93,15 +93,15 @@ fn status_lines(state: App) {
   ui.label(help.common_keys, style: Style { dim: true })
 }
 
-fn hint(state: App) -> Text {
+fn hint(state: App) -> List<Text> {
   match state.page {
     :seating => grid.describe_cursor(state)
-    :checks => "None of these stops the lists from being printed."
-    :meals => "Costs are in RM. The menu that's ordered is in [brackets]."
-    :moves => moves_page.hint(state.plan)
-    :door_list => "To print this, open door-list.txt in the plan's folder."
-    :kitchen => "To print this, open kitchen-order.txt in the plan's folder."
-    :keys => ""
+    :checks => ["None of these stops the lists from being printed."]
+    :meals => ["Costs are in RM. The menu that's ordered is in [brackets]."]
+    :moves => [moves_page.hint(state.plan)]
+    :door_list => ["To print this, open door-list.txt in the plan's folder."]
+    :kitchen => ["To print this, open kitchen-order.txt in the plan's folder."]
+    :keys => [""]
   }
 }
 
