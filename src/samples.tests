@@ -30,6 +30,18 @@ pub fn plan_of(households: [Str]) -> Banquet {
   plan
 }
 
+// Gives the first households these circles, where "" is none.
+pub fn with_circles(take plan: Banquet, circles: [Str]) -> Banquet {
+  var changed = plan
+  for row, circle in circles {
+    if circle != "" {
+      changed.put_household(row, Household { ..changed.households[row], circle })
+    }
+  }
+
+  changed
+}
+
 // A plan of a few small tables, with any menus, pins, prices, replies and wishes.
 pub fn random_plan(seed: u64) -> Banquet {
   var rng = random.new(seed), plan = Banquet.empty()
