@@ -84,6 +84,8 @@ pub type Refusal =
   | pinned(TableNumber)
   | not_confirmed(Text)
   | name_taken(Text)
+  | seat_lost(Text)
+  | wish_broken(Text, Text)
 
 pub fn Refusal.message(self) -> Text {
   match self {
@@ -95,6 +97,8 @@ pub fn Refusal.message(self) -> Text {
     :pinned(number) => "Table {number} is pinned."
     :not_confirmed(name) => "{name} can't be seated until they've confirmed."
     :name_taken(name) => "There's already a household called {name}."
+    :seat_lost(name) => "{name} would lose their seats."
+    :wish_broken(one, other) => "That would break the wish about {one} and {other}."
   }
 }
 

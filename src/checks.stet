@@ -22,7 +22,7 @@ pub fn concerns(plan: Banquet) -> List<Concern> {
   found
 }
 
-fn broken_wish(one: Household, other: Household, wish: Wish) -> Text? {
+pub fn broken_wish(one: Household, other: Household, wish: Wish) -> Text? {
   (ours, theirs) = (one.places(), other.places())
   if ours.is_empty() or theirs.is_empty() { return none }
   common = ours.keys().filter(number => theirs.has(number)).min()
