@@ -1,7 +1,7 @@
 // Short ways to write a plan in a test.
 import random
 import ./banquet { Banquet, Menu, Refusal, Table, Wish }
-import ./household { Diet, Guest, Household, Reply, Side, TableNumber }
+import ./household { Diet, Guest, Household, Name, Reply, Side, TableNumber }
 import ./prices { Prices, Ringgit }
 
 // `guests` has a word for each guest: a table's number or - for none, then v for vegetarian, h for
@@ -84,5 +84,26 @@ pub fn random_plan(seed: u64) -> Banquet {
     min_tables: rng.below(7),
   }
 
+  plan
+}
+
+// A household with `seated` guests at table `at`, and `waiting` more.
+pub fn family(
+  name: Str,
+  waiting: Size = 0,
+  seated: Size = 0,
+  at: TableNumber = 1,
+  circle: Name? = none,
+  diet: Diet = :ordinary,
+) -> Household {
+  guests = List.filled(seated, Guest { diet, seat: at }) + List.filled(waiting, Guest { diet })
+  Household { name, side: :bride, circle, guests }
+}
+
+// A new plan with these households, and only the tables up to `last_table`.
+pub fn plan_with(households: [Household], last_table: TableNumber = 10) -> Banquet {
+  var plan = Banquet.new()
+  for number in last_table + 1..=10 { plan.remove_table(number) }
+  for each in households { plan.add_household(each) }
   plan
 }

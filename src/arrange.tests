@@ -1,0 +1,115 @@
+import ./door_list
+import ./samples { family, plan_of, plan_with, with_circles }
+
+// Says where each household would be, as the door list does.
+fn arranged(plan: Banquet, start: Start = :as_seated) -> Text {
+  proposal = propose(plan, start)
+  proposal.after.households
+    .filter(each => each.reply == :confirmed)
+    .map(each => "{each.name} {door_list.places(each)}")
+    .join("; ")
+}
+
+fn reasons(plan: Banquet) -> List<Reason> {
+  propose(plan, :as_seated).left.map(each => each.reason)
+}
+
+test "circles sit together, and then sides" {
+  (last_table, goh) = each((10, 4), (3, 2))
+  households = [
+    family("Tan", 4, circle: "Cousins"),
+    family("Lim", 5, circle: "Office"),
+    family("Ong", 3, circle: "ｃｏｕｓｉｎｓ"),
+    family("Lee", 3, circle: "Office"),
+    family("Ng", 2),
+    Household { ..family("Goh", 2), side: :groom },
+    Household { ..family("Yap", 2, circle: "Office"), reply: :awaited },
+  ]
+  plan = plan_with(households, TableNumber(last_table))
+  expect arranged(plan) == "Tan 2; Lim 3; Ong 2; Lee 3; Ng 3; Goh {goh}"
+  expect propose(plan, :as_seated).after.households[6] == households[6]
+}
+
+test "halal and vegetarian parties go first, to their own dishes" {
+  var plan = plan_with([
+    family("Tan", 6),
+    family("Aziz", 4, diet: :halal),
+    family("Devi", 3, diet: :vegetarian),
+    family("Siti", 3, diet: :halal),
+    family("Lim", 3),
+  ])
+  plan.put_table(5, Table { menu: :halal })
+  plan.put_table(6, Table { menu: :vegetarian })
+  expect arranged(plan) == "Tan 2; Aziz 5; Devi 6; Siti 5; Lim 5"
+}
+
+test "anyone can have an empty halal table, but not a vegetarian one" {
+  var plan = plan_with([family("Tan", 6)], last_table: 3)
+  plan.put_table(2, Table { menu: :vegetarian })
+  plan.put_table(3, Table { menu: :halal })
+  expect arranged(plan) == "Tan 3"
+  plan.remove_table(3)
+  expect reasons(plan) == [:no_table(:not_vegetarian)]
+}
+
+test "wishes join and part households, and a party that no table can take keeps waiting" {
+  var plan = plan_with([
+    family("Tan", 2),
+    family("Lim", 3),
+    family("Ong", 2),
+    family("Lee", 3),
+    family("Chua", 11),
+  ])
+  plan.set_wish(1, 0, :together)
+  plan.set_wish(1, 2, :together)
+  plan.set_wish(3, 2, :apart)
+  expect arranged(plan) == "Tan 2; Lim 2; Ong 2; Lee 3; Chua WAITING"
+  expect reasons(plan) == [:no_table(:too_few_seats)]
+
+  var larger = copy plan
+  larger.put_table(10, Table { seats: 12 })
+  expect arranged(larger) == "Tan 2; Lim 2; Ong 2; Lee 3; Chua 10"
+
+  plan.set_wish(0, 2, :apart)
+  expect arranged(plan) == "Tan WAITING; Lim WAITING; Ong WAITING; Lee 2; Chua WAITING"
+  expect reasons(plan) == [:no_table(:too_few_seats), :at_odds(0, 2)]
+}
+
+test "waiting guests go only to their own household's table, where others leave them room" {
+  plan = plan_with([
+    family("Gong", 1, seated: 2, at: 1),
+    family("Tan", 2, seated: 6, at: 2),
+    family("Lim", 3, seated: 8, at: 3),
+    family("Ong", 2),
+    family("Lee", 2),
+    samples.party("Ng", "4 5 -"),
+  ])
+  expect arranged(plan)
+    == "Gong 1 (2), WAITING (1); Tan 2; Lim 3 (8), WAITING (3); Ong 2; Lee 4; "
+      + "Ng 4 (1), 5 (1), WAITING (1)"
+  expect reasons(plan) == [:no_table(:too_few_seats), :no_table(:pinned), :at_several_tables]
+}
+
+test "a table that has seats held, or a rival, is the reason if it's the only one" {
+  var plan = plan_with([family("Tan", 3, seated: 8, at: 2), family("Lim", 2)], last_table: 2)
+  expect reasons(plan) == [:no_table(:too_few_seats), :no_table(:seats_held)]
+  plan.put_table(2, Table { seats: 20 })
+  plan.set_wish(0, 1, :apart)
+  expect reasons(plan) == [:no_table(:rival)]
+}
+
+test "a party joins its side only where the rest of its circle would fit too" {
+  (ong, expected) = each((3, "Tan 2; Lim 3; Ong 3"), (1, "Tan 2; Lim 2; Ong 2"))
+  plan = plan_with([
+    family("Tan", seated: 6, at: 2, circle: "Cousins"),
+    family("Lim", 3, circle: "Office"),
+    family("Ong", ong, circle: "Office"),
+  ])
+  expect arranged(plan) == expected
+}
+
+test "starting afresh leaves those at a pinned table, and parties at several tables" {
+  var plan = plan_of(["1", "5 6", "7", "8", "9"])
+  plan.set_wish(2, 3, :together)
+  expect arranged(plan, :afresh) == "A 1; B 5 (1), 6 (1); C 7; D 8; E 5"
+}
