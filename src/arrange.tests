@@ -1,3 +1,6 @@
+import random
+import ./arrange_model
+import ./checks
 import ./door_list
 import ./samples { family, plan_of, plan_with, with_circles }
 
@@ -112,4 +115,73 @@ test "starting afresh leaves those at a pinned table, and parties at several tab
   var plan = plan_of(["1", "5 6", "7", "8", "9"])
   plan.set_wish(2, 3, :together)
   expect arranged(plan, :afresh) == "A 1; B 5 (1), 6 (1); C 7; D 8; E 5"
+}
+
+// A drawn seed stands for several plans, since most rules come up in only a few.
+fn plans_for(seed: u64) -> List<Banquet> {
+  var rng = random.new(seed)
+  List.filled_by(10, _ => samples.random_plan_to_arrange(u64(rng.below(1 << 40))))
+}
+
+test "a proposal is what the rules give, and has a reason for just those who are left waiting" (
+  seed: u64,
+  start: Start,
+) {
+  set_time_limit(120s)
+  for plan in plans_for(seed) {
+    proposal = propose(plan, start)
+    expect proposal.after == arrange_model.arranged(plan, start == :afresh)
+    for row, each in proposal.after.households {
+      if each.waiting() > 0 {
+        expect proposal.left.count(left => left.party.rows.has(row)) == 1
+      }
+    }
+
+    expect proposal.left.sum(left => left.party.waiting)
+      == proposal.after.households.sum(each => each.waiting())
+  }
+}
+
+fn broken_wishes(plan: Banquet) -> List<Text> {
+  checks.concerns(plan)
+    .filter(concern => concern.text.starts_with("Keep"))
+    .map(concern => Text(concern.text.cut_text(" share").0))
+}
+
+test "a proposal is refused only if someone would lose their seat, and otherwise does no harm" (
+  seed: u64,
+  start: Start,
+) {
+  set_time_limit(120s)
+  for plan in plans_for(seed) {
+    proposal = propose(plan, start)
+    guests = plan.households.flat_map(each => copy each.guests)
+    proposed = proposal.after.households.flat_map(each => copy each.guests)
+    changes = List
+      .filled_by(guests.size, at => (guests[at].seat, proposed[at].seat))
+      .filter(((from, to)) => from != to)
+    if start == :as_seated { expect changes.all(((from, _)) => from is none) }
+    if changes.any(((_, to)) => to is none) {
+      expect placements.carry_out(plan, proposal.placements) fails _
+      continue
+    }
+
+    after = placements.carry_out(plan, proposal.placements)
+    expect after == proposal.after
+    expect broken_wishes(after).all(wish => broken_wishes(plan).has(wish))
+    for row, each in after.households { expect each == plan.households[row] or not each.is_split() }
+
+    for number in changes.flat_map(((from, to)) => [from, to].filter_map(seat => seat)) {
+      expect not plan.is_pinned(number)
+    }
+
+    // Every waiting relative can still be seated by hand at a table that has received anyone.
+    for number in changes.filter_map(((_, to)) => to) {
+      var filled = copy after
+      for row, each in after.households {
+        here = each.seated_at(number)
+        if here > 0 { filled.set_count(row, number, here + each.waiting()) }
+      }
+    }
+  }
 }

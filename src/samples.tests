@@ -107,3 +107,52 @@ pub fn plan_with(households: [Household], last_table: TableNumber = 10) -> Banqu
   for each in households { plan.add_household(each) }
   plan
 }
+
+// Like `random_plan`, but with circles, more and larger tables, and any share of the guests
+// waiting.
+pub fn random_plan_to_arrange(seed: u64) -> Banquet {
+  var rng = random.new(seed), plan = Banquet.empty()
+  numbers: List<TableNumber> = [12, 1, 999, 2, 5, 7, 3][..1 + rng.below(7)].map(n => TableNumber(n))
+  for number in numbers {
+    menu = if rng.below(2) == 0 { Menu.standard } else { Menu.all[rng.below(3)] }
+    plan.put_table(number, Table {
+      seats: 2 + 2 * rng.below(6),
+      menu,
+      is_pinned: rng.below(8) == 0,
+    })
+  }
+
+  circles: List<Name> = ["Office", "OFFICE", "Cousins", "ｃｏｕｓｉｎｓ", "同学"]
+  share_seated = rng.below(5)
+  for index in 0..rng.below(18) {
+    reply = if rng.below(6) == 0 { Reply.all[rng.below(3)] } else { Reply.confirmed }
+    has_seats = reply == :confirmed and rng.below(5) < share_seated
+    (usual_seat, usual_diet) = (rng.choice(numbers), Diet.all[rng.below(2) * rng.below(4)])
+    var guests = List<Guest>()
+    for _ in 0..=rng.below(4) {
+      seat = if rng.below(5) == 0 { numbers.get(rng.below(3 * numbers.size)) } else { usual_seat }
+      guests.push(Guest {
+        diet: if rng.below(6) == 0 { Diet.all[rng.below(4)] } else { usual_diet },
+        is_child: rng.below(4) == 0,
+        seat: if has_seats { seat } else { none },
+      })
+    }
+
+    (side, circle) = (Side.all[rng.below(2)], circles.get(rng.below(8)))
+    plan.add_household(Household {
+      name: "Family {index}",
+      side,
+      reply,
+      circle,
+      guests,
+    }) catch Refusal.overfull(_, _, _) {}
+  }
+
+  count = plan.households.size
+  for _ in 0..rng.below(count + 1) {
+    (one, other) = (rng.below(count), rng.below(count))
+    if one != other { plan.set_wish(one, other, Wish.all[rng.below(2)]) }
+  }
+
+  plan
+}
