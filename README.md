@@ -31,7 +31,34 @@ every key and `q` quits. Tab goes through the pages:
 | Checks | Who is waiting or split, wishes that aren't met, and children with no adult of their own |
 | Meals | Individual special meals against a whole special table, overall and for each table |
 | Moves | Moves that would empty a sparse table and leave room for waiting relatives, and what they save. Enter makes them |
+| Arrange | A whole seating, with people among those they know. Enter takes it |
 | Door list, Kitchen | The two printed lists |
+
+## Arranging the tables
+A household may have a circle, such as "Mum's cousins". It's the last field of its form, and shows
+under the grid. A new household is offered the last one's, which Ctrl-U clears. Case and full-width
+forms don't matter.
+
+Arrange offers two proposals. ← and → choose one, ↑ and ↓ scroll, and Enter takes it, as one undo
+step. Only seats ever change, so set the tables' dishes first.
+
+- **Seat the waiting** moves nobody who has a seat.
+- **Start afresh** first unseats each party that sits at just one table, unless that's pinned, and
+  then seats the waiting. It can't be taken if anyone would lose their seat, and the page names them.
+
+The page shows the tables to pay for and the bill, before and after. It names those left waiting, and
+says why, and then lists each table that would be in use, marking who's new there.
+
+Confirmed households that are to be kept together are one party, whose waiting guests all go to one
+table or all keep waiting. Each party takes one turn: first those with someone seated, then halal or
+vegetarian ones, then circle by circle, then the rest, with the most waiting guests first in each. It
+never joins a pinned table, someone it's to be kept apart from, or a vegetarian table unless it's
+vegetarian, and it leaves room for waiting relatives. It prefers its own dishes, then its circle, then
+its side if the rest of its circle would fit too, and then an empty table. NOTES.md has the exact
+rules.
+
+This is a rule of thumb, which may not find the fewest tables. Starting afresh can even need more
+than you have now, so look at the bill before you take it.
 
 ## Sharing a folder
 Both families can work in one synced folder. Before each save, and on quitting, the program looks at

@@ -1,4 +1,5 @@
 // The state of the interface, and the changes that the user can make to the plan.
+import ./arrange { Proposal, Start }
 import ./banquet { Banquet, Refusal }
 import ./forms { BadField }
 import ./household { TableNumber, TooFewGuests }
@@ -16,6 +17,7 @@ pub table Page | title: Str {
   checks       | "Checks"
   meals        | "Meals"
   moves        | "Moves"
+  arrange      | "Arrange"
   door_list    | "Door list"
   kitchen      | "Kitchen"
   keys         | "Keys"
@@ -45,6 +47,9 @@ pub data App {
   first_move: Size = 0,
   // The search is too slow to run for every frame, so it's kept while the page of moves is open.
   suggestions: Frozen<List<Suggestion>> = Frozen.of([]),
+  // So is the proposal that's shown, while the page for arranging is open.
+  start: Start = :as_seated,
+  proposal: Frozen<Proposal>? = none,
   // The digits of a count that hasn't been entered yet.
   typed: Text = "",
   // What came of the last key, if that needs saying.
@@ -62,12 +67,19 @@ pub fn App.table_number(self) -> TableNumber? { @plan.table_numbers().get(@colum
 pub fn App.turn_page(edit self, step: Int) {
   @page = Page.all[(Int(@page) + step).floor_mod(Page.all.size)]
   @selected = 0
+  @start = :as_seated
+  @refresh_suggestions()
+}
+
+pub fn App.choose_start(edit self, start: Start) {
+  @start = start
   @refresh_suggestions()
 }
 
 fn App.refresh_suggestions(edit self) {
   @suggestions = Frozen.of(if @page == :moves { suggest.suggestions(@plan) } else { [] })
   @first_move = 0
+  @proposal = if @page == :arrange { Frozen.of(arrange.propose(@plan, @start)) } else { none }
 }
 
 // Moves the cursor, and stops it at the edge of the grid.

@@ -12,6 +12,11 @@ pub data Bill {
 
 pub fn Bill.paid_tables(self) -> Int { @used_tables + @unused_tables }
 
+pub fn Bill.describe_tables(self) -> Text {
+  used = if @unused_tables > 0 { " ({@used_tables} used)" } else { "" }
+  "pay for {@paid_tables().with_noun("table", "tables")}{used}"
+}
+
 pub fn bill_for(order: Order, prices: Prices) -> Bill {
   claim result.paid_tables() == max(order.tables.size, prices.min_tables)
   claim result.used_tables == order.tables.size

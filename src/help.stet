@@ -7,6 +7,7 @@ pub table page_keys(page: Page) -> Str {
   :checks                         => "↑↓ choose  enter go to the household"
   :meals                          => "↑↓ choose  s order standard  v order vegetarian  h order halal"
   :moves                          => "↑↓ choose  enter make these moves"
+  :arrange                        => "←→ choose a proposal  ↑↓ scroll  enter take it"
   :door_list or :kitchen or :keys => "↑↓ scroll"
 }
 

@@ -32,7 +32,7 @@ test "a table that has just been pinned isn't in the moves" {
   var user = Driver(plan_of(["2", "3 3 3 3 3 3"]))
   user.press("\t\t\t")
   expect user.shows("A (1) to table 3")
-  user.press("\t\t\t\t{right}{right}t\t\t{right}\r\t\t\t\r")
+  user.press("\t\t\t\t\t{right}{right}t\t\t{right}\r\t\t\t\r")
   expect user.shows("Keep table 2") and user.state.plan.seated_at(2) == 1
 }
 
@@ -47,7 +47,7 @@ test "a household is sent where its waiting guests can join it" {
   expect user.shows("Empty table 2 (2 of 10): saves RM 1,888") and user.shows("A (2) to table 4")
   user.press("\r")
   expect user.shows("16 seated, 2 waiting")
-  user.press("\t\t\t\t{right}{right}{right} ")
+  user.press("\t\t\t\t\t{right}{right}{right} ")
   expect user.shows("18 seated, 0 waiting · 0 split · pay for 2 tables · RM 3,776")
 
   expect moves_page_for(["2 2 - -", "3 ".repeat(8)]).shows("Keep table 2")

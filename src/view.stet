@@ -2,6 +2,7 @@
 import extra/term_ui as ui
 import extra/tui { Style }
 import ./app { App, Page }
+import ./arrange_page
 import ./banquet { Banquet }
 import ./bill
 import ./checks
@@ -37,6 +38,7 @@ pub fn show(edit state: App) {
     :checks => pages.concerns(edit state)
     :meals => meals_page.show(edit state)
     :moves => moves_page.show(edit state)
+    :arrange => arrange_page.show(edit state)
     :door_list => pages.sheet("door list", door_list.text(state.plan))
     :kitchen => pages.sheet("kitchen order", order_sheet.text(state.plan))
     :keys => pages.sheet("keys", help.all_keys)
@@ -68,11 +70,10 @@ fn page_titles(state: App) {
 fn summary(plan: Banquet) -> List<Text> {
   order = kitchen.order_for(plan)
   cost = bill.bill_for(order, plan.prices)
-  used = if cost.unused_tables > 0 { " ({cost.used_tables} used)" } else { "" }
   [
     "{order.seated()} seated, {order.waiting.guests} waiting",
     "{plan.households.count(party => party.is_split())} split",
-    "pay for {cost.paid_tables().with_noun("table", "tables")}{used}",
+    cost.describe_tables(),
     prices.format(cost.total),
   ]
 }
@@ -99,6 +100,7 @@ fn hint(state: App) -> List<Text> {
     :checks => ["None of these stops the lists from being printed."]
     :meals => ["Costs are in RM. The menu that's ordered is in [brackets]."]
     :moves => [moves_page.hint(state.plan)]
+    :arrange => [arrange_page.hint(state.start)]
     :door_list => ["To print this, open door-list.txt in the plan's folder."]
     :kitchen => ["To print this, open kitchen-order.txt in the plan's folder."]
     :keys => [""]

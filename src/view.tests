@@ -12,7 +12,9 @@ test "Tab and Shift-Tab go round the pages" {
   expect user.shows("KITCHEN ORDER")
   user.press("\x1b[Z")
   expect user.shows("[ ] A Bride 2 2 1 vegetarian")
-  user.press("\t\t\t")
+  user.press("\x1b[Z")
+  expect user.shows("Seat the waiting")
+  user.press("\t\t\t\t")
   expect user.shows("B A 2 1 · 2 ·")
 }
 
@@ -91,7 +93,7 @@ test "at 80 columns, every page has each amount below a million that a wide scre
   }
 
   var narrow = Driver(plan, (80, 70)), wide = Driver(plan, (160, 70))
-  for keys in ["\t\t", "\t", "\t\t", "\t$"] {
+  for keys in ["\t\t", "\t", "\t", driver.right, "\t\t", "\t$"] {
     narrow.press(keys)
     wide.press(keys)
     expect amounts_on(narrow.screen) == amounts_on(wide.screen)
@@ -127,9 +129,11 @@ table Keys         | bytes: Str {
   halal            | "h"
   more             | "+"
   fewer            | "-"
-  take_suggestion  | "\t\t\t\r\t\t\t\t"
-  order_halal      | "\t\th\t\t\t\t\t"
-  order_vegetarian | "\t\tv\t\t\t\t\t"
+  take_suggestion  | "\t\t\t\r\t\t\t\t\t"
+  seat_the_waiting | "\t\t\t\t\r\t\t\t\t"
+  start_afresh     | "\t\t\t\t\x1b[C\r\t\t\t\t"
+  order_halal      | "\t\th\t\t\t\t\t\t"
+  order_vegetarian | "\t\tv\t\t\t\t\t\t"
   decline          | "e\t\t\x1b[C\r"
 }
 

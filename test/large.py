@@ -50,6 +50,7 @@ try:
     press("\t", "As seated now")
     press("\t", "Empty table")
     press("\r", f"pay for {TABLES - 1} tables")
+    press("\t", "No seat would change")
     press("\t", "DOOR LIST")
     press("\t", "KITCHEN ORDER")
 

@@ -1,0 +1,186 @@
+import ./banquet { Table }
+import ./driver { Driver, down, left, right }
+import ./household { Name }
+import ./model
+import ./samples { family, party, plan_of, plan_with }
+
+const end = "\x1b[F"
+
+fn arrange_page_for(plan: Banquet, size: (Int, Int) = (80, 24)) -> Driver {
+  var user = Driver(plan, size)
+  user.press("\t\t\t\t")
+  user
+}
+
+test "Enter seats the waiting, both lists agree, and one undo takes it back" {
+  plan = plan_with([
+    family("Tan", 4, circle: "Cousins"),
+    family("Lim", 5, circle: "Office"),
+    family("Ong", 3, circle: "ｃｏｕｓｉｎｓ"),
+    family("Lee", 3, circle: "Office"),
+    family("Ng", 2),
+    Household { ..family("Goh", 2), side: :groom },
+    Household { ..family("Yap", 2, circle: "Office"), reply: :awaited },
+  ])
+  var user = arrange_page_for(plan)
+  expect user.shows("Table 2: 7 of 10, standard dishes") and not user.shows("Yap")
+  expect user.shows("Ong (3) · ｃｏｕｓｉｎｓ · new at table 2")
+    and user.shows("Goh (2) · new at table 4")
+  expect user.state.plan.value == plan
+  user.press("\r")
+  expect user.shows("19 seated, 0 waiting · 0 split · pay for 3 tables · RM 5,664")
+  model.expect_door_list_is_right(user.state.plan)
+  model.expect_kitchen_order_is_right(user.state.plan)
+  user.press("u")
+  expect user.shows("0 seated, 19 waiting") and user.shows("Goh (2) · new at table 4")
+  expect user.state.plan.value == plan
+}
+
+test "the page shows each table's dishes, and the bill before and after" {
+  var plan = plan_with([
+    family("Tan", 6),
+    family("Aziz", 4, diet: :halal),
+    family("Devi", 3, diet: :vegetarian),
+    family("Siti", 3, diet: :halal),
+    family("Lim", 3),
+  ])
+  plan.put_table(5, Table { menu: :halal })
+  plan.put_table(6, Table { menu: :vegetarian })
+  var user = arrange_page_for(plan)
+  expect user.shows("Before pay for 0 tables · RM 1,930")
+    and user.shows("After pay for 3 tables · RM 5,564")
+  expect user.shows("Table 5: 10 of 10, halal dishes")
+    and user.shows("Table 6: 3 of 10, vegetarian dishes")
+  user.press("$\t\t\t\t\t4\r")
+  expect user.shows("After pay for 4 tables (3 used) · RM 7,452") and user.state.past.size == 1
+}
+
+test "those left waiting are named with the reason, and starting afresh names who'd lose a seat" {
+  var user = arrange_page_for(plan_with([
+    family("Gong", 1, seated: 2, at: 1),
+    family("Tan", 2, seated: 6, at: 2),
+    family("Lim", 3, seated: 8, at: 3),
+    family("Ong", 2),
+    family("Lee", 2),
+    party("Ng", "4 5 -"),
+  ]))
+  expect user.shows("Gong (1) · table 1, where they belong, is pinned")
+  expect user.shows("Lim (3) · table 3, where they belong, has too few free seats")
+  expect user.shows("Ng (1) · they sit at more than one table")
+  expect user.shows("Tan (8) · 2 new at table 2") and user.shows("leaves 5 waiting")
+  user.press("{right}\r")
+  expect user.shows("This can't be taken: 8 guests") and user.state.past.is_empty()
+  expect user.screen.words().list().join(" ").contains("Would lose their seats Lim (11)")
+  user.press("{left}\r")
+  expect user.shows("24 seated, 5 waiting · 1 split · pay for 5 tables · RM 9,440")
+}
+
+test "a reason speaks of the whole party" {
+  var plan = plan_with([family("Tan", 6), family("Lim", 5)])
+  plan.set_wish(0, 1, :together)
+  expect arrange_page_for(plan)
+    .shows("Lim (5) · no unpinned table has enough free seats (their party has 11 to")
+  plan.add_household(family("Ong", 1))
+  plan.set_wish(1, 2, :together)
+  plan.set_wish(0, 2, :apart)
+  expect arrange_page_for(plan)
+    .shows("Lim (5) · Tan and Ong are in one party, but to be kept apart")
+}
+
+test "if no seat would change Enter does nothing, and starting afresh marks who's new" {
+  var user = arrange_page_for(plan_with([
+    family("Gong", seated: 2, at: 1),
+    family("Tan", seated: 4, at: 2),
+    family("Lim", seated: 3, at: 2),
+    family("Ong", seated: 6, at: 3),
+    family("Lee", seated: 4, at: 4),
+    family("Ng", seated: 3, at: 4),
+  ]))
+  user.press("\r")
+  expect user.shows("No seat would change.") and user.state.notice.is_empty()
+  expect user.state.past.is_empty()
+  user.press(right)
+  for line in [
+    "Before pay for 4 tables · RM 7,552",
+    "After pay for 3 tables · RM 5,664",
+    "Gong (2) · stays at table 1",
+    "Tan (4) · stays at table 2",
+    "Ong (6) · new at table 2",
+    "Lim (3) · new at table 3",
+    "Lee (4) · new at table 3",
+    "Ng (3) · new at table 3",
+  ] {
+    expect user.shows(line)
+  }
+
+  expect not user.shows("Table 4")
+  user.press("\t\x1b[Z")
+  expect user.shows("No seat would change.")
+}
+
+test "starting afresh can't cost anyone their seat, but may cost a table" {
+  households = [
+    family("Tan", seated: 5, at: 2),
+    family("Lim", seated: 3, at: 2),
+    family("Ong", seated: 2, at: 2),
+    family("Lee", seated: 4, at: 3),
+    family("Ng", seated: 3, at: 3),
+    family("Goh", seated: 3, at: 3),
+  ]
+  var user = arrange_page_for(plan_with(households, last_table: 3))
+  user.press("{right}\r")
+  expect user.shows("Ong (2) · no unpinned table has enough free seats")
+  expect user.shows("Ong would lose their seats.") and user.state.past.is_empty()
+
+  user = arrange_page_for(plan_with(households, last_table: 4))
+  user.press(right)
+  expect user.shows("Before pay for 2 tables · RM 3,776")
+    and user.shows("After pay for 3 tables · RM 5,664")
+  user.press("\r")
+  expect user.state.plan.households.map(each => each.places().keys())
+    == [[2], [3], [4], [2], [3], [3]]
+}
+
+test "each of sixty households can be brought into sight, and Enter then seats them all" {
+  var plan = plan_of([])
+  plan.put_table(2, Table { seats: 60 })
+  for number in 1..=60 { plan.add_household(family("Family {number}", 1)) }
+  plan.add_household(family("Chua", 99))
+  var user = arrange_page_for(plan), seen = ""
+  key = each(down, "\x1b[6~")  // Down and Page Down
+  for _ in 0..60 {
+    seen.add(user.screen)
+    user.press(key)
+  }
+
+  for number in 1..=60 { expect seen.contains("Family {number} (1) · new at table 2") }
+  expect seen.contains("Chua (99) · no unpinned table has enough free seats")
+  user.press("\r")
+  expect user.state.plan.seated_at(2) == 60
+}
+
+test "a line that's taller than the screen can be read to its end" {
+  words = List.filled_by(400, at => "陈{at}家")
+  plan =
+    plan_with([family(Name(words.join(" ")), each(1, 11), circle: "Cousins"), family("Lim", 1)])
+  var user = arrange_page_for(plan), seen = ""
+  for _ in 0..60 {
+    seen.add(user.screen.replace("┃", "").words().list().join(""))
+    user.press(down)
+  }
+
+  expect words.all(word => seen.contains(word)) and seen.contains("Cousins")
+}
+
+test "a proposal can be taken on a screen of any size" {
+  var user = arrange_page_for(plan_of(["2", "3", "-"]), (each(0, 1, 20, 80), each(0, 1, 7, 9)))
+  user.press("{right}{end}\r")
+  expect user.state.plan.seated_at(2) == 3
+}
+
+test "a plan from outside gets a proposal of its own" {
+  var user = arrange_page_for(plan_of(["-", "-"]))
+  user.state.take_theirs(Frozen.of(plan_of(["3 -"])), "set-aside-1")
+  user.press("\r")
+  expect user.state.plan.value == plan_of(["3 3"])
+}
