@@ -111,6 +111,28 @@ test "a party joins its side only where the rest of its circle would fit too" {
   expect arranged(plan) == expected
 }
 
+test "seats that are held for waiting relatives still count as free when a table is chosen" {
+  plan = with_circles(plan_of(["2 3 - - - - -", "- - -", "- - -"]), ["", "Office", "Office"])
+  expect arranged(plan).ends_with("B 2; C 3")
+}
+
+test "a party's household from another circle needs a seat as well as the rest of the circle" {
+  (guests, expected) = each(("- -", "A 2; B 3; C 3; D 3"), ("-", "A 2; B 2; C 2; D 2"))
+  var plan =
+    with_circles(plan_of(["2 ".repeat(7), "-", "-", guests]), ["", "Office", "Cousins", "Office"])
+  plan.set_wish(1, 2, :together)
+  expect arranged(plan) == expected
+}
+
+test "a wish that's already broken stops only a household of that wish from gaining seats" {
+  (guests, expected) = each(("2", "A 2; B 2; C 2"), ("2 -", "A 2 (1), WAITING (1); B 2; C WAITING"))
+  var plan = plan_of([guests, "2", "-"])
+  plan.set_wish(0, 1, :apart)
+  plan.set_wish(0, 2, :together)
+  if each(false, true) { plan.set_wish(1, 2, :together) }
+  expect arranged(plan) == expected
+}
+
 test "starting afresh leaves those at a pinned table, and parties at several tables" {
   var plan = plan_of(["1", "5 6", "7", "8", "9"])
   plan.set_wish(2, 3, :together)
