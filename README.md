@@ -119,6 +119,16 @@ Suggested moves
 - In case a suggestion is out of date, its fit, that room, its pins and the empty table are also
   checked on every call, when it's taken.
 
+Arrangements
+- Taking one changes nothing but seats. A household whose seats change is then all at one table, so
+  none is split.
+- These are checked on every call, when one is taken: nobody loses a seat, nobody leaves or joins a
+  pinned table, no wish is broken that wasn't already, and each table where a household gains seats
+  has room for the waiting guests of all who then sit there. It's proved that the check refuses just
+  the arrangements that break one of those. That proposals pass it is only tested.
+- A wish counts as broken, there and under Checks, exactly when households to be kept apart share a
+  table, or households to be kept together both have seats and share none.
+
 Saving
 - No file is saved until the folder has been locked and its plan loaded. Loading starts a new plan
   only if the file is missing, and never because it can't be read or isn't a plan.
@@ -139,9 +149,14 @@ Saving
 - That every sparse table gets an answer, that a way is found if there is one, that it keeps to
   wishes and vegetarian tables, and what it saves. That's compared with trying every arrangement, on
   small plans with any tables pinned. Which table is preferred is tested by examples.
+- Which table each party gets, and that Seat the waiting moves nobody. That's compared with a slow
+  model of the rules, on random plans. Those also test that a proposal is refused only if someone
+  would lose their seat, and that what's taken is what was shown. The reasons for waiting, and that
+  all of a proposal can be read at 80 by 24, are tested by examples.
 - That a saved plan reads back the same, including after a full disk or a power cut in the middle of
   a save, that a damaged file is refused, and that a second run is kept out.
 - That neither family's plan is lost, with saves, damage and disk failures in any order.
 - That the saved lists outlast a power cut, and that one is saved even if the other can't be.
-- Size. With 999 tables and 6,000 guests, it opens and finds moves in about a quarter of a second each.
-  The time to open grows with the square of the guests, to about 2 seconds for 18,000.
+- Size. With 999 tables and 6,000 guests, it opens and finds moves in about a quarter of a second each,
+  and so does either proposal. The time to open grows with the square of the guests, to about 2 seconds
+  for 18,000.

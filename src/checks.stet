@@ -1,7 +1,7 @@
 // What the families should look at before they print the lists.
 import ./banquet { Banquet, Wish }
 import ./door_list
-import ./household { Household }
+import ./household { Household, TableNumber }
 
 // `row` is the household to go to.
 pub data Concern { row: Size, text: Text }
@@ -23,6 +23,8 @@ pub fn concerns(plan: Banquet) -> List<Concern> {
 }
 
 pub fn broken_wish(one: Household, other: Household, wish: Wish) -> Text? {
+  claim (result is not none) == is_broken(one, other, wish)
+
   (ours, theirs) = (one.places(), other.places())
   if ours.is_empty() or theirs.is_empty() { return none }
   common = ours.keys().filter(number => theirs.has(number)).min()
@@ -32,6 +34,22 @@ pub fn broken_wish(one: Household, other: Household, wish: Wish) -> Text? {
       "Keep apart: {one.name} and {other.name} share table {number}."
     else => none
   }
+}
+
+// A household that has no seats breaks no wish.
+pub spec fn is_broken(one: Household, other: Household, wish: Wish) -> Bool {
+  share_a_table = any number: TableNumber {
+    one.seated_at(number) > 0 and other.seated_at(number) > 0
+  }
+
+  match wish {
+    :together => has_a_seat(one) and has_a_seat(other) and not share_a_table
+    :apart => share_a_table
+  }
+}
+
+spec fn has_a_seat(party: Household) -> Bool {
+  any number: TableNumber { party.seated_at(number) > 0 }
 }
 
 fn household_concerns(party: Household, plan: Banquet) -> List<Text> {

@@ -103,6 +103,7 @@ pub fn Household.seats_needed_at(self, number: TableNumber) -> Int {
 // Returns how many of the household sit at each table that has any of them.
 pub fn Household.places(self) -> Map<TableNumber, Int> {
   claim every number: TableNumber { (result.get(number) else 0) == @seated_at(number) }
+  claim every _, count in result { count > 0 }
   claim if @reply == :confirmed { result.values().sum() + @waiting() == @guests.size }
 
   var counts = Map<TableNumber, Int>()

@@ -196,7 +196,7 @@ spec fn is_safe_for(before: Guest, after: Guest, from: TableNumber, plan: Banque
       and not has_pin(plan, to))
 }
 
-spec fn has_pin(plan: Banquet, number: TableNumber) -> Bool {
+pub spec fn has_pin(plan: Banquet, number: TableNumber) -> Bool {
   plan.tables.get(number) is some(details) and details.is_pinned
 }
 
