@@ -1,14 +1,12 @@
 # Notes
 
 ## Open questions about the spec
-- On Arrange, is "someone of its circle", or of its side, judged by that guest's own household or by
-  their party? I assumed their own household. A party's circle and side only say what it looks for.
-- Do seats that are held for waiting relatives count as "free seats" when a table is chosen? I
-  assumed so, as on the grid and in Moves. They never count when deciding whether a party fits.
+- What should a swap do if one table's guests don't fit the other's seats? The ticket doesn't say,
+  and each number keeps its seats. I refuse it, since anything else would break rule 2 or 12.
 
 ## What must always hold
 1. Every confirmed guest is either seated once or listed as waiting.
-2. No table has more guests than seats, whether we typed them in or took a suggestion.
+2. No table has more guests than seats, whether we typed them in, swapped tables or took a suggestion.
 3. A suggested move never splits a household.
 4. A suggested move never disturbs a pinned table: nobody leaves it, and nobody joins it.
 5. The kitchen order includes a suitable meal for every stated dietary need.
@@ -22,6 +20,9 @@
     wasn't already broken.
 11. Like a suggested move, an arrangement never overfills a table, splits a household, disturbs a
     pinned table or takes the seats that waiting relatives need.
+12. A swap of two tables never changes who sits with whom, who is waiting, what anyone eats, or the
+    bill.
+13. Swapping the same two tables again gives back the plan as it was.
 
 ## Other rules
 Seating
@@ -52,6 +53,16 @@ Seating
 - A household may have a circle, which is tidied as a name is. Blank means none. Circles that differ
   only by case or full-width forms are the same, and each shows as it was typed.
 - The form for a new household starts with the circle of the last household in the grid.
+
+Swapping tables
+- The two tables' guests change places, and take their dishes, name and pin. Each number keeps its
+  seats. Either table may be empty or pinned.
+- A swap that would overfill either table is refused. Like typing, it may leave too few seats for
+  waiting relatives.
+- A blank, anything that isn't a table's number, or the cursor's own table is refused too. After any
+  refusal the form says why and stays open, with what was typed.
+- A swap is one undo step, or none if it changes nothing. Either way a notice names both tables, and
+  the cursor stays on its household and goes to the table that was typed.
 
 Meals and money
 - Guests who haven't confirmed get no meals. The kitchen order says how many haven't replied.
@@ -106,6 +117,9 @@ Arrangements
   and free seats for the party and everyone else of its circle who's waiting; (4) an empty standard
   table; (5) an empty halal table; (6) any other. Ties go to the fewest free seats (for 4 and 5, the
   most), then the lowest number. Having no circle isn't sharing one.
+- A seated guest's circle and side are their own household's, and not their party's.
+- Seats that are held for waiting relatives count as free when choosing among the tables that can
+  take a party, but never when deciding whether it fits.
 - Those of a circle who are waiting include any who have had their turn and got no table.
 - A household is new at a table if it has more guests there than in the plan as it stands.
 - All of a proposal can be read at 80 by 24, even one that can't be taken. With 999 tables and 6,000
