@@ -153,6 +153,24 @@ pub fn Banquet.remove_table(edit self, number: TableNumber) {
   _ = @tables.swap_remove(number)
 }
 
+// The guests of two tables change places, and take all but the seats with them.
+pub fn Banquet.swap_tables(edit self, one: TableNumber, other: TableNumber) {
+  new_one = @after_move(from: other, to: one)
+  new_other = @after_move(from: one, to: other)
+  @tables[one] = new_one
+  @tables[other] = new_other
+  for edit party in @households { party.swap_tables(one, other) }
+}
+
+// Returns table `to` as it would be with the guests of table `from`, and fails if they don't fit.
+fn Banquet.after_move(self, from: TableNumber, to: TableNumber) -> Table {
+  moving = @tables.get(from) else fail Refusal.no_such_table(from)
+  seats = @tables.get(to)?.seats else fail Refusal.no_such_table(to)
+  guests = @seated_at(from)
+  if guests > seats { fail Refusal.overfull(to, seats, guests) }
+  Table { ..moving, seats }
+}
+
 pub fn Banquet.add_household(edit self, take party: Household) {
   claim succeeds
     == ((old self).is_name_free(party.name)

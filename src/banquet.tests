@@ -1,5 +1,8 @@
 import ./household { Guest }
+import ./model
+import ./plan_file
 import ./samples { party, plan_of }
+import ./bill
 
 test "a table can be filled, but not overfilled" {
   var plan = plan_of(["2 2 2 2 2 2 2", "- - - -"])
@@ -55,6 +58,63 @@ test "only an empty table can be removed, and then nobody can sit there" {
   plan.remove_table(4)
   expect plan.table_numbers() == [1, 2, 3, 5, 6, 7, 8, 9, 10]
   expect plan.set_count(0, 4, 1) fails Refusal.no_such_table(4)
+}
+
+test "a swap takes the guests, dishes, name and pin, and leaves the seats and everyone else" {
+  var plan = plan_of(["1 2v 3 -", "2c 2"])
+  plan.put_table(2, Table { seats: 12, menu: :halal })
+  plan.swap_tables(1, 2)
+  expect plan.households == [party("A", "2 1v 3 -"), party("B", "1c 1")]
+  expect plan.table_at(1) == Table { menu: :halal }
+  expect plan.table_at(2) == Table { name: "Elders", seats: 12, is_pinned: true }
+}
+
+test "a swap can fill a table, but not overfill it or use one that isn't there" {
+  (one, other): (TableNumber, TableNumber) = each((2, 5), (5, 2))
+  var plan = plan_of(["2 2", "2 -", "5"])
+  plan.put_table(5, Table { seats: 2 })
+  before = plan
+  expect plan.swap_tables(one, other) fails Refusal.overfull(5, 2, 3)
+  expect plan.swap_tables(one, 11) fails Refusal.no_such_table(11)
+  expect plan.swap_tables(11, other) fails Refusal.no_such_table(11)
+  expect plan == before
+  plan.put_table(5, Table { seats: 3 })
+  plan.swap_tables(one, other)
+  expect plan.seated_at(5) == 3 and plan.seated_at(2) == 1
+}
+
+// For each guest: their shared dishes, if they have a seat, and which guests are in the same place.
+fn dishes_and_company(plan: Banquet) -> List<(Guest, Menu?, List<Bool>)> {
+  guests = plan.households.flat_map(each => each.guests)
+  guests.map(
+    guest => (
+      Guest { ..guest, seat: none },
+      guest.seat.map(number => plan.table_at(number).menu),
+      guests.map(other => other.seat == guest.seat),
+    )
+  )
+}
+
+test "no swap changes anyone's company or meal, or the bill, and a second one undoes it" (
+  seed: u64,
+) {
+  plan = samples.random_plan(seed)
+  for one, first in plan.tables {
+    for other, second in plan.tables {
+      var after = copy plan
+      if plan.seated_at(one) > second.seats or plan.seated_at(other) > first.seats {
+        expect after.swap_tables(one, other) fails Refusal.overfull(_, _, _)
+      } else {
+        after.swap_tables(one, other)
+        expect after.seated_at(one) == plan.seated_at(other)
+        expect dishes_and_company(after) == dishes_and_company(plan)
+        expect bill.total_for(after) == model.total(plan)
+        after.swap_tables(one, other)
+      }
+
+      expect plan_file.encode(after) == plan_file.encode(plan)
+    }
+  }
 }
 
 test "a household has to confirm before it's seated" {

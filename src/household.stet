@@ -180,6 +180,17 @@ pub spec fn nobody_leaves(before: [Guest], after: [Guest]) -> Bool {
     and every i in 0..before.size { before[i].seat is none or after[i].seat == before[i].seat }
 }
 
+// Those at either table go to the other.
+pub fn Household.swap_tables(edit self, one: TableNumber, other: TableNumber) {
+  for edit guest in @guests {
+    if guest.seat == some(one) {
+      guest.seat = other
+    } else if guest.seat == some(other) {
+      guest.seat = one
+    }
+  }
+}
+
 // Only those who've confirmed have seats, so any other reply gives them up.
 pub fn Household.set_reply(edit self, reply: Reply) {
   claim self == Household { ..old self, reply, guests: @guests }
