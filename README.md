@@ -22,8 +22,8 @@ only examples, so press `$` and enter your restaurant's.
 
 Press `a` to add a household. Move to a table with the arrows, and type a number and Enter, or press
 Space to seat them all. Enter alone lists the household's guests, to change one person's meal or
-seat. `k` keeps two households together or apart, `t` edits or pins a table, `u` undoes, `?` lists
-every key and `q` quits. Tab goes through the pages:
+seat. `k` keeps two households together or apart, `t` edits or pins a table, `s` swaps two tables,
+`u` undoes, `?` lists every key and `q` quits. Tab goes through the pages:
 
 | Page | What it shows |
 |-|-|
@@ -33,6 +33,14 @@ every key and `q` quits. Tab goes through the pages:
 | Moves | Moves that would empty a sparse table and leave room for waiting relatives, and what they save. Enter makes them |
 | Arrange | A whole seating, with people among those they know. Enter takes it |
 | Door list, Kitchen | The two printed lists |
+
+## Swapping two tables
+On the grid, press `s`, type another table's number and press Enter. Its guests and those of the
+cursor's table change places, as one undo step, and take their dishes, name and pin with them. Either
+table may be pinned or empty, so this also moves a whole table.
+
+Each number keeps its seats, so a swap is refused if either table's guests wouldn't fit at the other.
+Give that table more seats with `t` first.
 
 ## Arranging the tables
 A household may have a circle, such as "Mum's cousins". It's the last field of its form, and shows

@@ -7,6 +7,7 @@ import ./household_form { HouseholdForm }
 import ./picker { Picker }
 import ./prices_form { PricesForm }
 import ./suggest { Suggestion }
+import ./swap_form { SwapForm }
 import ./table_form { TableForm }
 
 // This is one more than any table needs, so that 100 is refused, and not taken for 10.
@@ -28,6 +29,7 @@ pub type Dialog =
   | household(HouseholdForm)
   | guests(selected: Size)
   | table(TableForm)
+  | swap(SwapForm)
   | prices(PricesForm)
   | picker(Picker)
 

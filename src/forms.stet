@@ -5,6 +5,7 @@ import extra/tui { Style }
 import ./household { Name, is_name }
 
 const label_width = 24
+const usual_keys = "tab next field  ←→ choose  enter save  esc cancel"
 
 // A field that can't be accepted, and what to tell the user.
 pub data BadField { message: Text }
@@ -12,7 +13,7 @@ pub data BadField { message: Text }
 pub type Outcome = open | submitted | canceled
 
 // Draws a form, and returns what the latest key did to it. Enter submits it from any field.
-pub fn dialog(title: Str, notice: Str, fields: fn()) -> Outcome {
+pub fn dialog(title: Str, notice: Str, keys: Str = usual_keys, fields: fn()) -> Outcome {
   var outcome = Outcome.open
   ui.dialog("form", title, width: :fixed(64), () => {
     ui.intercept_keys(event => {
@@ -23,7 +24,7 @@ pub fn dialog(title: Str, notice: Str, fields: fn()) -> Outcome {
     fields()
     if ui.is_pressed(:escape) { outcome = :canceled }
     ui.text(notice, style: Style { color: :yellow, bold: true })
-    ui.label("tab next field  ←→ choose  enter save  esc cancel", style: Style { dim: true })
+    ui.label(keys, style: Style { dim: true })
   })
 
   outcome

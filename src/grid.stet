@@ -8,6 +8,7 @@ import ./guest_list
 import ./household { Household, Side, TableNumber }
 import ./household_form
 import ./picker { Picker }
+import ./swap_form
 import ./table_form
 
 const cell_width = 4
@@ -57,6 +58,7 @@ fn handle_keys(edit state: App) {
   if ui.is_pressed(:char('t')) { table_form.open_selected(edit state) }
   if ui.is_pressed(:char('n')) { table_form.open_new(edit state) }
   if ui.is_pressed(:char('X')) { state.remove_table() }
+  if ui.is_pressed(:char('s')) { swap_form.open(edit state) }
 
   if ui.is_pressed(:up) { state.move_cursor(-1, 0) }
   if ui.is_pressed(:down) { state.move_cursor(1, 0) }

@@ -22,6 +22,7 @@ pub const all_keys = """
   enter    List the household's guests, to change one's meal, age or seat.
   a e x    Add, edit or remove a household.
   n t X    Add, edit or remove a table. Editing sets its seats, menu and pin.
+  s        Swap this table's guests, dishes, name and pin with another's.
   k        Keep the household together with another, or apart.
   /        Find a household.
   Marks    /3 split household   * pinned   V vegetarian   H halal   B G side

@@ -51,6 +51,19 @@ test "the circles are there when we come back" with scenarios {
   })
 }
 
+test "the elders' table is at its new number when we come back" with scenarios {
+  scenarios.run(main, autostart: false, () => {
+    first = open()
+    first.type_text("aGong\t2\r s8\rq")
+    expect first.wait_for_exit(1s) == 0
+    expect (read_file("wedding/kitchen-order.txt") else "").contains("8 Elders")
+    second = open()
+    press(second, "", "Gong · Table 1: 0 of 10, standard")
+    expect not screen(second).contains("pinned")
+    press(second, "\x1b[C".repeat(7), "Gong · Table 8 (Elders): 2 of 10, standard, pinned")
+  })
+}
+
 test "the printed lists follow the plan" with scenarios {
   scenarios.run(main, autostart: false, () => {
     program = open()

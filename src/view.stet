@@ -19,6 +19,7 @@ import ./pages
 import ./picker
 import ./prices
 import ./prices_form { PricesForm }
+import ./swap_form
 import ./table_form
 
 pub fn show(edit state: App) {
@@ -112,6 +113,7 @@ fn show_dialog(edit state: App) {
     :closed => :closed
     :guests(selected) => guest_list.show(edit state, selected)
     :table(form) => table_form.show(edit state, form)
+    :swap(form) => swap_form.show(edit state, form)
     :prices(form) => prices_form.show(edit state, form)
     :picker(opened) => picker.show(edit state, opened)
     :household(form) => household_form.show(edit state, form)

@@ -40,6 +40,7 @@ test "? shows every key on one screen" {
   var user = Driver(plan_of([]))
   user.press("?")
   expect user.shows("ON THE SEATING GRID") and user.shows("q Quit.")
+  expect user.shows("s Swap this table's guests")
 }
 
 test "a top line that's too long for the screen keeps its amount and its counts" {
@@ -121,6 +122,8 @@ table Keys         | bytes: Str {
   new_table        | "n"
   change_table     | "t"
   remove_table     | "X"
+  swap             | "s"
+  swap_with_three  | "s3\r"
   prices           | "$"
   undo             | "u"
   redo             | "U"
