@@ -1,6 +1,6 @@
 #!/usr/bin/env python3
-# Opens a plan with all 999 tables in the built program, visits every page and takes a suggestion.
-# Then the other family saves over it.
+# Opens a plan with all 999 tables in the built program, swaps two, visits every page and takes a
+# suggestion. Then the other family saves over it.
 import fcntl, json, os, pty, re, select, struct, subprocess, sys, termios, time
 
 TABLES = 999
@@ -46,6 +46,7 @@ def tables_in_use(path):
 try:
     press("", f"{guests} seated, 0 waiting")
     press("\x1b[B", "Family 1 ·")
+    press("s998\r", "Family 1 · Table 998")
     press("\t", "every wish is met")
     press("\t", "As seated now")
     press("\t", "Empty table")
@@ -76,3 +77,5 @@ with open("large/door-list.txt") as file:
     assert file.read().count("[ ]") == len(households)
 assert tables_in_use("large/plan.json") == TABLES
 assert tables_in_use("large/set-aside-1/plan.json") == TABLES - 1
+with open("large/set-aside-1/plan.json") as file:
+    assert json.load(file)["households"][1]["guests"][0]["seat"] == 998
