@@ -1,7 +1,10 @@
 // The seating plan: the tables, and the households that sit at them. Every change to either goes
 // through this module, which refuses one that would break its claims.
 import unicode
-import ./household { Diet, Household, Name, TableNumber, is_reseated_at, look_key, nobody_leaves }
+import ./household {
+  Diet, Household, Name, TableNumber, has_swapped_seats, is_reseated_at, look_key, nobody_leaves,
+  swapped,
+}
 import ./prices { Prices }
 
 pub const usual_seats = 10
@@ -155,11 +158,61 @@ pub fn Banquet.remove_table(edit self, number: TableNumber) {
 
 // The guests of two tables change places, and take all but the seats with them.
 pub fn Banquet.swap_tables(edit self, one: TableNumber, other: TableNumber) {
+  claim succeeds == (old self).can_swap(one, other)
+  claim if succeeds { is_swap(old self, self, one, other) } else { identical(self, old self) }
+
   new_one = @after_move(from: other, to: one)
   new_other = @after_move(from: one, to: other)
   @tables[one] = new_one
   @tables[other] = new_other
   for edit party in @households { party.swap_tables(one, other) }
+  proof headcounts_swap(old @households, @households, one, other)
+}
+
+// Both tables exist, and each has seats for the other's guests.
+pub spec fn Banquet.can_swap(self, one: TableNumber, other: TableNumber) -> Bool {
+  @tables.get(one) is some(first)
+    and @tables.get(other) is some(second)
+    and headcount(@households, one) <= second.seats
+    and headcount(@households, other) <= first.seats
+}
+
+// The two tables have each other's guests, dishes, name and pin, and all else is as it was.
+pub spec fn is_swap(before: Banquet, after: Banquet, one: TableNumber, other: TableNumber) -> Bool {
+  identical(after.wishes, before.wishes)
+    and after.prices == before.prices
+    and have_swapped_seats(before.households, after.households, one, other)
+    and every number: TableNumber {
+      if before.tables.get(number) is some(here) {
+        before.tables.get(swapped(number, one, other)) is some(there)
+          and after.tables.get(number) == some(Table { ..there, seats: here.seats })
+      } else {
+        not after.tables.has(number)
+      }
+    }
+}
+
+pub spec fn have_swapped_seats(
+  before: [Household],
+  after: [Household],
+  one: TableNumber,
+  other: TableNumber,
+) -> Bool {
+  after.size == before.size
+    and every row, party in before { has_swapped_seats(party, after[row], one, other) }
+}
+
+pub proof fn headcounts_swap(
+  before: [Household],
+  after: [Household],
+  one: TableNumber,
+  other: TableNumber,
+) {
+  require have_swapped_seats(before, after, one, other)
+
+  claim every number: TableNumber {
+    headcount(after, number) == headcount(before, swapped(number, one, other))
+  }
 }
 
 // Returns table `to` as it would be with the guests of table `from`, and fails if they don't fit.

@@ -182,6 +182,8 @@ pub spec fn nobody_leaves(before: [Guest], after: [Guest]) -> Bool {
 
 // Those at either table go to the other.
 pub fn Household.swap_tables(edit self, one: TableNumber, other: TableNumber) {
+  claim has_swapped_seats(old self, self, one, other)
+
   for edit guest in @guests {
     if guest.seat == some(one) {
       guest.seat = other
@@ -189,6 +191,29 @@ pub fn Household.swap_tables(edit self, one: TableNumber, other: TableNumber) {
       guest.seat = one
     }
   }
+}
+
+// It's the same household, and only the guests at those two tables have moved.
+pub spec fn has_swapped_seats(
+  before: Household,
+  after: Household,
+  one: TableNumber,
+  other: TableNumber,
+) -> Bool {
+  after == Household { ..before, guests: after.guests }
+    and after.guests.size == before.guests.size
+    and every at, guest in before.guests {
+      after.guests[at] == Guest { ..guest, seat: swapped_seat(guest.seat, one, other) }
+    }
+}
+
+pub spec fn swapped_seat(seat: TableNumber?, one: TableNumber, other: TableNumber) -> TableNumber? {
+  number = seat else return none
+  swapped(number, one, other)
+}
+
+pub spec fn swapped(number: TableNumber, one: TableNumber, other: TableNumber) -> TableNumber {
+  if number == one { other } else if number == other { one } else { number }
 }
 
 // Only those who've confirmed have seats, so any other reply gives them up.
