@@ -106,6 +106,16 @@ Seating
   "confirmed", and otherwise give them up.
 - When a household is removed, those that remain have the same wishes about each other as before.
 
+Swapping two tables
+- A swap is accepted exactly when both tables exist, and each has seats for the other's guests. One
+  that's refused changes nothing. Reading the number, and refusing the cursor's own table, are only
+  tested.
+- The two tables then have each other's guests, dishes, name and pin, and their own seats. Nothing
+  else changes.
+- Who sits with whom, who is waiting, each guest's diet and shared dishes, the tables to pay for and
+  the bill are all as they were. The kitchen order has the same dishes, counts and individual meals.
+- The same two tables can always be swapped again, and that gives back the plan as it was.
+
 The kitchen order and the bill
 - The order has each table that has a guest, with that table's shared dishes, and no other table. It
   has exactly one suitable individual meal for each confirmed guest whose diet those dishes don't
@@ -166,5 +176,5 @@ Saving
 - That neither family's plan is lost, with saves, damage and disk failures in any order.
 - That the saved lists outlast a power cut, and that one is saved even if the other can't be.
 - Size. With 999 tables and 6,000 guests, it opens and finds moves in about a quarter of a second each,
-  and so does either proposal. The time to open grows with the square of the guests, to about 2 seconds
-  for 18,000.
+  and so does either proposal. A swap takes far less. The time to open grows with the square of the
+  guests, to about 2 seconds for 18,000.

@@ -215,6 +215,24 @@ pub proof fn headcounts_swap(
   }
 }
 
+// The same two tables can always be swapped again, and that gives back the plan as it was.
+pub proof fn swap_undoes_itself(
+  before: Banquet,
+  after: Banquet,
+  again: Banquet,
+  one: TableNumber,
+  other: TableNumber,
+) {
+  require before.can_swap(one, other), is_swap(before, after, one, other)
+
+  claim after.can_swap(one, other) and after.can_swap(other, one)
+  claim if is_swap(after, again, one, other) or is_swap(after, again, other, one) {
+    again == before
+  }
+
+  headcounts_swap(before.households, after.households, one, other)
+}
+
 // Returns table `to` as it would be with the guests of table `from`, and fails if they don't fit.
 fn Banquet.after_move(self, from: TableNumber, to: TableNumber) -> Table {
   moving = @tables.get(from) else fail Refusal.no_such_table(from)

@@ -1,5 +1,6 @@
 // How many tables the couple must pay for, and what the kitchen order costs.
-import ./banquet { Banquet, Menu }
+import ./banquet { Banquet, Menu, is_swap }
+import ./household { TableNumber }
 import ./kitchen { Diners, Order, Plates, TableOrder, special_diets }
 import ./prices { Prices, Ringgit }
 
@@ -65,6 +66,32 @@ proof fn add_up_by_item(lines: [TableOrder], prices: Prices) {
 }
 
 pub fn total_for(plan: Banquet) -> Ringgit { bill_for(kitchen.order_for(plan), plan.prices).total }
+
+// Swapping two tables changes neither the tables to pay for nor the total.
+pub proof fn swap_keeps_bill(
+  before: Banquet,
+  after: Banquet,
+  one: TableNumber,
+  other: TableNumber,
+) {
+  require is_swap(before, after, one, other)
+
+  claim bill_for(kitchen.order_for(after), after.prices)
+    == bill_for(kitchen.order_for(before), before.prices)
+
+  kitchen.swap_keeps_order(before, after, one, other)
+  reordering_keeps_cost(
+    kitchen.order_for(after).tables.values(),
+    kitchen.order_for(before).tables.values(),
+    before.prices,
+  )
+}
+
+proof fn reordering_keeps_cost(lines: [TableOrder], reordered: [TableOrder], prices: Prices) {
+  require is_permutation(lines, reordered)
+
+  claim itemized_tables(lines, prices) == itemized_tables(reordered, prices)
+}
 
 // The cost of these guests' table if it had that menu, with the plates that they'd then need.
 pub fn table_cost(diners: Diners, menu: Menu, prices: Prices) -> Ringgit {

@@ -1,9 +1,9 @@
 // What the kitchen has to cook: shared dishes for each table in use, and an individual meal, called
 // a plate here, for each guest who can't eat those.
-part kitchen_totals
+part kitchen_swaps, kitchen_totals
 
-import ./banquet { Banquet, Menu, headcount }
-import ./household { Diet, Guest, Household, TableNumber }
+import ./banquet { Banquet, Menu, headcount, headcounts_swap, is_swap }
+import ./household { Diet, Guest, Household, TableNumber, swapped, swapped_seat }
 
 pub fn suits(dish: Diet, need: Diet) -> Bool {
   // Nobody is given meat, or food that isn't halal, who has said that they can't eat it.
