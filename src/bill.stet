@@ -80,17 +80,6 @@ pub proof fn swap_keeps_bill(
     == bill_for(kitchen.order_for(before), before.prices)
 
   kitchen.swap_keeps_order(before, after, one, other)
-  reordering_keeps_cost(
-    kitchen.order_for(after).tables.values(),
-    kitchen.order_for(before).tables.values(),
-    before.prices,
-  )
-}
-
-proof fn reordering_keeps_cost(lines: [TableOrder], reordered: [TableOrder], prices: Prices) {
-  require is_permutation(lines, reordered)
-
-  claim itemized_tables(lines, prices) == itemized_tables(reordered, prices)
 }
 
 // The cost of these guests' table if it had that menu, with the plates that they'd then need.
