@@ -87,8 +87,8 @@ plan is printed. A missing plan.json is written afresh.
 There's a limit: a change that arrives during a save itself can be missed, and is then overwritten.
 
 ## What's proved
-The proofs are about the plan and the numbers that are worked out from it, in calls that don't
-panic. They stop short of the keys, the screen and the text of the files.
+The proofs are about the plan and the numbers that are worked out from it. They don't cover the
+keys, the screen or the text of the files, and they don't rule out a crash.
 
 Seating
 - No table ever has more guests than seats. Whoever has a seat has confirmed, and their table exists.
@@ -96,11 +96,12 @@ Seating
 - A confirmed household's counts at each table and its count of waiting guests add up to its size.
   Each confirmed household is chosen for the door list exactly once.
 - A count is accepted exactly when the table has room, and that many of the household are there or
-  waiting. Guests then go one way between that table and the waiting list. Everyone else keeps their
-  seat, and nobody's diet changes. A count that's refused changes nothing. Which of the household go
-  first is only tested.
-- A household is accepted exactly when its name and its seats are free. A new or changed name also
-  mustn't look like another. Which names look alike, by case and full-width forms, is only tested.
+  waiting. Raising it seats guests who were waiting, and lowering it sends some back to wait. Everyone
+  else keeps their seat, and nobody's diet changes. A count that's refused changes nothing. Which of
+  the household go first is only tested.
+- A new or edited household is accepted exactly when its name and its seats are free. A new or changed
+  name also mustn't look like another. Which names look alike, by case and full-width forms, is only
+  tested.
 - Changing a household or a table changes no other.
 - A change of reply keeps the guests and their diets. They keep their seats if the reply is
   "confirmed", and otherwise give them up.
@@ -126,38 +127,41 @@ The kitchen order and the bill
   each of those tables and each individual meal at its price.
 
 Suggested moves
-- The search only proposes moves that fit, leave room for waiting guests, avoid pinned tables and
-  empty the sparse table, and such moves are never refused. That it finds them whenever they exist is
-  only tested.
-- The room that's left is a free seat, at each table that received anyone, for every waiting guest of
-  every household that then sits there.
-- When they're carried out, those in a household who sat together still do, nobody leaves or joins a
-  pinned table, and nobody loses a seat. Only guests at the emptied table move, and they go to the
-  table that was proposed for them. Diets, wishes, tables and prices stay as they were.
-- In case a suggestion is out of date, its fit, that room, its pins and the empty table are also
-  checked on every call, when it's taken.
+- Suggested moves empty the sparse table, fit at their new tables and avoid pinned ones. They're never
+  refused while the plan is unchanged.
+- Each table that receives anyone keeps a free seat for every waiting guest of the households that
+  then sit there.
+- When the moves are made, those in a household who sat together still do, and nobody loses a seat.
+  Only guests at the emptied table move, and they go to the table that was suggested for them.
+  Nothing but seats changes.
+- In case a suggestion is out of date, the seats, the pins and the emptied table are checked again
+  whenever one is taken.
+- It's only tested that the moves respect wishes and vegetarian tables, and that they're found
+  whenever they exist.
 
 Arrangements
 - Taking one changes nothing but seats. A household whose seats change is then all at one table, so
-  none is split.
-- These are checked on every call, when one is taken: nobody loses a seat, nobody leaves or joins a
-  pinned table, no wish is broken that wasn't already, and each table where a household gains seats
-  has room for the waiting guests of all who then sit there. It's proved that the check refuses just
-  the arrangements that break one of those. That proposals pass it is only tested.
-- A wish counts as broken, there and under Checks, exactly when households to be kept apart share a
-  table, or households to be kept together both have seats and share none.
+  none is newly split.
+- Each one is checked as it's taken, and is refused unless all of these hold:
+  - Nobody loses a seat, and nobody leaves or joins a pinned table.
+  - No wish is broken that wasn't already. A wish is broken when households to be kept apart share a
+    table, or households to be kept together both have seats and share none.
+  - Each table where a household gains seats has room for the waiting guests of all who then sit there.
+- It's proved that this check lets no such harm through. It's only tested that a good proposal is
+  accepted, and that each household goes to the table that was chosen for it.
 
 Saving
-- No file is saved until the folder has been locked and its plan loaded. Loading starts a new plan
-  only if the file is missing, and never because it can't be read or isn't a plan.
-- Every save of plan.json or a list asks for it to be synced to the disk, and begins by loading
-  plan.json again. Nothing is written if that fails.
-- If that finds a plan that the run doesn't know, it becomes the open plan, or else the save fails.
-  The one that was open is only replaced once it has been saved in a new file. Keeping track of which
-  plans the run knows, and the new file's name, are only tested.
+- No file is saved until the folder has been locked and its plan loaded.
+- Every save of plan.json or a list begins by loading plan.json again. If that's there but can't be
+  read, or isn't a plan, nothing is written.
+- If it holds someone else's plan, yours is saved in a new file and then theirs is opened. If yours
+  can't be saved there, it stays open and the save fails.
+- Every save of plan.json or a list asks for it to be synced to the disk.
+- The rest is only tested: that each change gets saved, that their plan is told from yours, that yours
+  isn't then written over theirs, and that a damaged file stops the program from starting.
 
 ## What's only tested
-- The screen, the keys, the forms, undo, the checks and the comparison of meals. The overall
+- The screen, the keys, the forms, undo, the Checks page and the comparison of meals. The overall
   comparison is checked against the bills for real seatings, with random diets and prices.
 - That every amount below RM 1,000,000 is whole at 80 columns, with random prices.
 - That every move of a long suggestion can be read, on screens of 14 to 30 rows.
