@@ -48,3 +48,55 @@ Each was seen, and follows from a rule or a limit in README.md or NOTES.md. The 
 6. **A swap can leave no room for waiting relatives, without saying so.** Ng has 8 at table 5, which
    has 12 seats, and 4 waiting. Swap it with table 2, which has 10. The notice is just "Swapped tables
    5 and 2.", and the 4 no longer fit. Should the notice warn of that?
+
+## 2027-01-07, second review, at a210aa7
+**No bug found.** Seven more gaps are listed below, numbered on from the first review's.
+
+### What I tried
+The first review checked that no harm is done, so I checked exact answers, and looked at the pages
+and situations that it left. All of it was in the built program, in a terminal.
+- 500 random plans against a separate model of NOTES.md. It agreed on every guest's seat in both
+  proposals, taking Start afresh twice, undo, which sparse tables can be emptied, the number of
+  Checks, and each table's costs on Meals. The advice on Meals differed only as in gap 12.
+- 100 runs of 40 edits, typed with no pause: adding, renaming and removing households, replies,
+  wishes and single guests. Then I undid some and redid them. The saved plan was right each time.
+- Four signals just after a change. Ctrl-Z followed by `fg`, `kill`, `exit` or closing the window.
+  Saving with a dialog open, the plan that's printed after a failed save, and working in set-aside-1
+  while its parent is open. Nothing was lost.
+- Hand-edited plans with a byte-order mark, CR LF, a key twice, nulls, fractions or conflict marks.
+  Tamil, Jawi and variant Chinese names. The prices form over Moves and Arrange.
+- The end of each long page at 80 by 24, with long names, and a household of 999 at 141 tables.
+- 5,495 households with about as many wishes. Opening took 1.3 s, and no page took over 0.5 s.
+
+### For the owner to decide
+Each was seen, and README.md and NOTES.md allow it. The worst are first.
+
+7. **After a refused count, someone who keeps typing fills in the wrong households.** Table 2 has 3
+   seats free, and Tan, Lim and Ong have 4, 2 and 1 waiting. From Tan's row, type `4` ↓ `2` ↓ `1`
+   Enter. The 4 is refused and its ↓ is dropped, and the next key clears the notice. Tan gets Lim's
+   2, Lim gets Ong's 1, and Ong has no seat. Should a refusal hold back keys until it's dismissed?
+8. **Moves parts a circle, while its page says "those who sit together stay together".** That's true
+   only within a household, or where there's a wish. Tan and Ng, both Cousins, have 2 each at table
+   2. Lim, also Cousins, has 6 at table 3, and Boss, of Office, has 8 at table 4. Moves sends Tan to
+   table 4 and Ng to 3, though both fit with their cousins. It can so undo what Arrange has just
+   done. Should a circle count as "their own people", and should that line be reworded?
+9. **The form can order a meal that isn't halal for a halal vegetarian.** Add Office, with 5 guests,
+   3 of them halal, one of whom is also vegetarian: type 1 for vegetarian and 3 for halal. The order
+   has "1 vegetarian, 3 halal", where they need 2 halal and 1 halal vegetarian. The list of guests
+   can mend it, but the form gives no hint. Should it ask how many are both?
+10. **A window that's left open doesn't notice the other family's save.** They add Aziz, who is
+    halal. Our Kitchen page goes on showing the old order, with no warning. Our next change is then
+    set aside, though their plan arrived well before it. Just quitting also makes a set-aside-1, and
+    exits with 1. Should it take their plan while we're idle, if nothing of ours would be lost?
+11. **The printed lists can be out of date, with no warning.** Add Ong, put the earlier door-list.txt
+    back as a late sync might, and quit. The exit code is 0, and Ong is in the plan but not on the
+    list. If all three files are deleted, quitting brings back only plan.json. Ctrl-Z within a quarter
+    of a second of a change also leaves it out of the files until the program resumes or is ended.
+    Should quitting always rewrite the lists, and suspending save first?
+12. **A table of only halal vegetarians is never advised vegetarian dishes.** With 10 at a halal
+    table, Meals says "standard saves RM 200", though vegetarian would save RM 500 and they're all
+    vegetarian. A test shows that it's deliberate. Is it what you want?
+13. **Find and the door list don't treat full-width letters as plain ones.** With a household
+    ＴＡＮ（Ipoh）, adding Tan(Ipoh) is refused as the same name, yet `/tan` finds nobody, and the
+    door list has it last, after the Chinese names. Those are in Unicode's order (李 林 王 陈 黄), and
+    not by pinyin or number of strokes. What order do the people at the door expect?
