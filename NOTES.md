@@ -1,8 +1,7 @@
 # Notes
 
 ## Open questions about the spec
-- What should a swap do if one table's guests don't fit the other's seats? The ticket doesn't say,
-  and each number keeps its seats. I refuse it, since anything else would break rule 2 or 12.
+None.
 
 ## What must always hold
 1. Every confirmed guest is either seated once or listed as waiting.
