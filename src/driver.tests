@@ -10,6 +10,8 @@ pub const right = "\x1b[C"
 pub const left = "\x1b[D"
 pub const escape = "\x1b"
 
+pub fn paste(text: Str) -> Text { "\x1b[200~{text}\x1b[201~" }
+
 pub data Driver { state: App, session: ui.Session, screen: Text = "" }
 
 pub fn Driver.new(take plan: Banquet, size: (Int, Int) = (80, 24)) -> Driver {

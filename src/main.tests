@@ -4,6 +4,7 @@ import system { FakeDisk, FakeEnv, FakeLog, FakeStdin, FakeStdout }
 import unix { FakeTerminal }
 import extra/tui
 import server/scenarios { HostProcess, becomes_true, read_file, run_command, start_command }
+import ./driver { down, escape, paste, right }
 import ./samples { party, plan_of }
 
 fn screen(program: HostProcess) -> Text {
@@ -28,8 +29,8 @@ fn saved_plan() -> Banquet {
   load("wedding")?.plan.value else panic("plan.json is missing")
 }
 
-fn saved_names() -> List<Text> {
-  contents = read_file("wedding/plan.json") else return []
+fn saved_names(folder: Str = "wedding") -> List<Text> {
+  contents = read_file("{folder}/plan.json") else return []
   plan_file.decode(contents).households.map(party => party.name)
 }
 
@@ -285,9 +286,9 @@ fn tan_and_lim() -> Text {
   plan_file.encode(plan_with([("Tan", "2 2"), ("Lim", "- -")]))
 }
 
-// Opens a plan with Tan, and then puts something else in its file.
-fn open_and_replace(contents: Str) -> HostProcess {
-  scenarios.write_file("wedding/plan.json", just_tan())
+// Opens a plan, and then puts something else in its file.
+fn open_and_replace(contents: Str, original: Text = just_tan()) -> HostProcess {
+  scenarios.write_file("wedding/plan.json", original)
   program = open()
   scenarios.wait(1s)
   scenarios.write_file("wedding/plan.json", contents)
@@ -315,6 +316,48 @@ test "a household from outside is kept, and our plan is set aside, at each clash
 
     press(start_command("wedding/set-aside-1", has_terminal: true), "", "B Lim")
     press(start_command("wedding/set-aside-2", has_terminal: true), "", "B Ong")
+  })
+}
+
+test "a name that's typed after a clash doesn't go into their plan" with scenarios {
+  scenarios.run(main, autostart: false, () => {
+    theirs = plan_file.encode(plan_with([("Aziz", "3h 3h 3h 3h")]))
+    program = open_and_replace(theirs, original: plan_file.encode(Banquet.new()))
+    press(program, "aOng\t2\ra", "set-aside-1")
+    program.type_text("Alex\rx\tq" + paste("ex"))
+    expect program.wait_for_exit(2s) is none
+    expect screen(program).contains("Ours is now in set-aside-1. Press Esc")
+    expect read_file("wedding/plan.json") == theirs
+    expect saved_names("wedding/set-aside-1") == ["Ong"]
+
+    program.type_text(escape)
+    scenarios.wait(1s)
+    shown = screen(program)
+    expect shown.contains("B Aziz") and not shown.contains("set-aside")
+    expect not shown.contains("esc c")
+    program.type_text("aAlex\rq")
+    expect program.wait_for_exit(1s) == 0 and saved_names() == ["Aziz", "Alex"]
+  })
+}
+
+test "counts that are typed after a clash seat nobody, and Ctrl-C reports it" with scenarios {
+  scenarios.run(main, autostart: false, () => {
+    tan = ("Tan", "- -")
+    lim = ("Lim", "- -")
+    ong = ("Ong", "- -")
+    theirs = plan_file.encode(plan_with([tan, lim, ong, ("Aziz", "3h 3h 3h 3h")]))
+    program = open_and_replace(theirs, original: plan_file.encode(plan_with([tan, lim, ong])))
+    press(program, "{right}2{down}", "set-aside-1")
+    program.type_text("2{down}2\r")
+    scenarios.wait(1s)
+    expect screen(program).contains("4 seated, 6 waiting · 0 split · pay for 1 table · RM 2,720")
+    expect read_file("wedding/set-aside-1/plan.json")
+      == plan_file.encode(plan_with([("Tan", "2 2"), lim, ong]))
+
+    program.type_text("\x03")
+    expect program.wait_for_exit(1s) == 1 and read_file("wedding/plan.json") == theirs
+    expect screen(program).contains("The plan was changed elsewhere. Ours is now in set-aside-1.")
+    expect read_file("wedding/set-aside-2/plan.json") is none
   })
 }
 
