@@ -361,6 +361,20 @@ test "counts that are typed after a clash seat nobody, and Ctrl-C reports it" wi
   })
 }
 
+test "a second clash doesn't hide where our plan went in the first" with scenarios {
+  scenarios.run(main, autostart: false, () => {
+    program = open_and_replace(tan_and_aziz())
+    press(program, "aLim\t2\r", "Ours is now in set-aside-1.")
+    scenarios.write_file("wedding/plan.json", just_tan())
+    program.type_text("\x03")
+    expect program.wait_for_exit(1s) == 1 and read_file("wedding/plan.json") == just_tan()
+    expect screen(program).contains("Ours is now in set-aside-1.")
+    expect screen(program).replace("\n", "").contains("set-aside-2")
+    expect read_file("wedding/set-aside-1/plan.json") == tan_and_lim()
+    expect read_file("wedding/set-aside-2/plan.json") == tan_and_aziz()
+  })
+}
+
 test "half an edit is left alone, and our plan is printed at the end" with scenarios {
   scenarios.run(main, autostart: false, () => {
     program = open_and_replace("half an edit")

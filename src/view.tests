@@ -167,3 +167,69 @@ test "the lists and the top line are right for any plan, and it can be saved" (s
   model.expect_top_line_is_right(plan)
   expect plan_file.decode(plan_file.encode(plan)) == plan
 }
+
+// Anything that a terminal can send, apart from Esc, Ctrl-C and Ctrl-Z.
+type Ascii = u8 where it < 128
+type Input = keys(Keys) | byte(Ascii) | with_ctrl(Arrow) | pasted(Keys) | quit
+type Arrow = u8 where 'A' <= it <= 'D'
+
+fn Input.bytes(self) -> Text {
+  match self {
+    :keys(:escape) | :byte(0x1b | 0x03 | 0x1a) => ""
+    :keys(keys) => keys.bytes
+    :byte(byte) => "{Char(byte)}"
+    :with_ctrl(arrow) => "\x1b[1;5{Char(arrow)}"
+    :pasted(keys) => driver.paste(keys.bytes)
+    :quit => "q"
+  }
+}
+
+fn user_in_clash(before: [Keys]) -> Driver {
+  var user = Driver(plan_of(["1 1v", "2 2c -"]))
+  for keys in before { user.press(keys.bytes) }
+  user.state.take_theirs(Frozen.of(plan_of(["2 -", "3h 3h", "-v"])), "set-aside-1")
+  user.press("")
+  user
+}
+
+test "until a clash is dismissed, no input does anything, then or later" (
+  before: [Keys; 4],
+  during: [Input; 8],
+  after: [Keys; 4],
+) {
+  var typist = user_in_clash(before), reader = user_in_clash(before)
+  for input in during {
+    typist.press(input.bytes())
+    expect typist.state.plan == reader.state.plan and typist.screen == reader.screen
+    expect typist.shows("set-aside-1") and not typist.session.has_quit()
+  }
+
+  var later: List<Keys> = [:escape]
+  later.extend(after)
+  for keys in later {
+    typist.press(keys.bytes)
+    reader.press(keys.bytes)
+    expect typist.state.plan == reader.state.plan and typist.screen == reader.screen
+    expect not typist.shows("set-aside-1")
+  }
+}
+
+test "the notice of a clash is whole on every page, and Esc does nothing but dismiss it" {
+  theirs = plan_of(["2 2v -", "3h 3h", "-vh"] + List.filled(20, "-"))
+  size = each((80, 24), (40, 16), (80, 12))
+  turns = "\t".repeat(each(0..Page.all.size))
+  var user = Driver(plan_of(["2"]), size), undisturbed = Driver(theirs, size)
+  user.press(turns)
+  undisturbed.press(turns)
+  user.state.take_theirs(Frozen.of(theirs), "set-aside-100")
+  user.state.save_problem = each(none, some("the disk is full"))
+  user.press("")
+  expect user.screen.words()
+    .list()
+    .join(" ")
+    .contains("The plan was changed elsewhere. Ours is now in set-aside-100. Press Esc to go on.")
+
+  user.state.save_problem = none
+  user.press(driver.escape)
+  expect user.screen == undisturbed.screen
+}
