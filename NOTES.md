@@ -22,6 +22,7 @@ None.
 12. A swap of two tables never changes who sits with whom, who is waiting, what anyone eats, or the
     bill.
 13. Swapping the same two tables again gives back the plan as it was.
+14. After a clash, nothing that we type changes their plan until we've dismissed the notice.
 
 ## Other rules
 Seating
@@ -132,8 +133,10 @@ Files
   written afresh.
 - If it holds a different plan, theirs wins and nothing is merged. Ours is first saved in a new
   subfolder, set-aside-N, with the lowest free N from 1. Then theirs is shown, both lists are
-  rewritten from it, and any form, half-typed count, undo and redo are dropped. A notice says so
-  until the next key. On quitting it's printed instead, and the exit code is 1.
+  rewritten from it, and any form, half-typed count, undo and redo are dropped.
+- A notice says so until Esc, which does nothing else. Until then every other key and paste is
+  dropped, except Ctrl-C, Ctrl-Z and Ctrl-L, which only redraws. A further clash adds its subfolder
+  to the notice. If the program ends before it's dismissed, it's printed, and quitting exits with 1.
 - If plan.json can't be read or isn't a plan, or ours can't be set aside, it and both lists are left
   alone. That's a failed save.
 - The two lists are rewritten at each start and each change, so edits to them are lost. After a

@@ -77,8 +77,9 @@ plan:
     tmp/main our-wedding/set-aside-1
 
 Then theirs is shown, and both lists are rewritten from it. Any open form or half-typed count is
-dropped, and there's nothing to undo. A notice says where yours went, until the next key. On quitting
-it's printed instead, and the exit code is 1.
+dropped, and there's nothing to undo. A notice says where yours went, and stays until you press Esc.
+Until then, whatever you type or paste is dropped, even `q`, though Ctrl-C and Ctrl-Z still work. If
+you quit while it shows, or the clash is found on quitting, it's printed, and the exit code is 1.
 
 If plan.json can't be read or isn't a plan, or yours can't be set aside, it and the lists are left
 alone. The screen says NOT SAVED, and the save is tried again. If it still fails when you quit, your
@@ -178,6 +179,7 @@ Saving
 - That a saved plan reads back the same, including after a full disk or a power cut in the middle of
   a save, that a damaged file is refused, and that a second run is kept out.
 - That neither family's plan is lost, with saves, damage and disk failures in any order.
+- That no key or paste does anything until a clash is dismissed, with random input.
 - That the saved lists outlast a power cut, and that one is saved even if the other can't be.
 - Size. With 999 tables and 6,000 guests, it opens and finds moves in about a quarter of a second each,
   and so does either proposal. A swap takes far less. The time to open grows with the square of the

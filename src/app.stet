@@ -56,6 +56,8 @@ pub data App {
   typed: Text = "",
   // What came of the last key, if that needs saying.
   notice: Text = "",
+  // The subfolder that each clash has set a plan aside in, until the user dismisses that notice.
+  clashes: List<Text> = [],
   // Why the latest save failed, if it did.
   save_problem: Text? = none,
 }
@@ -146,8 +148,20 @@ pub fn App.take_theirs(edit self, take theirs: Frozen<Banquet>, set_aside_in: St
   @future.clear()
   @dialog = :closed
   @typed.clear()
+  @notice.clear()
   @show_plan(theirs)
-  @notice = "The plan was changed elsewhere. Ours is now in {set_aside_in}."
+  @clashes.push(set_aside_in)
+}
+
+// Our work is in the first subfolder. Any others have plans of theirs that we had just taken.
+pub fn App.clash_notice(self) -> Text? {
+  first = try @clashes.first()
+  var notice = "The plan was changed elsewhere. Ours is now in {first}."
+  for later in @clashes[1..] {
+    notice.add(" It changed again, and the one before is in {later}.")
+  }
+
+  notice
 }
 
 fn App.show_plan(edit self, take plan: Frozen<Banquet>) {

@@ -181,6 +181,6 @@ test "a proposal can be taken on a screen of any size" {
 test "a plan from outside gets a proposal of its own" {
   var user = arrange_page_for(plan_of(["-", "-"]))
   user.state.take_theirs(Frozen.of(plan_of(["3 -"])), "set-aside-1")
-  user.press("\r")
+  user.press("{driver.escape}\r")
   expect user.state.plan.value == plan_of(["3 3"])
 }

@@ -34,6 +34,13 @@ Failure is Shown {
   fn text(self) -> LogLine { @message }
 }
 
+// plan.json holds our plan, and it's only a list that couldn't be saved.
+type UnsavedList { problem: io.Error }
+
+UnsavedList is Shown {
+  fn text(self) -> LogLine { "{@problem}" }
+}
+
 // What plan.json held at some time. Comparing its bytes is far quicker than decoding them again.
 type Version { plan: Frozen<Banquet>, contents: Frozen<List<u8>> }
 
@@ -114,7 +121,7 @@ fn update_files(folder: Path, edit state: State) {
   }
 
   if state.listed != some(plan) {
-    save_lists(folder, plan)
+    save_lists(folder, plan) catch problem { fail UnsavedList { problem } }
     state.listed = plan
   }
 }
@@ -250,18 +257,19 @@ fn run(folder: Path) -> ui.Ending {
 
 // This looks at plan.json even if nothing is left to save, since someone may have saved over ours.
 fn save_at_end(folder: Path, edit state: State) {
-  state.app.notice.clear()  // If there's one afterward, it says where our plan was set aside.
   update_files(folder, edit state) catch e {
-    if not state.app.notice.is_empty() {
-      fail Failure { message: "{system.unquoted_line(state.app.notice)} Can't save the lists: {e}" }
+    clash = state.app.clash_notice()
+    if e is UnsavedList(_) and clash is some(notice) {
+      fail Failure { message: "{system.unquoted_line(notice)} Can't save the lists: {e}" }
     }
 
     Console.print(plan_file.encode(state.app.plan))
-    fail Failure { message: "can't save, so the plan is printed above: {e}" }
+    opening = if clash is some(notice) { "{notice} Can't save" } else { "can't save" }
+    fail Failure { message: "{system.unquoted_line(opening)}, so the plan is printed above: {e}" }
   }
 
-  if not state.app.notice.is_empty() {
-    fail Failure { message: system.unquoted_line(state.app.notice) }
+  if state.app.clash_notice() is some(notice) {
+    fail Failure { message: system.unquoted_line(notice) }
   }
 }
 

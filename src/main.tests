@@ -305,13 +305,13 @@ test "a household from outside is kept, and our plan is set aside, at each clash
     expect read_file("wedding/plan.json") == tan_and_aziz()
     expect (read_file("wedding/kitchen-order.txt") else "").contains("4 halal")
     expect (read_file("wedding/door-list.txt") else "").contains("Aziz")
-    press(program, "u", "There's nothing to undo.")
+    press(program, "{escape}u", "There's nothing to undo.")
     expect not screen(program).contains("set-aside")
 
     scenarios.write_file("wedding/plan.json", just_tan())
     press(program, "aOng\r", "Ours is now in set-aside-2.")
     expect read_file("wedding/set-aside-1/plan.json") == tan_and_lim()
-    program.type_text("q")
+    program.type_text("{escape}q")
     expect program.wait_for_exit(1s) == 0 and read_file("wedding/plan.json") == just_tan()
 
     press(start_command("wedding/set-aside-1", has_terminal: true), "", "B Lim")
@@ -372,6 +372,18 @@ test "a second clash doesn't hide where our plan went in the first" with scenari
     expect screen(program).replace("\n", "").contains("set-aside-2")
     expect read_file("wedding/set-aside-1/plan.json") == tan_and_lim()
     expect read_file("wedding/set-aside-2/plan.json") == tan_and_aziz()
+  })
+}
+
+test "a clash is still reported on quitting if their plan has since been damaged" with scenarios {
+  scenarios.run(main, autostart: false, () => {
+    program = open_and_replace(tan_and_aziz())
+    press(program, "aLim\t2\r", "Ours is now in set-aside-1.")
+    scenarios.write_file("wedding/plan.json", "half an edit")
+    program.type_text("\x03")
+    expect program.wait_for_exit(1s) == 1
+    printed = program.terminal_output().replace("\r", "")
+    expect printed.contains("in set-aside-1. Can't save, so") and printed.contains(tan_and_aziz())
   })
 }
 
@@ -439,7 +451,7 @@ test "a clash closes a form, drops a half-typed count and leaves nothing to redo
     unfinished = each("ex", "\r", "k", "t", "$", "7")
     press(program, "aLim\raOng\raNg\ru{unfinished}", "Ours is now in set-aside-1.")
     expect not screen(program).contains("esc c") and not screen(program).contains("7_")
-    press(program, "U", "There's nothing to redo.")
+    press(program, "{escape}U", "There's nothing to redo.")
     program.type_text("q")
     expect program.wait_for_exit(1s) == 0 and read_file("wedding/plan.json") == tan_and_aziz()
   })

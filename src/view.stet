@@ -24,6 +24,7 @@ import ./table_form
 
 pub fn show(edit state: App) {
   ui.intercept_keys(event => {
+    if not state.clashes.is_empty() { return hold_until_dismissed(edit state, event) }
     :key(key, mods) = event else return false
     state.notice.clear()
 
@@ -34,15 +35,12 @@ pub fn show(edit state: App) {
   page_titles(state)
   pages.wrap_between(summary(state.plan), " · ", Style { bold: true })
   if state.page != :seating { ui.separator() }
-  match state.page {
-    :seating => grid.show(edit state)
-    :checks => pages.concerns(edit state)
-    :meals => meals_page.show(edit state)
-    :moves => moves_page.show(edit state)
-    :arrange => arrange_page.show(edit state)
-    :door_list => pages.sheet("door list", door_list.text(state.plan))
-    :kitchen => pages.sheet("kitchen order", order_sheet.text(state.plan))
-    :keys => pages.sheet("keys", help.all_keys)
+
+  // On a small screen, the page is cut short to leave room for the notice of a clash.
+  if state.clashes.is_empty() {
+    show_page(edit state)
+  } else {
+    ui.column(height: :fill, () => show_page(edit state))
   }
 
   if ui.is_pressed(:tab) { state.turn_page(1) }
@@ -55,6 +53,26 @@ pub fn show(edit state: App) {
 
   status_lines(state)
   show_dialog(edit state)
+}
+
+fn show_page(edit state: App) {
+  match state.page {
+    :seating => grid.show(edit state)
+    :checks => pages.concerns(edit state)
+    :meals => meals_page.show(edit state)
+    :moves => moves_page.show(edit state)
+    :arrange => arrange_page.show(edit state)
+    :door_list => pages.sheet("door list", door_list.text(state.plan))
+    :kitchen => pages.sheet("kitchen order", order_sheet.text(state.plan))
+    :keys => pages.sheet("keys", help.all_keys)
+  }
+}
+
+// After a clash, whatever is still being typed was meant for our plan, and mustn't reach theirs.
+// Returns false only for the keys that interrupt, suspend and redraw.
+fn hold_until_dismissed(edit state: App, event: tui.Event) -> Bool {
+  if event is :key(:escape, _) { state.clashes.clear() }
+  event is not :key(:char('c' | 'z' | 'l'), :ctrl)
 }
 
 fn page_titles(state: App) {
@@ -80,9 +98,11 @@ fn summary(plan: Banquet) -> List<Text> {
 }
 
 fn status_lines(state: App) {
-  // An open dialog shows the notice itself.
-  if state.dialog is :closed and not state.notice.is_empty() {
-    ui.text(state.notice, style: Style { color: :yellow, bold: true })
+  notice_style = Style { color: :yellow, bold: true }
+  if state.clash_notice() is some(notice) {
+    ui.text("{notice} Press Esc to go on.", style: notice_style)
+  } else if state.dialog is :closed and not state.notice.is_empty() {
+    ui.text(state.notice, style: notice_style)  // An open dialog shows the notice itself.
   } else {
     pages.wrap_between(hint(state), " · ")
   }

@@ -224,10 +224,10 @@ test "the notice of a clash is whole on every page, and Esc does nothing but dis
   user.state.take_theirs(Frozen.of(theirs), "set-aside-100")
   user.state.save_problem = each(none, some("the disk is full"))
   user.press("")
-  expect user.screen.words()
-    .list()
-    .join(" ")
-    .contains("The plan was changed elsewhere. Ours is now in set-aside-100. Press Esc to go on.")
+  words = user.screen.words().list().join(" ")
+  expect words.contains(
+    "The plan was changed elsewhere. Ours is now in set-aside-100. Press Esc to go on."
+  )
 
   user.state.save_problem = none
   user.press(driver.escape)

@@ -64,7 +64,7 @@ try:
         json.dump({"tables": tables, "households": households}, file)
     os.replace("theirs.json", "large/plan.json")
     press("\t\taLim\r", "set-aside-1.")
-    os.write(terminal, b"q")
+    os.write(terminal, b"\x1bq")
     deadline = time.time() + 60
     while program.poll() is None and time.time() < deadline:
         if select.select([terminal], [], [], 0.1)[0]:
