@@ -1,6 +1,10 @@
 import ./driver { Driver, down, escape, right }
+import ./order_sheet
 import ./plan_file
 import ./samples { party, plan_of }
+
+const back_to_last_field = "\x1b[Z"
+const clear_field = "\x15"
 
 test "a household is added with its children and meals" {
   var user = Driver(plan_of(["-"]))
@@ -16,6 +20,47 @@ test "every count that's typed is kept, even if some guests must need both diets
   expect guests.count(guest => guest.diet.is_vegetarian) == vegetarian
   expect guests.count(guest => guest.diet.is_halal) == halal
   expect guests.count(guest => guest.diet == :halal_vegetarian) == max(vegetarian + halal - 3, 0)
+}
+
+// Types in the form for a new household, ends in the field after halal, and presses Enter.
+fn adding_office(size: Int, vegetarian: Int, halal: Int, both: Str) -> Driver {
+  var user = Driver(plan_of([]))
+  user.press("aOffice\t{size}\t\t{vegetarian}\t{halal}\t{both}\r")
+  user
+}
+
+test "the form asks how many are both vegetarian and halal, and the order follows the answer" {
+  var user = adding_office(5, 1, 3, "")
+  expect user.shows("How many are both?") and user.shows("from 0 to 1.")
+  user.press("2\r")
+  expect user.shows("from 0 to 1.") and user.shows("of whom both 2") and user.state.past.is_empty()
+
+  (both, meals, bill) = each(
+    ("1", "2 halal, 1 halal vegetarian", "RM 2,512"),
+    ("0", "1 vegetarian, 3 halal", "RM 2,670"),
+  )
+  user.press("{clear_field}{both}\r{right} ")
+  expect order_sheet.text(user.state.plan).contains("  {meals}\n")
+  expect user.shows("5 seated, 0 waiting · 0 split · pay for 1 table · {bill}")
+}
+
+test "the number who are both may be left blank if only one is possible" {
+  (size, vegetarian, halal, both, guests) = each(
+    (4, 2, 0, "", "-v -v - -"),
+    (1, 1, 1, "", "-vh"),
+    (4, 4, 2, "", "-v -v -vh -vh"),
+    (4, 3, 3, "2", "-v -vh -vh -h"),
+    (4, 3, 3, "3", "-vh -vh -vh -"),
+  )
+  user = adding_office(size, vegetarian, halal, both)
+  expect user.state.plan.households == [party("Office", guests)]
+}
+
+test "a number who are both that's refused gives the range, and stays in the form" {
+  both = each("", "1", "4", "x")
+  user = adding_office(4, 3, 3, both)
+  expect user.shows("from 2 to 3.") and user.state.past.is_empty()
+  expect user.shows("of whom halal 3") and user.shows("> of whom both {both}".trim())
 }
 
 test "a mistake keeps the form open, and says what's wrong" {
@@ -88,9 +133,6 @@ test "renaming a household keeps its side, reply, seats, diets and wishes" {
   plan.put_household(0, Household { ..plan.households[0], name: "Ax" })
   expect user.state.plan.value == plan
 }
-
-const back_to_last_field = "\x1b[Z"
-const clear_field = "\x15"
 
 test "the circle is the last field, and a new household is offered the last household's" {
   var user = Driver(plan_of([]))
