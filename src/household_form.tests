@@ -1,4 +1,5 @@
 import ./driver { Driver, down, escape, right }
+import ./household { Diet }
 import ./order_sheet
 import ./plan_file
 import ./samples { party, plan_of }
@@ -61,6 +62,40 @@ test "a number who are both that's refused gives the range, and stays in the for
   user = adding_office(4, 3, 3, both)
   expect user.shows("from 2 to 3.") and user.state.past.is_empty()
   expect user.shows("of whom halal 3") and user.shows("> of whom both {both}".trim())
+}
+
+// Every way that so many guests could eat, in the order in which they're listed.
+fn diets_of(size: Int) -> List<List<Diet>> {
+  var all = List<List<Diet>>()
+  for vegetarian in 0..=size {
+    for both in 0..=size - vegetarian {
+      for halal in 0..=size - vegetarian - both {
+        all.push(
+          List.filled(vegetarian, Diet.vegetarian)
+            + List.filled(both, Diet.halal_vegetarian)
+            + List.filled(halal, Diet.halal)
+            + List.filled(size - vegetarian - both - halal, Diet.ordinary)
+        )
+      }
+    }
+  }
+
+  all
+}
+
+test "a household is added only if what was typed fits just one way that its guests could eat" {
+  size = each(1..=4)
+  (vegetarian, halal) = (each(0..=size), each(0..=size))
+  both: Int? = if each(false, true) { each(-1..=size + 1) } else { none }
+  fitting = diets_of(size).filter(diets => {
+    diets.count(diet => diet.is_vegetarian) == vegetarian
+      and diets.count(diet => diet.is_halal) == halal
+      and (both is none or both == some(diets.count(diet => diet == :halal_vegetarian)))
+  })
+
+  user = adding_office(size, vegetarian, halal, if both is some(count) { "{count}" } else { "" })
+  added = user.state.plan.households.map(party => party.guests.map(guest => guest.diet))
+  expect if fitting.size == 1 { added == fitting } else { added.is_empty() }
 }
 
 test "a mistake keeps the form open, and says what's wrong" {
