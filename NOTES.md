@@ -23,6 +23,7 @@ None.
     bill.
 13. Swapping the same two tables again gives back the plan as it was.
 14. After a clash, nothing that we type changes their plan until we've dismissed the notice.
+15. The program never guesses whether a guest is both vegetarian and halal.
 
 ## Other rules
 Seating
@@ -46,7 +47,10 @@ Seating
 - Names show as typed, but invisible characters are dropped from one as it's entered, apart from
   joiners and variation selectors.
 - A new household has 1 to 999 guests. Its children are the last in its list, and its special diets
-  go to the first. A guest gets both diets only if the two counts add up to more than the household.
+  go to the first: vegetarian only, then both, and then halal only.
+- "Of whom both" is at most the smaller of those two counts, and at least the number by which they
+  together exceed the household, or 0. Blank is accepted only if that leaves one number. A refusal
+  gives the range, and leaves the form open with what was typed.
 - Wishes are between households, so one person has to be a household of one to have their own. Two
   households are together if they share a table, and apart if they share none. Typing may break a
   wish, which is then listed under Checks.

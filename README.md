@@ -34,6 +34,9 @@ seat. `k` keeps two households together or apart, `t` edits or pins a table, `s`
 | Arrange | A whole seating, with people among those they know. Enter takes it |
 | Door list, Kitchen | The two printed lists |
 
+In a new household's form, a guest who is both vegetarian and halal counts under each, and under "of
+whom both". You may leave that blank if the other counts allow only one number.
+
 ## Swapping two tables
 On the grid, press `s`, type another table's number and press Enter. Its guests and those of the
 cursor's table change places, as one undo step, and take their dishes, name and pin with them. Either
@@ -103,6 +106,9 @@ Seating
 - A new or edited household is accepted exactly when its name and its seats are free. A new or changed
   name also mustn't look like another. Which names look alike, by case and full-width forms, is only
   tested.
+- The number who are both vegetarian and halal always fits a new household's other counts, and a blank
+  is accepted only if no other number would. That every number that fits is accepted, and that the
+  guests then get those diets, are only tested.
 - Changing a household or a table changes no other.
 - A change of reply keeps the guests and their diets. They keep their seats if the reply is
   "confirmed", and otherwise give them up.

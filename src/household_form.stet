@@ -1,7 +1,7 @@
 // The form that adds a household, or changes its name, side, reply or circle.
 import ./app { App, Dialog }
 import ./banquet { Banquet }
-import ./forms
+import ./forms { BadField }
 import ./household { Guest, Guests, Household, Name, Reply, Side }
 
 const max_typed_guests = 999
@@ -15,6 +15,7 @@ pub data HouseholdForm {
   children: Text = "",
   vegetarian: Text = "",
   halal: Text = "",
+  both: Text = "",
   circle: Text = "",
 }
 
@@ -48,6 +49,7 @@ pub fn show(edit state: App, take opened: HouseholdForm) -> Dialog {
       forms.text_field("  of whom children", edit form.children, "0")
       forms.text_field("  of whom vegetarian", edit form.vegetarian, "0")
       forms.text_field("  of whom halal", edit form.halal, "0")
+      forms.text_field("  of whom both", edit form.both)
     }
 
     forms.choice_field("Side", Side.all.map(side => side.label), edit form.side)
@@ -88,17 +90,42 @@ fn HouseholdForm.read_circle(self, plan: Banquet) -> Name? {
     else forms.read_name(@circle)
 }
 
-// The counts don't say who is which. The vegetarians come first, then the halal guests, and the
-// children are the last in the list. Only if the two diets outnumber the guests does anyone get
-// both.
+// The counts don't say who is which. Those who are only vegetarian come first, then those who are
+// both, and then those who are only halal. The children are the last in the list.
 fn HouseholdForm.read_guests(self) -> Guests {
   size = forms.read_number("Guests", @guests, 1, 1, max_typed_guests)
   children = forms.read_number("Children", @children, 0, 0, size)
   vegetarian = forms.read_number("Vegetarian", @vegetarian, 0, 0, size)
   halal = forms.read_number("Halal", @halal, 0, 0, size)
-  first_halal = min(vegetarian, size - halal)
+  first_halal = vegetarian - read_both(@both, size, vegetarian, halal)
   List.filled_by(size, at => Guest {
     diet: household.diet_of(at < vegetarian, first_halal <= at < first_halal + halal),
     is_child: at >= size - children,
   })
+}
+
+// Returns how many of the vegetarians are also among the halal guests.
+fn read_both(typed: Str, size: Size, vegetarian: Size, halal: Size) -> Int {
+  claim if succeeds { could_be_both(result, size, vegetarian, halal) }
+
+  // It never guesses.
+  claim if succeeds and typed.is_blank() {
+    every other in 0..=size {
+      other == result or not could_be_both(other, size, vegetarian, halal)
+    }
+  }
+
+  (fewest, most) = (max(vegetarian + halal - size, 0), min(vegetarian, halal))
+  if typed.is_blank() and fewest < most {
+    fail BadField { message: "How many are both? Type a number from {fewest} to {most}." }
+  }
+
+  forms.read_number("Both", typed, fewest, fewest, most)
+}
+
+// The number of guests with each of the four diets is at least 0.
+spec fn could_be_both(both: Int, size: Int, vegetarian: Int, halal: Int) -> Bool {
+  (only_vegetarian, only_halal) = (vegetarian - both, halal - both)
+  ordinary = size - only_vegetarian - both - only_halal
+  both >= 0 and only_vegetarian >= 0 and only_halal >= 0 and ordinary >= 0
 }

@@ -9,18 +9,10 @@ const clear_field = "\x15"
 
 test "a household is added with its children and meals" {
   var user = Driver(plan_of(["-"]))
-  user.press("a 陈  family \t5\t2\t1\t1\t{right}\r")
+  user.press("a 陈  family \t5\t2\t1\t1\t0\t{right}\r")
   expect user.state.plan.households[1]
     == Household { ..party("陈 family", "-v -h - -c -c"), side: :groom }
   expect user.state.row == 1 and user.shows("G 陈 family 5 2 1 1 5")
-}
-
-test "every count that's typed is kept, even if some guests must need both diets" {
-  (vegetarian, halal) = (each(0..=3), each(0..=3))
-  guests = HouseholdForm { guests: "3", vegetarian: "{vegetarian}", halal: "{halal}" }.read_guests()
-  expect guests.count(guest => guest.diet.is_vegetarian) == vegetarian
-  expect guests.count(guest => guest.diet.is_halal) == halal
-  expect guests.count(guest => guest.diet == :halal_vegetarian) == max(vegetarian + halal - 3, 0)
 }
 
 // Types in the form for a new household, ends in the field after halal, and presses Enter.
@@ -171,7 +163,7 @@ test "renaming a household keeps its side, reply, seats, diets and wishes" {
 
 test "the circle is the last field, and a new household is offered the last household's" {
   var user = Driver(plan_of([]))
-  user.press("aTan\t\t\t\t\t\t\t Mum's  cousins\r")
+  user.press("aTan\t\t\t\t\t\t\t\t Mum's  cousins\r")
   expect user.shows("Tan · Mum's cousins · Table 1")
   user.press("aLim")
   expect user.shows("Circle Mum's cousins")

@@ -46,7 +46,7 @@ test "the plan is there when we come back" with scenarios {
 test "the circles are there when we come back" with scenarios {
   scenarios.run(main, autostart: false, () => {
     first = open()
-    first.type_text("aTan\t4\t\t\t\t\t\tCousins\rq")
+    first.type_text("aTan\t4\t\t\t\t\t\t\tCousins\rq")
     expect first.wait_for_exit(1s) == 0
     press(open(), "", "Tan · Cousins · Table 1")
   })
