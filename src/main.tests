@@ -1,7 +1,7 @@
 // These tests run the real main on a simulated machine.
 import sockets { FakeSignals }
 import system { FakeDisk, FakeEnv, FakeLog, FakeStdin, FakeStdout }
-import unix { FakeTerminal }
+import unix { FakeTerminal, SignalKind }
 import extra/tui
 import server/scenarios { HostProcess, becomes_true, read_file, run_command, start_command }
 import ./driver { down, escape, paste, right }
@@ -396,6 +396,37 @@ test "half an edit is left alone, and our plan is printed at the end" with scena
     expect program.wait_for_exit(1s) == 1 and read_file("wedding/plan.json") == "half an edit"
     expect program.terminal_output().replace("\r", "").contains(tan_and_lim())
     expect (read_file("wedding/door-list.txt"), read_file("wedding/kitchen-order.txt")) == lists
+  })
+}
+
+fn saved_lists() -> (Text?, Text?) {
+  (read_file("wedding/door-list.txt"), read_file("wedding/kitchen-order.txt"))
+}
+
+test "a plan that can't be saved is set aside at the end, and not before" with scenarios {
+  scenarios.run(main, autostart: false, () => {
+    program = open_and_replace("\{")
+    before = saved_lists()
+    press(program, "aOng\t2\r", "NOT SAVED")
+    scenarios.wait(2s)
+    expect read_file("wedding/set-aside-1/plan.json") is none
+
+    if each(false, true) {
+      signal = each(SignalKind.hup, SignalKind.term)
+      program.signal(signal)
+      expect program.wait_for_exit(1s) == Int(signal.exit_code())
+    } else {
+      program.type_text(each("q", "\x03"))
+      expect program.wait_for_exit(1s) == 1
+    }
+
+    expect program.terminal_output().contains(`"name": "Ong"`)
+    expect screen(program).contains("set aside in set-aside-1")
+    expect read_file("wedding/plan.json") == "\{" and saved_lists() == before
+    expect read_file("wedding/set-aside-2/plan.json") is none
+    again = start_command("wedding/set-aside-1", has_terminal: true)
+    press(again, "", "2 seated, 2 waiting · 0 split · pay for 1 table · RM 1,888")
+    expect screen(again).contains("B Tan") and screen(again).contains("B Ong")
   })
 }
 
