@@ -257,6 +257,11 @@ fn run(folder: Path) -> ui.Ending {
 
 // This looks at plan.json even if nothing is left to save, since someone may have saved over ours.
 fn save_at_end(folder: Path, edit state: State) {
+  // Unless plan.json has been brought up to date, it tries to set the open plan aside.
+  claim update_files returned _
+    or update_files failed UnsavedList(_)
+    or set_aside(_, state.app.plan.value, _) called
+
   update_files(folder, edit state) catch e {
     clash = state.app.clash_notice()
     if e is UnsavedList(_) and clash is some(notice) {

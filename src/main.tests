@@ -430,6 +430,72 @@ test "a plan that can't be saved is set aside at the end, and not before" with s
   })
 }
 
+type Trouble = fine | missing | list_denied | damaged | plan_denied | theirs
+
+// Returns the exit code that's due if the plan is saved, or if it isn't.
+fn end_somehow(program: HostProcess, is_saved: Bool) -> Int {
+  if each(false, true) {
+    names = "term int hup quit xcpu usr1 usr2 alrm vtalrm prof".words().list()
+    signal = SignalKind.from_name(each(names)) else panic("it's a signal")
+    program.signal(signal)
+    return Int(signal.exit_code())
+  }
+
+  (keys, code) = each(("q", 0), ("\x03", 130))
+  program.type_text(keys)
+  if is_saved { code } else { 1 }
+}
+
+test "however the program ends, and whatever is wrong, our plan is in just one file"
+    with scenarios {
+  set_time_limit(120s)
+  scenarios.run(main, autostart: false, () => {
+    trouble = each(Trouble.all)
+    contents = match trouble {
+      :damaged => "\{"
+      :theirs => tan_and_aziz()
+      else => just_tan()
+    }
+
+    program = open_and_replace(contents)
+    before = saved_lists()
+    scenarios.main_host().edit_disk(disk => match trouble {
+      :missing => _ = disk.files.swap_remove("wedding/plan.json")
+      :list_denied => disk.denied = ["wedding/door-list.txt"]
+      :plan_denied => disk.denied = ["wedding/plan.json"]
+      else => {}
+    })
+
+    press(program, "aLim\t2\r", "B Lim")
+    code = end_somehow(program, is_saved: trouble is :fine | :missing)
+    expect program.wait_for_exit(1s) == code
+
+    (saved, aside) = (read_file("wedding/plan.json"), read_file("wedding/set-aside-1/plan.json"))
+    if trouble is :fine | :missing | :list_denied {
+      expect saved == tan_and_lim() and aside is none
+    } else {
+      expect saved == contents and aside == tan_and_lim()
+      expect program.terminal_output().contains("set-aside-1")
+      expect trouble == :theirs or saved_lists() == before
+    }
+
+    expect read_file("wedding/set-aside-2/plan.json") is none
+  })
+}
+
+test "a signal doesn't cut the last save short" with scenarios {
+  scenarios.run(main, autostart: false, () => {
+    program = open_and_replace("\{")
+    press(program, "aLim\t2\r", "NOT SAVED")
+    scenarios.set_disk_fault(:slow(200ms))
+    program.type_text("q")
+    scenarios.wait(100ms)
+    program.signal(each(:hup, :int, :term))
+    expect program.wait_for_exit(5s) is not none
+    expect read_file("wedding/set-aside-1/plan.json") == tan_and_lim()
+  })
+}
+
 test "once half an edit is taken back, our plan is saved and nothing is set aside" with scenarios {
   scenarios.run(main, autostart: false, () => {
     program = open_and_replace("half an edit")
