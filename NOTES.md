@@ -24,6 +24,7 @@ None.
 13. Swapping the same two tables again gives back the plan as it was.
 14. After a clash, nothing that we type changes their plan until we've dismissed the notice.
 15. The program never guesses whether a guest is both vegetarian and halal.
+16. While the folder can be written to, quitting or closing the window never loses our plan.
 
 ## Other rules
 Seating
@@ -147,5 +148,9 @@ Files
   crash in the middle of a save, they may be behind the plan until the next start.
 - A plan.json that keeps two households both together and apart is refused.
 - A save that fails is shown and tried again. If it still fails at the end, the plan is printed and
-  the exit code is 1.
+  the exit code is 1, or the signal's if one ended the program.
+- If it's plan.json that can't be saved at the end, and not just a list, ours is first set aside as in
+  a clash, once. The message names the subfolder, if it could be made.
+- The last save also follows closing the window, and SIGTERM, SIGINT, SIGHUP, SIGQUIT, SIGXCPU,
+  SIGUSR1, SIGUSR2, SIGALRM, SIGVTALRM or SIGPROF. It then has five seconds.
 - Loading may take time that grows with the square of the guests. That's fast enough.

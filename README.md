@@ -85,8 +85,9 @@ Until then, whatever you type or paste is dropped, even `q`, though Ctrl-C and C
 you quit while it shows, or the clash is found on quitting, it's printed, and the exit code is 1.
 
 If plan.json can't be read or isn't a plan, or yours can't be set aside, it and the lists are left
-alone. The screen says NOT SAVED, and the save is tried again. If it still fails when you quit, your
-plan is printed. A missing plan.json is written afresh.
+alone. The screen says NOT SAVED, and the save is tried again. If it still fails when you quit, close
+the window or `kill` the program, your plan is set aside as above, if the folder allows it, and
+printed. Nothing is set aside if only a list can't be saved. A missing plan.json is written afresh.
 
 There's a limit: a change that arrives during a save itself can be missed, and is then overwritten.
 
@@ -163,6 +164,8 @@ Saving
   read, or isn't a plan, nothing is written.
 - If it holds someone else's plan, yours is saved in a new file and then theirs is opened. If yours
   can't be saved there, it stays open and the save fails.
+- If the last save fails, and not just for a list, it tries to set the open plan aside. That every way
+  of ending leads to that last save is only tested.
 - Every save of plan.json or a list asks for it to be synced to the disk.
 - The rest is only tested: that each change gets saved, that their plan is told from yours, that yours
   isn't then written over theirs, and that a damaged file stops the program from starting.
@@ -185,6 +188,8 @@ Saving
 - That a saved plan reads back the same, including after a full disk or a power cut in the middle of
   a save, that a damaged file is refused, and that a second run is kept out.
 - That neither family's plan is lost, with saves, damage and disk failures in any order.
+- That your plan is in a file after quitting, a signal or closing a real terminal, with plan.json
+  missing, damaged, unreadable or changed.
 - That no key or paste does anything until a clash is dismissed, with random input.
 - That the saved lists outlast a power cut, and that one is saved even if the other can't be.
 - Size. With 999 tables and 6,000 guests, it opens and finds moves in about a quarter of a second each,

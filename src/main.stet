@@ -5,7 +5,9 @@
 import cli
 import io
 import screen_io { ScreenIo }
+import sockets
 import system
+import tasks
 import terminal
 import extra/term_ui as ui
 import ./app { App }
@@ -63,7 +65,7 @@ claim before io.save_new(_, _, _) { io.lock returned _ }
 claim before load(_, _) { io.lock returned _ }
 claim never uses files except [files.read, io.make_folders, io.lock, io.save, set_aside]
 claim never uses io.save except [update_files]
-claim never uses set_aside except [catch_up]
+claim never uses set_aside except [catch_up, save_at_end]
 
 // The lists are printed without starting the program, so they too have to outlast a power cut.
 claim before io.save(_, _, durable) { durable }
@@ -235,7 +237,30 @@ fn run(folder: Path) -> ui.Ending {
     State { app: App.new(Banquet.new()) }
   }
 
-  (ending, received) = terminal.full_screen(time_to_stop, screen => with ScreenIo = screen.io() {
+  until_any_signal(() => {
+    ending = take_over_screen(folder, edit state)
+    as_cleanup(() => save_at_end(folder, edit state))
+    ending
+  })
+}
+
+// A signal that would end the program cancels `work` instead, so that it has time to save. The
+// program then exits by that signal, once main has returned.
+fn until_any_signal(work: fn() -> ui.Ending fails Failure) -> ui.Ending {
+  (ending, received) = sockets.until_signal([:term, :int, :hup, :quit, :xcpu], time_to_stop, () => {
+    sockets.receive_signals([:usr1, :usr2, :alrm, :vtalrm, :prof], others => {
+      tasks.cancel_when(work, () => {
+        if others.next() is some(signal) { Signals.exit_with_signal(signal) }
+      })
+    })
+  })
+
+  if received is some(signal) { Signals.exit_with_signal(signal) }
+  ending
+}
+
+fn take_over_screen(folder: Path, edit state: State) -> ui.Ending {
+  (ending, _) = terminal.full_screen(time_to_stop, screen => with ScreenIo = screen.io() {
     ui.run(
       edit state,
       keyboard_only(),
@@ -248,10 +273,6 @@ fn run(folder: Path) -> ui.Ending {
     fail Failure { message: "can't use the terminal: {e}" }
   }
 
-  // If a signal stopped the program, it exits by that signal once main has returned.
-  if received is some(signal) { Signals.exit_with_signal(signal) }
-
-  save_at_end(folder, edit state)
   ending
 }
 
@@ -268,9 +289,19 @@ fn save_at_end(folder: Path, edit state: State) {
       fail Failure { message: "{system.unquoted_line(notice)} Can't save the lists: {e}" }
     }
 
+    // This comes before the printing, since the terminal may have gone.
+    var kept = "printed above"
+    if e is not UnsavedList(_) {
+      {
+        name = set_aside(folder, state.app.plan, edit state.last_aside)
+        kept.add(" and set aside in {name}")
+      } catch _ {}  // The message names no subfolder, and says why the save failed.
+    }
+
     Console.print(plan_file.encode(state.app.plan))
     opening = if clash is some(notice) { "{notice} Can't save" } else { "can't save" }
-    fail Failure { message: "{system.unquoted_line(opening)}, so the plan is printed above: {e}" }
+    outcome = system.unquoted_line("{opening}, so the plan is {kept}")
+    fail Failure { message: "{outcome}: {e}" }
   }
 
   if state.app.clash_notice() is some(notice) {

@@ -147,6 +147,7 @@ test "a plan that can't be saved is printed at the end" with scenarios {
     scenarios.set_disk_fault(:full)
     program.type_text("aTan\rq")
     expect program.wait_for_exit(1s) == 1 and program.terminal_output().contains(`"name": "Tan"`)
+    expect not program.terminal_output().contains("set-aside")
   })
 }
 
@@ -442,7 +443,8 @@ fn end_somehow(program: HostProcess, is_saved: Bool) -> Int {
   }
 
   (keys, code) = each(("q", 0), ("\x03", 130))
-  program.type_text(keys)
+  is_held = screen(program).contains("Press Esc")  // After a clash, q does nothing.
+  program.type_text(if is_held { "\x03" } else { keys })
   if is_saved { code } else { 1 }
 }
 
@@ -466,7 +468,8 @@ test "however the program ends, and whatever is wrong, our plan is in just one f
       else => {}
     })
 
-    press(program, "aLim\t2\r", "B Lim")
+    program.type_text("aLim\t2\r")
+    scenarios.wait(each(10ms, 1s))  // That's before the next save, or after it.
     code = end_somehow(program, is_saved: trouble is :fine | :missing)
     expect program.wait_for_exit(1s) == code
 
