@@ -168,6 +168,24 @@ test "a plan that we aren't allowed to read is left alone" with scenarios {
   })
 }
 
+test "it won't start while plan.json is away, and opens once that's back" with scenarios {
+  scenarios.run(main, autostart: false, () => {
+    first = open()
+    first.type_text("aTan\t2\r{right} q")
+    expect first.wait_for_exit(1s) == 0
+    before = saved_lists()
+    scenarios.main_host().edit_disk(disk => _ = disk.files.swap_remove("wedding/plan.json"))
+
+    refused = start_command("wedding", has_terminal: true)
+    expect refused.wait_for_exit(1s) == 1
+    expect refused.terminal_output().contains("Bring plan.json back, or remove the lists")
+    expect read_file("wedding/plan.json") is none and saved_lists() == before
+
+    scenarios.write_file("wedding/plan.json", just_tan())
+    press(open(), "", "B Tan")
+  })
+}
+
 test "lists that are out of date are rewritten at the start, with no change made" with scenarios {
   plan = plan_of(["2 2v -h"])
   saved = plan_file.encode(plan)
