@@ -186,6 +186,36 @@ test "it won't start while plan.json is away, and opens once that's back" with s
   })
 }
 
+test "whichever files have arrived, starting loses none of what they say" with scenarios {
+  scenarios.run(main, autostart: false, () => {
+    plan = plan_with([("Tan", "2 2")])
+    files: List<(Text, Text)> = [
+      ("wedding/plan.json", just_tan()),
+      ("wedding/door-list.txt", door_list.text(plan)),
+      ("wedding/kitchen-order.txt", order_sheet.text(plan)),
+      ("wedding/notes.txt", "Ring the florist."),
+    ]
+    has_arrived = files.map(_ => each(false, true))
+    for at, (path, text) in files {
+      if has_arrived[at] { scenarios.write_file(path, text) }
+    }
+
+    program = start_command("wedding", has_terminal: true)
+    program.type_text("q")
+    is_refused = not has_arrived[0] and (has_arrived[1] or has_arrived[2])
+    code = program.wait_for_exit(1s)
+    for at, (path, text) in files {
+      if has_arrived[at] { expect read_file(path) == text }
+      if is_refused and not has_arrived[at] { expect read_file(path) is none }
+    }
+
+    expect code == if is_refused { 1 } else { 0 }
+    if not is_refused and not has_arrived[0] {
+      expect read_file("wedding/plan.json") == plan_file.encode(Banquet.new())
+    }
+  })
+}
+
 test "lists that are out of date are rewritten at the start, with no change made" with scenarios {
   plan = plan_of(["2 2v -h"])
   saved = plan_file.encode(plan)
