@@ -133,6 +133,8 @@ Arrangements
 Files
 - Only one run on a computer can have a folder open. Undo goes back to the start of that run, or to
   when it last took a plan from outside.
+- If plan.json is missing at the start, but either list is there, the program says so, changes nothing
+  and exits with 1. A folder with neither list starts a new plan.
 - Before each save, and on quitting even if nothing is unsaved, plan.json is compared with the plan
   that this run last read or wrote. Our own half-finished save isn't a change, and a missing file is
   written afresh.

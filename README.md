@@ -87,7 +87,11 @@ you quit while it shows, or the clash is found on quitting, it's printed, and th
 If plan.json can't be read or isn't a plan, or yours can't be set aside, it and the lists are left
 alone. The screen says NOT SAVED, and the save is tried again. If it still fails when you quit, close
 the window or `kill` the program, your plan is set aside as above, if the folder allows it, and
-printed. Nothing is set aside if only a list can't be saved. A missing plan.json is written afresh.
+printed. Nothing is set aside if only a list can't be saved.
+
+A plan.json that goes missing while the program runs is written afresh. If it's missing at the start,
+but either list is there, the program changes nothing and exits with 1. Bring plan.json back, or
+remove the lists to start a new plan.
 
 There's a limit: a change that arrives during a save itself can be missed, and is then overwritten.
 
@@ -168,7 +172,8 @@ Saving
   of ending leads to that last save is only tested.
 - Every save of plan.json or a list asks for it to be synced to the disk.
 - The rest is only tested: that each change gets saved, that their plan is told from yours, that yours
-  isn't then written over theirs, and that a damaged file stops the program from starting.
+  isn't then written over theirs, and that a damaged file, or a list with no plan.json, stops the
+  program from starting.
 
 ## What's only tested
 - The screen, the keys, the forms, undo, the Checks page and the comparison of meals. The overall

@@ -222,6 +222,26 @@ fn lock(folder: Path) -> io.Lock {
   io.lock("{folder}/", 0s)
 }
 
+// Lists with no plan.json may be the last record of a plan, and a new one would blank them.
+fn open_plan(folder: Path) -> State {
+  if load(folder) is some(found) {
+    return State { app: App.new(found.plan.value), known: [found] }
+  }
+
+  has_lists = (io.exists("{folder}/door-list.txt")
+      or io.exists("{folder}/kitchen-order.txt")) catch e {
+    fail Failure { message: "can't use the folder: {e}" }
+  }
+
+  if has_lists {
+    fail Failure {
+      message: "plan.json is missing, but the door list or the kitchen order is there. Bring plan.json back, or remove the lists to start a new plan.",
+    }
+  }
+
+  State { app: App.new(Banquet.new()) }
+}
+
 fn run(folder: Path) -> ui.Ending {
   _lock = lock(folder) catch e {
     if e.reason is :busy {
@@ -231,12 +251,7 @@ fn run(folder: Path) -> ui.Ending {
     fail Failure { message: "can't use the folder: {e}" }
   }
 
-  var state = if load(folder) is some(found) {
-    State { app: App.new(found.plan.value), known: [found] }
-  } else {
-    State { app: App.new(Banquet.new()) }
-  }
-
+  var state = open_plan(folder)
   until_any_signal(() => {
     ending = take_over_screen(folder, edit state)
     as_cleanup(() => save_at_end(folder, edit state))
