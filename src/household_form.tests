@@ -1,4 +1,4 @@
-import ./driver { Driver, down, escape, right }
+import ./driver { Driver, down, escape, paste, right }
 import ./household { Diet }
 import ./order_sheet
 import ./plan_file
@@ -170,6 +170,30 @@ test "the circle is the last field, and a new household is offered the last hous
   user.press("\re\t\t\t{clear_field}Office\raOng\r")
   expect user.state.plan.households.map(each => each.circle else "")
     == ["Mum's cousins", "Office", "Office"]
+}
+
+fn among_cousins() -> Driver { Driver(samples.with_circles(plan_of(["-"]), ["Cousins"])) }
+
+fn Driver.last_circle(self) -> Text { @state.plan.households.last()?.circle else "" }
+
+test "typing or pasting replaces a circle that was only offered" {
+  (keys, circle) = each(
+    ("Office", "Office"),
+    (paste("Office"), "Office"),
+    ("\t", "Cousins"),
+    ("\x7f!", "Cousin!"),
+    (clear_field, ""),
+    ("Off\t{back_to_last_field}ice", "Office"),
+  )
+  var user = among_cousins()
+  user.press("aLim{back_to_last_field}{keys}\r")
+  expect user.state.plan.households.size == 2 and user.last_circle() == circle
+}
+
+test "typing adds to an existing household's circle" {
+  var user = among_cousins()
+  user.press("e{back_to_last_field}!\r")
+  expect user.last_circle() == "Cousins!"
 }
 
 test "a blank circle is none, which is then what's offered" {
