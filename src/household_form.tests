@@ -196,6 +196,42 @@ test "typing adds to an existing household's circle" {
   expect user.last_circle() == "Cousins!"
 }
 
+table Stroke  | bytes: Str             | inserts: Bool = false {
+  letter      | "s"                    | true
+  capital     | "C"                    | true
+  chinese     | "同"                   | true
+  space       | " "                    | true
+  pasted      | "\x1b[200~Of\x1b[201~" | true
+  empty_paste | "\x1b[200~\x1b[201~"
+  backspace   | "\x7f"
+  delete      | "\x1b[3~"
+  clear       | "\x15"
+  left        | "\x1b[D"
+  home        | "\x01"
+  redraw      | "\x0c"
+  out_and_in  | "\t\x1b[Z"
+}
+
+fn Driver.circle_field(self) -> Text {
+  :household(form) = @state.dialog else panic("the form is open")
+  form.circle
+}
+
+test "an offered circle is edited like any other, except that it gives way to the first text" (
+  strokes: [Stroke; 6],
+) {
+  var adding = among_cousins(), editing = among_cousins(), is_edited = false
+  adding.press("aLim{back_to_last_field}")
+  editing.press("e{back_to_last_field}")
+  for stroke in strokes {
+    if stroke.inserts and not is_edited { editing.press("\x05{clear_field}") }  // Ctrl-E is End.
+    adding.press(stroke.bytes)
+    editing.press(stroke.bytes)
+    expect adding.circle_field() == editing.circle_field()
+    is_edited = is_edited or editing.circle_field() != "Cousins"
+  }
+}
+
 test "a blank circle is none, which is then what's offered" {
   var user = Driver(plan_of([]))
   user.press("aTan{back_to_last_field}Office\raLim{back_to_last_field}{clear_field}")
