@@ -57,7 +57,8 @@ Seating
   wish, which is then listed under Checks.
 - A household may have a circle, which is tidied as a name is. Blank means none. Circles that differ
   only by case or full-width forms are the same, and each shows as it was typed.
-- The form for a new household starts with the circle of the last household in the grid.
+- The form for a new household starts with the circle of the last household in the grid. Typing or
+  pasting replaces that until it's been edited. Moving the cursor or leaving the field isn't an edit.
 
 Swapping tables
 - The two tables' guests change places, and take their dishes, name and pin. Each number keeps its

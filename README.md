@@ -47,8 +47,8 @@ Give that table more seats with `t` first.
 
 ## Arranging the tables
 A household may have a circle, such as "Mum's cousins". It's the last field of its form, and shows
-under the grid. A new household is offered the last one's, which Ctrl-U clears. Case and full-width
-forms don't matter.
+under the grid. A new household is offered the last one's, which typing or pasting replaces, Backspace
+edits and Ctrl-U clears. Case and full-width forms don't matter.
 
 Arrange offers two proposals. ← and → choose one, ↑ and ↓ scroll, and Enter takes it, as one undo
 step. Only seats ever change, so set the tables' dishes first.

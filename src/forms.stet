@@ -34,6 +34,28 @@ pub fn text_field(label: Str, edit value: Text, placeholder: Str = "") {
   labeled(label, () => _ = ui.text_input(label, edit value, placeholder: placeholder))
 }
 
+// While `is_offered`, typing or pasting replaces the value. Any edit ends that.
+pub fn offered_field(label: Str, edit value: Text, edit is_offered: Bool, placeholder: Str) {
+  ui.intercept_keys(event => {
+    if is_offered and ui.has_focus(label) and inserts_text(event) {
+      (value, is_offered) = ("", false)
+    }
+
+    false
+  })
+
+  text_field(label, edit value, placeholder)
+  if ui.has_changed(label, value) { is_offered = false }
+}
+
+fn inserts_text(event: tui.Event) -> Bool {
+  match event {
+    :key(:char(_), :plain) => true
+    :paste(text) => not text.is_empty()
+    else => false
+  }
+}
+
 pub fn choice_field(label: Str, choices: [Str], edit selected: Size) {
   labeled(label, () => ui.tabs(label, choices, edit selected))
 }

@@ -17,6 +17,7 @@ pub data HouseholdForm {
   halal: Text = "",
   both: Text = "",
   circle: Text = "",
+  is_circle_offered: Bool = false,
 }
 
 // Each family tends to enter its own list in one go, so the side and the circle are those of the
@@ -24,7 +25,11 @@ pub data HouseholdForm {
 pub fn open_new(edit state: App) {
   last = state.plan.households.last()
   side = last?.side else Side.bride
-  state.dialog = :household(HouseholdForm { side: Int(side), circle: last?.circle else "" })
+  state.dialog = :household(HouseholdForm {
+    side: Int(side),
+    circle: last?.circle else "",
+    is_circle_offered: true,
+  })
 }
 
 pub fn open_selected(edit state: App) {
@@ -54,7 +59,7 @@ pub fn show(edit state: App, take opened: HouseholdForm) -> Dialog {
 
     forms.choice_field("Side", Side.all.map(side => side.label), edit form.side)
     forms.choice_field("Reply", Reply.all.map(reply => reply.label), edit form.reply)
-    forms.text_field("Circle", edit form.circle, "none")
+    forms.offered_field("Circle", edit form.circle, edit form.is_circle_offered, "none")
   })
 
   if outcome == :canceled { return :closed }

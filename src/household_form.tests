@@ -179,6 +179,7 @@ fn Driver.last_circle(self) -> Text { @state.plan.households.last()?.circle else
 test "typing or pasting replaces a circle that was only offered" {
   (keys, circle) = each(
     ("Office", "Office"),
+    (paste("Cousins") + "!", "Cousins!"),
     (paste("Office"), "Office"),
     ("\t", "Cousins"),
     ("\x7f!", "Cousin!"),
