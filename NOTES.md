@@ -1,7 +1,9 @@
 # Notes
 
 ## Open questions about the spec
-None.
+- Should any Esc dismiss the notice of a clash? I assumed so. But one that was meant to cancel a form,
+  just as the clash is found, then dismisses it unread, and a terminal sends Alt and a letter as Esc
+  and that letter. A short delay would stop the first, at the cost of ignoring a quick Esc.
 
 ## What must always hold
 1. Every confirmed guest is either seated once or listed as waiting.

@@ -193,8 +193,8 @@ Saving
 - That a saved plan reads back the same, including after a full disk or a power cut in the middle of
   a save, that a damaged file is refused, and that a second run is kept out.
 - That neither family's plan is lost, with saves, damage and disk failures in any order.
-- That your plan is in a file after quitting, a signal or closing a real terminal, with plan.json
-  missing, damaged, unreadable or changed.
+- That your plan is in a file after quitting or a signal, with plan.json missing, damaged, unreadable
+  or changed, and after closing a real terminal while it's damaged.
 - That no key or paste does anything until a clash is dismissed, with random input.
 - That the saved lists outlast a power cut, and that one is saved even if the other can't be.
 - Size. With 999 tables and 6,000 guests, it opens and finds moves in about a quarter of a second each,
