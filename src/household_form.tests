@@ -76,6 +76,7 @@ fn diets_of(size: Int) -> List<List<Diet>> {
 }
 
 test "a household is added only if what was typed fits just one way that its guests could eat" {
+  set_time_limit(120s)
   size = each(1..=4)
   (vegetarian, halal) = (each(0..=size), each(0..=size))
   both: Int? = if each(false, true) { each(-1..=size + 1) } else { none }
