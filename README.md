@@ -93,7 +93,31 @@ A plan.json that goes missing while the program runs is written afresh. If it's 
 but either list is there, the program changes nothing and exits with 1. Bring plan.json back, or
 remove the lists to start a new plan.
 
-There's a limit: a change that arrives during a save itself can be missed, and is then overwritten.
+## Limits
+Sharing and saving
+- A plan that arrives during a save can be missed, and is then overwritten. Opening a plan also saves
+  it again, so a sync service sees a fresh save from a family that only looked.
+- A window that's left open doesn't notice the other family's save until you change something or
+  quit. Your plan is then set aside, even if you had changed nothing.
+- Quitting doesn't rewrite a list that was replaced or deleted since your last change. Ctrl-Z just
+  after a change leaves that out of the files until the program resumes or ends.
+- Any Esc dismisses the notice of a clash, including the one that Alt and a letter sends.
+
+Seating
+- Seats are held for a household's own waiting guests, and not for a waiting household that's to be
+  kept together with it, so a suggested move can take the seats that they need.
+- Moves doesn't look at circles, so it can part one, even one that Arrange has just brought together.
+- A swap can leave no room for waiting relatives, and doesn't say so.
+- A table of only halal vegetarians is never advised vegetarian dishes, even if they'd cost less.
+
+Typing, names and speed
+- When a count is refused, the arrow that entered it is dropped and the next key clears the notice. If
+  you keep typing, your counts go to the wrong households.
+- A count that's being typed ignores Ctrl-H, which some terminals send for Backspace.
+- Find and the door list don't treat full-width letters as plain ones. Chinese names are listed in
+  Unicode's order, and not by pinyin or strokes.
+- Opening is slower with many households. With Chinese names, 6,000 households of one take over a
+  second.
 
 ## What's proved
 The proofs are about the plan and the numbers that are worked out from it. They don't cover the
