@@ -184,3 +184,43 @@ test "a plan from outside gets a proposal of its own" {
   user.press("{driver.escape}\r")
   expect user.state.plan.value == plan_of(["3 3"])
 }
+
+test "Moves and Arrange both leave room for waiting relatives, and count a split household's seats" {
+  households = [
+    family("Tan", 3, seated: 6, at: 2),
+    party("Lim", "3 3 4"),
+    family("Ong", seated: 6, at: 4),
+    family("Lee", 2),
+    family("Ng", 1),
+  ]
+  var user = Driver(plan_with(households, last_table: 4))
+  user.press("\t\t\t")
+  expect user.state.suggestions.size == 1 and user.shows("Empty table 3 (2 of 10): saves RM 1,888")
+  expect user.shows("Lim (2) to table 4, joining their household")
+  user.press("\t")
+  expect user.shows("Tan (9) · 3 new at table 2") and user.shows("Ng (1) · new at table 2")
+  expect user.shows("Lee (2) · new at table 4")
+  user.press("\r")
+  expect user.shows("21 seated, 0 waiting · 1 split · pay for 3 tables · RM 5,664")
+}
+
+test "a household with no table of its own is told what kept it from the only one there is" {
+  (obstacle, reason) = each(
+    (Obstacle.pinned, "there's no table that isn't pinned"),
+    (Obstacle.not_vegetarian, "only vegetarian tables have room"),
+    (Obstacle.seats_held, "the free seats are needed for others' waiting relatives"),
+    (Obstacle.rival, "each table that suits has someone to be kept apart from them"),
+  )
+  var plan = plan_with([family("Lim", 2)], last_table: 2)
+  match obstacle {
+    :pinned => plan.put_table(2, Table { is_pinned: true })
+    :not_vegetarian => plan.put_table(2, Table { menu: :vegetarian })
+    :seats_held => plan.add_household(family("Tan", 3, seated: 8, at: 2))
+    else => {
+      plan.add_household(family("Tan", seated: 2, at: 2))
+      plan.set_wish(0, 1, :apart)
+    }
+  }
+
+  expect arrange_page_for(plan).shows("Lim (2) · {reason}")
+}

@@ -81,3 +81,23 @@ test "a long name and circle don't crowd out the table under the grid" {
   expect user.shows("{name} · Mum's cousins from Ipoh")
   expect user.shows("Table 1 (Elders): 1 of 10, standard, pinned")
 }
+
+test "Page Down and Page Up go ten rows, Backspace unseats, and the last side is offered" {
+  var plan = Banquet.new()
+  for number in 1..=24 {
+    plan.add_household(party("H{number}", if number == 11 { "2" } else { "-" }))
+  }
+
+  plan.add_household(Household { ..party("H25", "-"), side: :groom })
+  var user = Driver(plan)
+  user.press("{right}\x1b[6~")
+  expect user.shows("H11 · Table 2: 1 of 10") and user.shows("4-18 of 25")
+  user.press("\x7f")
+  expect user.state.plan.households[10] == party("H11", "-")
+  user.press("\x1b[6~\x1b[6~")
+  expect user.shows("H25 · Table 2")
+  user.press("\x1b[5~")
+  expect user.shows("H15 · Table 2")
+  user.press("aOng\r")
+  expect user.state.plan.households[25] == Household { ..party("Ong", "-"), side: :groom }
+}

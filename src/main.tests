@@ -335,6 +335,10 @@ fn tan_and_lim() -> Text {
   plan_file.encode(plan_with([("Tan", "2 2"), ("Lim", "- -")]))
 }
 
+fn tan_and_ong() -> Text {
+  plan_file.encode(plan_with([("Tan", "2 2"), ("Ong", "- -")]))
+}
+
 // Opens a plan, and then puts something else in its file.
 fn open_and_replace(contents: Str, original: Text = just_tan()) -> HostProcess {
   scenarios.write_file("wedding/plan.json", original)
@@ -593,6 +597,81 @@ test "quitting says where our plan went even if a list can't be saved" with scen
   })
 }
 
+// What the program printed once it had left the screen.
+fn last_words(program: HostProcess) -> Text {
+  (_, some(printed)) =
+    program.terminal_output().cut_text("\x1b[?1049l") else panic("it hasn't left the screen")
+  printed.replace("\r", "")
+}
+
+test "if only a list can't be saved, the plan is printed and isn't set aside" with scenarios {
+  scenarios.run(main, autostart: false, () => {
+    program = open_and_replace(just_tan())
+    scenarios.main_host().edit_disk(disk => disk.denied = ["wedding/door-list.txt"])
+    program.type_text("aOng\t2\rq")
+    expect program.wait_for_exit(1s) == 1 and read_file("wedding/plan.json") == tan_and_ong()
+    expect read_file("wedding/set-aside-1/plan.json") is none
+    expect last_words(program)
+      == tan_and_ong()
+        + "\nbanquet: can't save, so the plan is printed above: "
+        + "\"wedding/door-list.txt\": access is denied\n"
+  })
+}
+
+test "if a list can't be saved after a clash, their plan isn't printed" with scenarios {
+  scenarios.run(main, autostart: false, () => {
+    program = open_and_replace(tan_and_aziz())
+    scenarios.main_host().edit_disk(disk => disk.denied = ["wedding/door-list.txt"])
+    press(program, "aOng\t2\r", "Ours is now in set-aside-1.")
+    program.type_text("\x03")
+    expect program.wait_for_exit(1s) == 1
+    expect last_words(program)
+      == "banquet: The plan was changed elsewhere. Ours is now in set-aside-1. "
+        + "Can't save the lists: \"wedding/door-list.txt\": access is denied\n"
+  })
+}
+
+test "if plan.json is damaged after a clash, their plan is set aside too" with scenarios {
+  scenarios.run(main, autostart: false, () => {
+    program = open_and_replace(tan_and_aziz())
+    press(program, "aOng\t2\r", "Ours is now in set-aside-1.")
+    scenarios.write_file("wedding/plan.json", "\{")
+    program.type_text("\x03")
+    expect program.wait_for_exit(1s) == 1
+    expect read_file("wedding/set-aside-1/plan.json") == tan_and_ong()
+    expect read_file("wedding/set-aside-2/plan.json") == tan_and_aziz()
+    expect last_words(program).starts_with(
+      tan_and_aziz()
+        + "\nbanquet: The plan was changed elsewhere. Ours is now in set-aside-1. Can't save, so "
+        + "the plan is printed above and set aside in set-aside-2: plan.json isn't a valid plan"
+    )
+  })
+}
+
+test "the notice of a clash outlasts keys that begin as Esc does, and Ctrl-Z" with scenarios {
+  scenarios.run(main, autostart: false, () => {
+    program = open_and_replace(tan_and_aziz())
+    press(program, "aOng\t2\r", "Ours is now in set-aside-1.")
+    for key in ["\x1bOP", "\x1b[15~", "\x1b[Z", "\x1b[6~"] {  // F1, F5, Shift-Tab and Page Down
+      program.type_text(key)
+      scenarios.wait(1s)
+      expect screen(program).contains("Ours is now in set-aside-1.")
+    }
+
+    program.type_text("\x1a")
+    scenarios.wait(1s)
+    expect last_words(program) == "" and program.exit_code() is none
+
+    program.signal(:cont)
+    press(program, "", "Ours is now in set-aside-1. Press Esc")
+    program.type_text("x")
+    scenarios.wait(1s)
+    expect screen(program).contains("B Tan") and screen(program).contains("B Aziz")
+    program.type_text("{escape}q")
+    expect program.wait_for_exit(1s) == 0 and read_file("wedding/plan.json") == tan_and_aziz()
+  })
+}
+
 test "a clash closes a form, drops a half-typed count and leaves nothing to redo" with scenarios {
   scenarios.run(main, autostart: false, () => {
     program = open_and_replace(tan_and_aziz())
@@ -726,6 +805,39 @@ test "however both families' saves and a failing disk take turns, neither plan i
       is_changed = false
     }
   }
+}
+
+fn names_on_disk() -> List<Text> {
+  var names = List<Text>()
+  scenarios.main_host().edit_disk(disk => names = disk.files.keys() + disk.folders.keys())
+  names
+}
+
+test "with no folder, or with two, it makes nothing and points to --help" with scenarios {
+  scenarios.run(main, autostart: false, () => {
+    before = names_on_disk()
+    ended = run_command(each("", "wedding dinner"))
+    expect ended.exit_code == 2 and ended.stderr.contains("--help") and names_on_disk() == before
+  })
+}
+
+test "--help says how to run it" with scenarios {
+  scenarios.run(main, autostart: false, () => {
+    ended = run_command("--help")
+    expect ended.exit_code == 0
+      and ended.stdout.starts_with(
+        "usage: banquet FOLDER\n"
+          + "Plans the tables of a wedding banquet, and keeps the plan and its lists in FOLDER.\n"
+      )
+  })
+}
+
+test "an ordinary file that's given for the folder is left alone" with scenarios {
+  scenarios.run(main, autostart: false, files: [("wedding", "shopping list")], () => {
+    ended = run_command("wedding")
+    expect ended.exit_code == 1 and ended.stderr.contains("can't use the folder")
+    expect read_file("wedding") == "shopping list"
+  })
 }
 
 test "it says so if there's no terminal" with scenarios {

@@ -141,3 +141,18 @@ test "the last suggestion can be taken on a screen of any size" {
   user.press("\r\r")
   expect user.state.past.size == 2
 }
+
+test "two households that are each to be kept with a third, elsewhere, may go to different tables" {
+  var plan = samples.plan_with([
+    party("Tan", "2 2"),
+    party("Lim", "2 2"),
+    party("Ong", "3 ".repeat(8)),
+    party("Lee", "4 ".repeat(8)),
+  ])
+  plan.set_wish(0, 2, :together)
+  plan.set_wish(1, 2, :together)
+  var user = Driver(plan)
+  user.press("\t\t\t")
+  expect user.shows("Empty table 2 (4 of 10): saves RM 1,888")
+  expect user.shows("Tan (2) to table 3") and user.shows("Lim (2) to table 4")
+}
