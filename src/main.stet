@@ -5,16 +5,10 @@
 import cli
 import io
 import screen_io { ScreenIo }
-import sockets
-import system
-import tasks
 import terminal
 import extra/term_ui as ui
-import ./app { App }
-import ./banquet { Banquet }
-import ./door_list
-import ./order_sheet
-import ./plan_file
+import ./shared_folder { Failure, State }
+import ./signals
 import ./view
 
 // Plans the tables of a wedding banquet, and keeps the plan and its lists in FOLDER.
@@ -24,258 +18,50 @@ Options is cli.Cli { folder as "FOLDER" }
 
 const save_interval = 250ms
 
-// How long the program has to finish after a signal such as SIGTERM.
-const time_to_stop = 5s
-
-// Without the mouse, text can be selected as usual. Without Alt, a key just after Esc isn't lost.
-fn keyboard_only() -> ui.Options { ui.Options { uses_mouse: false, uses_alt: false } }
-
-type Failure { message: LogLine }
-
-Failure is Shown {
-  fn text(self) -> LogLine { @message }
-}
-
-// plan.json holds our plan, and it's only a list that couldn't be saved.
-type UnsavedList { problem: io.Error }
-
-UnsavedList is Shown {
-  fn text(self) -> LogLine { "{@problem}" }
-}
-
-// What plan.json held at some time. Comparing its bytes is far quicker than decoding them again.
-type Version { plan: Frozen<Banquet>, contents: Frozen<List<u8>> }
-
-type State {
-  app: App,
-  // What this run last read from plan.json or wrote to it. After a save that failed, there are two,
-  // since the file may hold either.
-  known: List<Version> = [],
-  // The plan that needn't be written to plan.json again, and the same for the two lists.
-  saved: Frozen<Banquet>? = none,
-  listed: Frozen<Banquet>? = none,
-  // The subfolder that this run last tried to set its plan aside in.
-  last_aside: Text? = none,
-}
-
 // Nothing is saved until this run has locked the folder, and then loaded its plan. That the lock is
 // held to the end is only tested.
 claim before io.save(_, _, _) { io.lock returned _ }
 claim before io.save_new(_, _, _) { io.lock returned _ }
-claim before load(_, _) { io.lock returned _ }
-claim never uses files except [files.read, io.make_folders, io.lock, io.save, set_aside]
-claim never uses io.save except [update_files]
-claim never uses set_aside except [catch_up, save_at_end]
+claim before shared_folder.load(_, _) { io.lock returned _ }
+
+claim never uses files except [
+  files.read,
+  io.make_folders,
+  io.lock,
+  io.save,
+  shared_folder.set_aside,
+]
+
+claim never uses io.save except [shared_folder.update_files]
+claim never uses shared_folder.set_aside except [shared_folder.catch_up, shared_folder.save_at_end]
 
 // The lists are printed without starting the program, so they too have to outlast a power cut.
 claim before io.save(_, _, durable) { durable }
 
-// Returns none if there's no file.
-fn load(folder: Path, known: [Version] = []) -> Version? {
-  // A file that's there but can't be read, or isn't a plan, is never taken for a new plan.
-  claim if succeeds {
-    if result is some(found) {
-      (last plan_file.decode returned plan and identical(found.plan.value, plan))
-        or (last io.read returned contents
-          and found.contents.value == contents
-          and known.has(found))
-    } else {
-      io.read failed io.Error { reason: :missing, .. }
-    }
+pub fn main() -> u8 {
+  options = cli.read<Options>("banquet") catch e { return cli.report(e) }
+  ending = run(options.folder.path()) catch failure {
+    return io.report(1, "banquet: {failure.message}")
   }
 
-  contents = io.read("{folder}/plan.json") catch e {
-    if e.reason is :missing { return none }
-    fail Failure { message: "can't read the plan: {e}" }
+  match ending {
+    :quit => 0
+    :interrupted => 130  // as a shell reports Ctrl-C
   }
-
-  if known.first_where(version => version.contents.value == contents) is some(version) {
-    return version
-  }
-
-  plan = plan_file.decode(contents) catch e {
-    fail Failure { message: "plan.json isn't a valid plan: {system.unquoted_line(e.reason)}" }
-  }
-
-  Version { plan: Frozen.of(plan), contents: Frozen.of(contents) }
-}
-
-fn save_changes(folder: Path, edit state: State) {
-  if state.listed == some(state.app.plan) { return }
-  state.listed = none  // A save that fails may still have changed the folder.
-  update_files(folder, edit state)
-}
-
-// Writes whichever files are out of date.
-fn update_files(folder: Path, edit state: State) {
-  // Each save begins with a look at plan.json, and writes nothing if that fails.
-  claim before io.save(_, _, _) { load returned _ and catch_up returned _ }
-
-  catch_up(folder, edit state)
-  plan = state.app.plan
-  if state.saved != some(plan) {
-    contents = Frozen.of(plan_file.encode(plan).into_bytes())
-    state.saved = none
-    state.known.push(Version { plan, contents })
-    io.save("{folder}/plan.json", contents.value)
-    state.known = [Version { plan, contents }]
-    state.saved = plan
-  }
-
-  if state.listed != some(plan) {
-    save_lists(folder, plan) catch problem { fail UnsavedList { problem } }
-    state.listed = plan
-  }
-}
-
-// If someone else has saved a different plan, this sets ours aside and takes theirs.
-fn catch_up(folder: Path, edit state: State) {
-  claim before set_aside(_, _, _) { load returned _ }
-
-  // Our plan stays open, unless it has been set aside.
-  claim state.app.plan == old state.app.plan
-    or (last set_aside(_, ours, _) returned _ and ours == (old state.app.plan).value)
-
-  // If the file holds a plan that this run didn't know, that's now open, and isn't written again.
-  claim if succeeds {
-    last load returned found
-      and if found is some(version) {
-        (any earlier in old state.known { earlier.plan == version.plan })
-          or (state.app.plan == version.plan and state.saved == some(version.plan))
-      } else {
-        true
-      }
-  }
-
-  found = load(folder, state.known) else {
-    state.saved = none
-    state.known.truncate(1)  // A save that failed didn't leave its plan there.
-    return
-  }
-
-  if not state.known.any(version => version.plan == found.plan) {
-    name = set_aside(folder, state.app.plan, edit state.last_aside) catch e {
-      fail Failure { message: "changed elsewhere, and can't set ours aside: {e}" }
-    }
-
-    state.app.take_theirs(found.plan, name)
-    state.saved = found.plan
-  }
-
-  state.known = [found]
-}
-
-// Saves the plan in a new subfolder, and returns its name. A failing disk may not let a try be
-// tidied away, so the next one uses the same subfolder, unless that has a plan.
-fn set_aside(folder: Path, plan: Banquet, edit last_tried: Text?) -> Text {
-  claim if succeeds {
-    last io.save_new(_, contents, _) returned _ and contents == plan_file.encode(plan).bytes
-  }
-
-  claim never uses files except [
-    files.read,
-    io.make_folders,
-    io.save_new,
-    io.remove_folder_if_empty,
-  ]
-
-  var number = 0
-  loop {
-    number += 1
-    name = "set-aside-{number}"
-    subfolder: Path = "{folder}/{name}"
-    file: Path = "{subfolder}/plan.json"
-    if io.exists(subfolder) and (last_tried != some(name) or io.exists(file)) { continue }
-
-    last_tried = name
-    {
-      io.make_folders(subfolder)
-      io.save_new(file, plan_file.encode(plan))
-    } catch e {
-      _ = io.remove_folder_if_empty(subfolder) catch _ { false }
-      fail e
-    }
-
-    return name
-  }
-}
-
-// If one list can't be saved, the other is still brought up to date.
-fn save_lists(folder: Path, plan: Banquet) {
-  var door_problem: io.Error? = none
-  io.save("{folder}/door-list.txt", door_list.text(plan)) catch e { door_problem = e }
-  io.save("{folder}/kitchen-order.txt", order_sheet.text(plan))
-  if door_problem is some(problem) { fail problem }
-}
-
-// The user can carry on after a failure, and the save is tried again.
-fn autosave(folder: Path, edit state: State) {
-  if ui.every("save", save_interval) {
-    state.app.save_problem = none
-    save_changes(folder, edit state) catch e { state.app.save_problem = "{e}" }
-  }
-}
-
-// Two runs on one folder would each overwrite the other's changes.
-fn lock(folder: Path) -> io.Lock {
-  io.make_folders(folder)
-  io.lock("{folder}/", 0s)
-}
-
-// Lists with no plan.json may be the last record of a plan, and a new one would blank them.
-fn open_plan(folder: Path) -> State {
-  if load(folder) is some(found) {
-    return State { app: App.new(found.plan.value), known: [found] }
-  }
-
-  has_lists = (io.exists("{folder}/door-list.txt")
-      or io.exists("{folder}/kitchen-order.txt")) catch e {
-    fail Failure { message: "can't use the folder: {e}" }
-  }
-
-  if has_lists {
-    fail Failure {
-      message: "plan.json is missing, but the door list or the kitchen order is there. Bring plan.json back, or remove the lists to start a new plan.",
-    }
-  }
-
-  State { app: App.new(Banquet.new()) }
 }
 
 fn run(folder: Path) -> ui.Ending {
-  _lock = lock(folder) catch e {
-    if e.reason is :busy {
-      fail Failure { message: "that plan is already open somewhere else" }
-    }
-
-    fail Failure { message: "can't use the folder: {e}" }
-  }
-
-  var state = open_plan(folder)
-  until_any_signal(() => {
+  _lock = shared_folder.lock(folder)
+  var state = shared_folder.open_plan(folder)
+  signals.until_any(() => {
     ending = take_over_screen(folder, edit state)
-    as_cleanup(() => save_at_end(folder, edit state))
+    as_cleanup(() => shared_folder.save_at_end(folder, edit state))
     ending
   })
 }
 
-// A signal that would end the program cancels `work` instead, so that it has time to save. The
-// program then exits by that signal, once main has returned.
-fn until_any_signal(work: fn() -> ui.Ending fails Failure) -> ui.Ending {
-  (ending, received) = sockets.until_signal([:term, :int, :hup, :quit, :xcpu], time_to_stop, () => {
-    sockets.receive_signals([:usr1, :usr2, :alrm, :vtalrm, :prof], others => {
-      tasks.cancel_when(work, () => {
-        if others.next() is some(signal) { Signals.exit_with_signal(signal) }
-      })
-    })
-  })
-
-  if received is some(signal) { Signals.exit_with_signal(signal) }
-  ending
-}
-
 fn take_over_screen(folder: Path, edit state: State) -> ui.Ending {
-  (ending, _) = terminal.full_screen(time_to_stop, screen => with ScreenIo = screen.io() {
+  (ending, _) = terminal.full_screen(signals.time_to_stop, screen => with ScreenIo = screen.io() {
     ui.run(
       edit state,
       keyboard_only(),
@@ -291,47 +77,13 @@ fn take_over_screen(folder: Path, edit state: State) -> ui.Ending {
   ending
 }
 
-// This looks at plan.json even if nothing is left to save, since someone may have saved over ours.
-fn save_at_end(folder: Path, edit state: State) {
-  // Unless plan.json has been brought up to date, it tries to set the open plan aside.
-  claim update_files returned _
-    or update_files failed UnsavedList(_)
-    or set_aside(_, state.app.plan.value, _) called
+// Without the mouse, text can be selected as usual. Without Alt, a key just after Esc isn't lost.
+fn keyboard_only() -> ui.Options { ui.Options { uses_mouse: false, uses_alt: false } }
 
-  update_files(folder, edit state) catch e {
-    clash = state.app.clash_notice()
-    if e is UnsavedList(_) and clash is some(notice) {
-      fail Failure { message: "{system.unquoted_line(notice)} Can't save the lists: {e}" }
-    }
-
-    // This comes before the printing, since the terminal may have gone.
-    var kept = "printed above"
-    if e is not UnsavedList(_) {
-      {
-        name = set_aside(folder, state.app.plan, edit state.last_aside)
-        kept.add(" and set aside in {name}")
-      } catch _ {}  // The message names no subfolder, and says why the save failed.
-    }
-
-    Console.print(plan_file.encode(state.app.plan))
-    opening = if clash is some(notice) { "{notice} Can't save" } else { "can't save" }
-    outcome = system.unquoted_line("{opening}, so the plan is {kept}")
-    fail Failure { message: "{outcome}: {e}" }
-  }
-
-  if state.app.clash_notice() is some(notice) {
-    fail Failure { message: system.unquoted_line(notice) }
-  }
-}
-
-fn main() -> u8 {
-  options = cli.read<Options>("banquet") catch e { return cli.report(e) }
-  ending = run(options.folder.path()) catch failure {
-    return io.report(1, "banquet: {failure.message}")
-  }
-
-  match ending {
-    :quit => 0
-    :interrupted => 130  // as a shell reports Ctrl-C
+// The user can carry on after a failure, and the save is tried again.
+fn autosave(folder: Path, edit state: State) {
+  if ui.every("save", save_interval) {
+    state.app.save_problem = none
+    shared_folder.save_changes(folder, edit state) catch e { state.app.save_problem = "{e}" }
   }
 }
