@@ -122,6 +122,23 @@ test "if plan.json is damaged after a clash, their plan is set aside too" with s
   })
 }
 
+test "if nothing can be saved after a clash, the clash is reported and their plan printed"
+    with scenarios {
+  scenarios.run(main.main, autostart: false, () => {
+    program = open_and_replace(tan_and_aziz())
+    press(program, "aOng\t2\r", "Ours is now in set-aside-1.")
+    scenarios.write_file("wedding/plan.json", "\{")
+    scenarios.set_disk_fault(:full)
+    program.type_text("\x03")
+    expect program.wait_for_exit(1s) == 1
+    expect last_words(program).starts_with(
+      tan_and_aziz()
+        + "\nbanquet: The plan was changed elsewhere. Ours is now in set-aside-1. Can't save, so "
+        + "the plan is printed above: plan.json isn't a valid plan"
+    )
+  })
+}
+
 type Trouble = fine | missing | list_denied | damaged | plan_denied | theirs
 
 // Returns the exit code that's due if the plan is saved, or if it isn't.

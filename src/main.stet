@@ -7,6 +7,7 @@ import io
 import screen_io { ScreenIo }
 import terminal
 import extra/term_ui as ui
+import ./ending
 import ./shared_folder { Failure, State }
 import ./signals
 import ./view
@@ -40,11 +41,11 @@ claim before io.save(_, _, durable) { durable }
 
 pub fn main() -> u8 {
   options = cli.read<Options>("banquet") catch e { return cli.report(e) }
-  ending = run(options.folder.path()) catch failure {
+  ui_ending = run(options.folder.path()) catch failure {
     return io.report(1, "banquet: {failure.message}")
   }
 
-  match ending {
+  match ui_ending {
     :quit => 0
     :interrupted => 130  // as a shell reports Ctrl-C
   }
@@ -54,27 +55,34 @@ fn run(folder: Path) -> ui.Ending {
   _lock = shared_folder.lock(folder)
   var state = shared_folder.open_plan(folder)
   signals.until_any(() => {
-    ending = take_over_screen(folder, edit state)
-    as_cleanup(() => shared_folder.save_at_end(folder, edit state))
-    ending
+    ui_ending = take_over_screen(folder, edit state)
+    as_cleanup(() => {
+      last_save = shared_folder.save_at_end(folder, edit state)
+      ending.report(last_save, state.app)
+    })
+
+    ui_ending
   })
 }
 
 fn take_over_screen(folder: Path, edit state: State) -> ui.Ending {
-  (ending, _) = terminal.full_screen(signals.time_to_stop, screen => with ScreenIo = screen.io() {
-    ui.run(
-      edit state,
-      keyboard_only(),
-      (edit draft, edit provider) => with ui.View = edit provider {
-        view.show(edit draft.app)
-        autosave(folder, edit draft)
-      },
-    )
-  }) catch e {
+  (ui_ending, _) = terminal.full_screen(
+    signals.time_to_stop,
+    screen => with ScreenIo = screen.io() {
+      ui.run(
+        edit state,
+        keyboard_only(),
+        (edit draft, edit provider) => with ui.View = edit provider {
+          view.show(edit draft.app)
+          autosave(folder, edit draft)
+        },
+      )
+    },
+  ) catch e {
     fail Failure { message: "can't use the terminal: {e}" }
   }
 
-  ending
+  ui_ending
 }
 
 // Without the mouse, text can be selected as usual. Without Alt, a key just after Esc isn't lost.

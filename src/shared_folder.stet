@@ -209,35 +209,30 @@ fn save_lists(folder: Path, plan: Banquet) {
   if door_problem is some(problem) { fail problem }
 }
 
+// What came of the last save. A list can fail only once plan.json is up to date.
+pub type LastSave =
+  | saved
+  | list_unsaved(problem: LogLine)
+  | plan_set_aside(subfolder: Text, problem: LogLine)
+  | plan_unsaved(problem: LogLine)
+
 // This looks at plan.json even if nothing is left to save, since someone may have saved over ours.
-pub fn save_at_end(folder: Path, edit state: State) {
+pub fn save_at_end(folder: Path, edit state: State) -> LastSave {
   // Unless plan.json has been brought up to date, it tries to set the open plan aside.
   claim update_files returned _
     or update_files failed UnsavedList(_)
     or set_aside(_, state.app.plan.value, _) called
 
   update_files(folder, edit state) catch e {
-    clash = state.app.clash_notice()
-    if e is UnsavedList(_) and clash is some(notice) {
-      fail Failure { message: "{system.unquoted_line(notice)} Can't save the lists: {e}" }
+    if e is UnsavedList(_) { return :list_unsaved("{e}") }
+
+    // If this fails too, it's still the save's own problem that's reported.
+    subfolder = set_aside(folder, state.app.plan, edit state.last_aside) catch _ {
+      return :plan_unsaved("{e}")
     }
 
-    // This comes before the printing, since the terminal may have gone.
-    var kept = "printed above"
-    if e is not UnsavedList(_) {
-      {
-        name = set_aside(folder, state.app.plan, edit state.last_aside)
-        kept.add(" and set aside in {name}")
-      } catch _ {}  // The message names no subfolder, and says why the save failed.
-    }
-
-    Console.print(plan_file.encode(state.app.plan))
-    opening = if clash is some(notice) { "{notice} Can't save" } else { "can't save" }
-    outcome = system.unquoted_line("{opening}, so the plan is {kept}")
-    fail Failure { message: "{outcome}: {e}" }
+    return :plan_set_aside(subfolder, "{e}")
   }
 
-  if state.app.clash_notice() is some(notice) {
-    fail Failure { message: system.unquoted_line(notice) }
-  }
+  :saved
 }
