@@ -189,8 +189,8 @@ pub fn App.set_count(edit self, count: Size) -> Bool {
 // Seats everyone in the household who has no seat yet.
 pub fn App.seat_the_rest(edit self) {
   number = @table_number() else return
-  party = @plan.households.get(@row) else return
-  _ = @set_count(party.guests.count(guest => guest.seat is none or guest.seat == some(number)))
+  household = @plan.households.get(@row) else return
+  _ = @set_count(household.guests.count(guest => guest.seat is none or guest.seat == some(number)))
 }
 
 pub fn App.remove_household(edit self) {

@@ -79,15 +79,15 @@ fn Hall.new(plan: Banquet) -> Hall {
     rivals: List.filled(plan.households.size, List<Size>()),
   }
 
-  for row, member in plan.households {
+  for row, household in plan.households {
     if hall.circles[row] is some(circle) {
-      hall.waiting_by_circle.get_or_insert(circle, 0) += member.waiting()
+      hall.waiting_by_circle.get_or_insert(circle, 0) += household.waiting()
     }
 
-    for number, count in member.places() {
+    for number, count in household.places() {
       edit tally = hall.tables[numbers.partition_point(each => each < number)]
       tally.free -= count
-      tally.spare -= member.seats_needed_at(number)
+      tally.spare -= household.seats_needed_at(number)
       tally.rows.push(row)
     }
   }
@@ -103,28 +103,28 @@ fn Hall.new(plan: Banquet) -> Hall {
 }
 
 // Seats a household's waiting guests at the table in that position.
-fn Hall.seat(edit self, at: Size, row: Size, member: Household) {
+fn Hall.seat(edit self, at: Size, row: Size, household: Household) {
   if @circles[row] is some(circle) {
-    @waiting_by_circle.get_or_insert(circle, 0) -= member.waiting()
+    @waiting_by_circle.get_or_insert(circle, 0) -= household.waiting()
   }
 
   edit tally = @tables[at]
-  tally.free -= member.waiting()
-  tally.spare -= unheld_seats(member)
+  tally.free -= household.waiting()
+  tally.spare -= unheld_seats(household)
   tally.rows.push_unique(row)
 }
 
 // A household that has someone at the table already has seats held there for the rest.
-fn unheld_seats(member: Household) -> Int {
-  if member.is_partly_seated() { 0 } else { member.waiting() }
+fn unheld_seats(household: Household) -> Int {
+  if household.is_partly_seated() { 0 } else { household.waiting() }
 }
 
 // Returns the position of the party's table. `gaining` is its households that have waiting guests.
 fn Hall.choose(self, plan: Banquet, party: Party, gaining: [Size]) -> Size {
   if party.tables.size > 1 { fail Reason.at_several_tables }
-  members = Set.of(party.rows)
+  own_rows = Set.of(party.rows)
   for row in gaining {
-    if @rivals[row].first_where(other => members.has(other)) is some(other) {
+    if @rivals[row].first_where(other => own_rows.has(other)) is some(other) {
       fail Reason.at_odds(min(row, other), max(row, other))
     }
   }

@@ -85,7 +85,7 @@ test "waiting guests go only to their own household's table, where others leave 
     family("Lim", 3, seated: 8, at: 3),
     family("Ong", 2),
     family("Lee", 2),
-    samples.party("Ng", "4 5 -"),
+    samples.household_of("Ng", "4 5 -"),
   ])
   expect arranged(plan)
     == "Gong 1 (2), WAITING (1); Tan 2; Lim 3 (8), WAITING (3); Ong 2; Lee 4; "

@@ -52,12 +52,12 @@ fn show_bill(when: Str, plan: Banquet) {
 fn verdict(plan: Banquet, after: Banquet) -> Text {
   if after == plan { return "No seat would change." }
   var losing = 0
-  for row, party in plan.households { losing += seats_lost(party, after.households[row]) }
+  for row, household in plan.households { losing += seats_lost(household, after.households[row]) }
   if losing > 0 {
     return "This can't be taken: {losing.with_noun("guest", "guests")} would lose their seat."
   }
 
-  waiting = after.households.sum(party => party.waiting())
+  waiting = after.households.sum(household => household.waiting())
   "Enter takes this, and leaves {waiting} waiting."
 }
 
@@ -91,8 +91,8 @@ fn headed(title: Str, take items: List<Item>) -> List<Item> {
 
 fn table_items(after: Banquet) -> List<Item> {
   var by_table = Map<TableNumber, List<Item>>()
-  for row, party in after.households {
-    for number, _ in party.places() {
+  for row, household in after.households {
+    for number, _ in household.places() {
       by_table.get_or_insert(number, [:table(number)]).push(:seated(row, number))
     }
   }
@@ -107,8 +107,8 @@ fn describe(plan: Banquet, proposal: Proposal, item: Item) {
   match item {
     :heading(title) => ui.text(title, style: Style { color: :red, bold: true })
     :waiting(row, at) => {
-      party = after.households[row]
-      ui.text("{introduce(party, party.waiting())} · {why(plan, proposal.left[at])}")
+      household = after.households[row]
+      ui.text("{introduce(household, household.waiting())} · {why(plan, proposal.left[at])}")
     }
     :table(number) => {
       details = after.table_at(number)
@@ -129,9 +129,9 @@ fn describe(plan: Banquet, proposal: Proposal, item: Item) {
   }
 }
 
-fn introduce(party: Household, count: Int) -> Text {
-  circle = if party.circle is some(name) { " · {name}" } else { "" }
-  "    {party.name} ({count}){circle}"
+fn introduce(household: Household, count: Int) -> Text {
+  circle = if household.circle is some(name) { " · {name}" } else { "" }
+  "    {household.name} ({count}){circle}"
 }
 
 fn why(plan: Banquet, left: LeftWaiting) -> Text {

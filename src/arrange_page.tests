@@ -2,7 +2,7 @@ import ./banquet { Table }
 import ./driver { Driver, down, left, right }
 import ./household { Name }
 import ./model
-import ./samples { family, party, plan_of, plan_with }
+import ./samples { family, household_of, plan_of, plan_with }
 
 const end = "\x1b[F"
 
@@ -62,7 +62,7 @@ test "those left waiting are named with the reason, and starting afresh names wh
     family("Lim", 3, seated: 8, at: 3),
     family("Ong", 2),
     family("Lee", 2),
-    party("Ng", "4 5 -"),
+    household_of("Ng", "4 5 -"),
   ]))
   expect user.shows("Gong (1) · table 1, where they belong, is pinned")
   expect user.shows("Lim (3) · table 3, where they belong, has too few free seats")
@@ -188,7 +188,7 @@ test "a plan from outside gets a proposal of its own" {
 test "Moves and Arrange both leave room for waiting relatives, and count a split household's seats" {
   households = [
     family("Tan", 3, seated: 6, at: 2),
-    party("Lim", "3 3 4"),
+    household_of("Lim", "3 3 4"),
     family("Ong", seated: 6, at: 4),
     family("Lee", 2),
     family("Ng", 1),

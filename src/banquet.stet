@@ -42,7 +42,7 @@ pub type Banquet {
   // No table has more guests than seats.
   claim every number, details in @tables { headcount(@households, number) <= details.seats }
   // Whoever has a seat has confirmed, and their table exists.
-  claim every party in @households { is_seated_properly(party, @tables) }
+  claim every household in @households { is_seated_properly(household, @tables) }
   // No two households have the same name. The door list and the saved wishes go by name.
   claim every j in 0..@households.size {
     every i in 0..j {
@@ -53,12 +53,12 @@ pub type Banquet {
   claim every pair, _ in @wishes { pair.0 < pair.1 < @households.size }
 
 pub spec fn headcount(households: [Household], number: TableNumber) -> Int {
-  households.sum(party => party.guests.count(guest => guest.seat == some(number)))
+  households.sum(household => household.guests.count(guest => guest.seat == some(number)))
 }
 
-spec fn is_seated_properly(party: Household, tables: Map<TableNumber, Table>) -> Bool {
-  every guest in party.guests {
-    if guest.seat is some(number) { party.reply == :confirmed and tables.has(number) }
+spec fn is_seated_properly(household: Household, tables: Map<TableNumber, Table>) -> Bool {
+  every guest in household.guests {
+    if guest.seat is some(number) { household.reply == :confirmed and tables.has(number) }
   }
 }
 
@@ -133,7 +133,7 @@ pub fn Banquet.is_pinned(self, number: TableNumber) -> Bool {
 pub fn Banquet.seated_at(self, number: TableNumber) -> Int {
   claim result == headcount(@households, number)
 
-  @households.sum(party => party.seated_at(number))
+  @households.sum(household => household.seated_at(number))
 }
 
 // Adds a table, or changes the one with that number.
@@ -152,7 +152,10 @@ pub fn Banquet.remove_table(edit self, number: TableNumber) {
   claim @tables.get(number) == if succeeds { none } else { (old @tables).get(number) }
   claim differ_only_in_table(old self, self, number)
 
-  if @households.any(party => party.seated_at(number) > 0) { fail Refusal.table_in_use(number) }
+  if @households.any(household => household.seated_at(number) > 0) {
+    fail Refusal.table_in_use(number)
+  }
+
   _ = @tables.swap_remove(number)
 }
 
@@ -165,7 +168,7 @@ pub fn Banquet.swap_tables(edit self, one: TableNumber, other: TableNumber) {
   new_other = @after_move(from: one, to: other)
   @tables[one] = new_one
   @tables[other] = new_other
-  for edit party in @households { party.swap_tables(one, other) }
+  for edit household in @households { household.swap_tables(one, other) }
   proof headcounts_swap(old @households, @households, one, other)
 }
 
@@ -199,7 +202,7 @@ pub spec fn have_swapped_seats(
   other: TableNumber,
 ) -> Bool {
   after.size == before.size
-    and every row, party in before { has_swapped_seats(party, after[row], one, other) }
+    and every row, household in before { has_swapped_seats(household, after[row], one, other) }
 }
 
 pub proof fn headcounts_swap(
@@ -242,49 +245,53 @@ fn Banquet.after_move(self, from: TableNumber, to: TableNumber) -> Table {
   Table { ..moving, seats }
 }
 
-pub fn Banquet.add_household(edit self, take party: Household) {
+pub fn Banquet.add_household(edit self, take household: Household) {
   claim succeeds
-    == ((old self).is_name_free(party.name)
-      and (old self).looks_different(party.name, none)
-      and (old self).has_seats_for(party, none))
-  claim @households == if succeeds { old @households + [party] } else { old @households }
+    == ((old self).is_name_free(household.name)
+      and (old self).looks_different(household.name, none)
+      and (old self).has_seats_for(household, none))
+  claim @households == if succeeds { old @households + [household] } else { old @households }
   claim differ_only_in_households(old self, self)
 
-  @check_look(party.name, replacing: none)
-  @restore_household(party)
+  @check_look(household.name, replacing: none)
+  @restore_household(household)
 }
 
 // Adds a household from a saved plan, which may have names that look alike.
-pub fn Banquet.restore_household(edit self, take party: Household) {
-  claim succeeds == ((old self).is_name_free(party.name) and (old self).has_seats_for(party, none))
-  claim @households == if succeeds { old @households + [party] } else { old @households }
+pub fn Banquet.restore_household(edit self, take household: Household) {
+  claim succeeds
+    == ((old self).is_name_free(household.name) and (old self).has_seats_for(household, none))
+  claim @households == if succeeds { old @households + [household] } else { old @households }
   claim differ_only_in_households(old self, self)
 
-  @check_name(party.name)
-  @check_seats(party, replacing: none)
-  @households.push(party)
+  @check_name(household.name)
+  @check_seats(household, replacing: none)
+  @households.push(household)
 }
 
-pub fn Banquet.put_household(edit self, index: Size, take party: Household) {
+pub fn Banquet.put_household(edit self, index: Size, take household: Household) {
   require index < @households.size
 
   claim succeeds
-    == ((unicode.name_key(party.name) == unicode.name_key((old @households)[index].name)
-        or (old self).is_name_free(party.name))
-      and (party.name == (old @households)[index].name
-        or (old self).looks_different(party.name, index))
-      and (old self).has_seats_for(party, (old @households)[index]))
+    == ((unicode.name_key(household.name) == unicode.name_key((old @households)[index].name)
+        or (old self).is_name_free(household.name))
+      and (household.name == (old @households)[index].name
+        or (old self).looks_different(household.name, index))
+      and (old self).has_seats_for(household, (old @households)[index]))
   claim @households.size == old @households.size and differ_only_in_households(old self, self)
-  claim if succeeds { @households[index] == party } else { @households == old @households }
+  claim if succeeds { @households[index] == household } else { @households == old @households }
   claim every other in 0..@households.size {
     other == index or @households[other] == (old @households)[other]
   }
 
   current = @households[index]
-  if party.name != current.name { @check_look(party.name, replacing: index) }
-  if unicode.name_key(party.name) != unicode.name_key(current.name) { @check_name(party.name) }
-  @check_seats(party, replacing: current)
-  @households[index] = party
+  if household.name != current.name { @check_look(household.name, replacing: index) }
+  if unicode.name_key(household.name) != unicode.name_key(current.name) {
+    @check_name(household.name)
+  }
+
+  @check_seats(household, replacing: current)
+  @households[index] = household
 }
 
 pub fn Banquet.remove_household(edit self, index: Size) {
@@ -354,13 +361,13 @@ fn Banquet.check_name(self, name: Str) {
   claim succeeds == @is_name_free(name)
 
   key = unicode.name_key(name)
-  if @households.first_where(party => unicode.name_key(party.name) == key) is some(other) {
+  if @households.first_where(household => unicode.name_key(household.name) == key) is some(other) {
     fail Refusal.name_taken(other.name)
   }
 }
 
 spec fn Banquet.is_name_free(self, name: Str) -> Bool {
-  every party in @households { unicode.name_key(party.name) != unicode.name_key(name) }
+  every household in @households { unicode.name_key(household.name) != unicode.name_key(name) }
 }
 
 fn Banquet.check_look(self, name: Str, replacing: Size?) {
@@ -381,34 +388,34 @@ spec fn Banquet.looks_different(self, name: Str, replacing: Size?) -> Bool {
 }
 
 // Fails unless the household's seats are free, once those of the one it's replacing are given up.
-fn Banquet.check_seats(self, party: Household, replacing: read Household?) {
-  claim succeeds == @has_seats_for(party, replacing)
+fn Banquet.check_seats(self, household: Household, replacing: read Household?) {
+  claim succeeds == @has_seats_for(household, replacing)
 
-  for guest in party.guests {
+  for guest in household.guests {
     number = guest.seat else continue
-    if party.reply != :confirmed { fail Refusal.not_confirmed(party.name) }
+    if household.reply != :confirmed { fail Refusal.not_confirmed(household.name) }
     details = @tables.get(number) else fail Refusal.no_such_table(number)
     leaving = if replacing is some(current) { current.seated_at(number) } else { 0 }
-    guests = @seated_at(number) - leaving + party.seated_at(number)
+    guests = @seated_at(number) - leaving + household.seated_at(number)
     if guests > details.seats { fail Refusal.overfull(number, details.seats, guests) }
   }
 }
 
-spec fn Banquet.has_seats_for(self, party: Household, replacing: Household?) -> Bool {
-  every guest in party.guests { @can_seat(guest.seat, party, replacing) }
+spec fn Banquet.has_seats_for(self, household: Household, replacing: Household?) -> Bool {
+  every guest in household.guests { @can_seat(guest.seat, household, replacing) }
 }
 
 spec fn Banquet.can_seat(
   self,
   seat: TableNumber?,
-  party: Household,
+  household: Household,
   replacing: Household?,
 ) -> Bool {
   number = seat else return true
   leaving = if replacing is some(current) { current.seated_at(number) } else { 0 }
-  party.reply == :confirmed
+  household.reply == :confirmed
     and @tables.get(number) is some(details)
-    and headcount(@households, number) - leaving + party.seated_at(number) <= details.seats
+    and headcount(@households, number) - leaving + household.seated_at(number) <= details.seats
 }
 
 // Sets one cell of the grid: how many of a household sit at a table.
@@ -432,16 +439,16 @@ pub fn Banquet.set_count(edit self, index: Size, number: TableNumber, count: Siz
   claim is_recounted((old @households)[index], @households[index], number, count)
 
   details = @tables.get(number) else fail Refusal.no_such_table(number)
-  var party = @households[index]
-  party.set_count(number, count, details.menu.diet)
-  @put_household(index, party)
+  var household = @households[index]
+  household.set_count(number, count, details.menu.diet)
+  @put_household(index, household)
 }
 
 // The table exists and has room, and that many of the household are there or are waiting.
-spec fn Banquet.count_fits(self, party: Household, number: TableNumber, count: Int) -> Bool {
-  here = party.guests.count(guest => guest.seat == some(number))
-  waiting = if party.reply == :confirmed {
-    party.guests.count(guest => guest.seat is none)
+spec fn Banquet.count_fits(self, household: Household, number: TableNumber, count: Int) -> Bool {
+  here = household.guests.count(guest => guest.seat == some(number))
+  waiting = if household.reply == :confirmed {
+    household.guests.count(guest => guest.seat is none)
   } else {
     0
   }

@@ -1,7 +1,7 @@
 import ./household { Guest }
 import ./model
 import ./plan_file
-import ./samples { party, plan_of }
+import ./samples { household_of, plan_of }
 import ./bill
 
 test "a table can be filled, but not overfilled" {
@@ -10,7 +10,7 @@ test "a table can be filled, but not overfilled" {
   expect plan.seated_at(2) == 10
   expect plan.set_count(1, 2, 4) fails Refusal.overfull(2, 10, 11)
   expect plan.put_table(2, Table { seats: 9 }) fails Refusal.overfull(2, 9, 10)
-  expect plan.add_household(party("C", "2")) fails Refusal.overfull(2, 10, 11)
+  expect plan.add_household(household_of("C", "2")) fails Refusal.overfull(2, 10, 11)
   plan.put_table(2, Table { seats: 11 })
   plan.set_count(1, 2, 4)
 }
@@ -21,7 +21,7 @@ test "a count takes first the guests whose diet matches that table's dishes" {
   var plan = plan_of(["-h -v -"])
   plan.put_table(2, Table { menu })
   plan.set_count(0, 2, 1)
-  expect plan.households[0] == party("A", seated)
+  expect plan.households[0] == household_of("A", seated)
 }
 
 test "a count leaves at a table as many as it can of those whom its dishes are meant for" (
@@ -64,7 +64,7 @@ test "a swap takes the guests, dishes, name and pin, and leaves the seats and ev
   var plan = plan_of(["1 2v 3 -", "2c 2"])
   plan.put_table(2, Table { seats: 12, menu: :halal })
   plan.swap_tables(1, 2)
-  expect plan.households == [party("A", "2 1v 3 -"), party("B", "1c 1")]
+  expect plan.households == [household_of("A", "2 1v 3 -"), household_of("B", "1c 1")]
   expect plan.table_at(1) == Table { menu: :halal }
   expect plan.table_at(2) == Table { name: "Elders", seats: 12, is_pinned: true }
 }
@@ -119,15 +119,15 @@ test "no swap changes anyone's company or meal, or the bill, and a second one un
 
 test "a household has to confirm before it's seated" {
   var plan = Banquet.new()
-  plan.add_household(Household { ..party("Lim", "-"), reply: :awaited })
+  plan.add_household(Household { ..household_of("Lim", "-"), reply: :awaited })
   expect plan.set_count(0, 2, 1) fails Refusal.not_confirmed("Lim")
 }
 
 test "two households can't have one name, but one can respell its own" {
   var plan = plan_of(["-", "-"])
-  expect plan.add_household(party("a", "-")) fails Refusal.name_taken("A")
-  expect plan.put_household(1, party("a", "-")) fails Refusal.name_taken("A")
-  plan.put_household(0, party("a", "-"))
+  expect plan.add_household(household_of("a", "-")) fails Refusal.name_taken("A")
+  expect plan.put_household(1, household_of("a", "-")) fails Refusal.name_taken("A")
+  plan.put_household(0, household_of("a", "-"))
 }
 
 // Returns each way to type that ASCII character, in either case and either width.
@@ -145,8 +145,8 @@ test "a new or changed name is refused in any case and width of any ASCII charac
   for first in ways {
     for second in ways {
       var plan = plan_of(["-"])
-      plan.add_household(party("陈{first}家", "-"))
-      twin = party("陈{second}家", "-")
+      plan.add_household(household_of("陈{first}家", "-"))
+      twin = household_of("陈{second}家", "-")
       expect plan.add_household(twin) fails Refusal.name_taken("陈{first}家")
       expect plan.put_household(0, twin) fails Refusal.name_taken("陈{first}家")
       expect plan.put_household(1, twin) succeeds
@@ -158,12 +158,12 @@ test "names that differ in any other way are both accepted" {
   var plan = Banquet.new()
   for code in 0x21..=0x7e {
     if code is not 0x41..=0x5a {
-      plan.add_household(party(ways_to_type(code).last() else "", "-"))
+      plan.add_household(household_of(ways_to_type(code).last() else "", "-"))
     }
   }
 
   for name in ["①", "²", "ｶ", "カ", "￥", "¥", "｟", "⦅", "é", "【"] {
-    expect plan.add_household(party(name, "-")) succeeds
+    expect plan.add_household(household_of(name, "-")) succeeds
   }
 }
 

@@ -15,8 +15,8 @@ pub fn concerns(plan: Banquet) -> List<Concern> {
     }
   }
 
-  for row, party in plan.households {
-    for text in household_concerns(party, plan) { found.push(Concern { row, text }) }
+  for row, household in plan.households {
+    for text in household_concerns(household, plan) { found.push(Concern { row, text }) }
   }
 
   found
@@ -48,26 +48,29 @@ pub spec fn is_broken(one: Household, other: Household, wish: Wish) -> Bool {
   }
 }
 
-spec fn has_a_seat(party: Household) -> Bool {
-  any number: TableNumber { party.seated_at(number) > 0 }
+spec fn has_a_seat(household: Household) -> Bool {
+  any number: TableNumber { household.seated_at(number) > 0 }
 }
 
-fn household_concerns(party: Household, plan: Banquet) -> List<Text> {
+fn household_concerns(household: Household, plan: Banquet) -> List<Text> {
   var found = List<Text>()
-  if party.waiting() > 0 { found.push("Waiting: {party.waiting()} of {party.name}.") }
-  if party.is_split() {
-    found.push("Split: {party.name} at {door_list.places(party)}.")
+  if household.waiting() > 0 {
+    found.push("Waiting: {household.waiting()} of {household.name}.")
   }
 
-  for number in party.places().keys().sorted() {
-    here = party.guests.filter(guest => guest.seat == some(number))
+  if household.is_split() {
+    found.push("Split: {household.name} at {door_list.places(household)}.")
+  }
+
+  for number in household.places().keys().sorted() {
+    here = household.guests.filter(guest => guest.seat == some(number))
     if here.all(guest => guest.is_child) {
-      found.push("Children: {party.name} has no adult with them at table {number}.")
+      found.push("Children: {household.name} has no adult with them at table {number}.")
     }
 
     others = here.count(guest => not guest.diet.is_vegetarian)
     if others > 0 and plan.table_at(number).menu == :vegetarian {
-      found.push("Not vegetarian: {others} of {party.name} at vegetarian table {number}.")
+      found.push("Not vegetarian: {others} of {household.name} at vegetarian table {number}.")
     }
   }
 

@@ -6,26 +6,26 @@ import ./kitchen { special_diets }
 
 fn expected_households(plan: Banquet) -> List<Household> {
   // Each confirmed household is listed once, and no other is.
-  claim is_permutation(result, plan.households.filter(party => party.reply == :confirmed))
+  claim is_permutation(result, plan.households.filter(household => household.reply == :confirmed))
 
   plan.households
-    .filter(party => party.reply == :confirmed)
-    .sorted_by(party => unicode.name_key(party.name))
+    .filter(household => household.reply == :confirmed)
+    .sorted_by(household => unicode.name_key(household.name))
 }
 
 pub fn text(plan: Banquet) -> Text {
-  parties = expected_households(plan)
-  guests = parties.sum(party => party.guests.size)
-  waiting = parties.sum(party => party.waiting())
+  expected = expected_households(plan)
+  guests = expected.sum(household => household.guests.size)
+  waiting = expected.sum(household => household.waiting())
   var rows: List<List<Text>> = [["", "Household", "Side", "Guests", "Table", "Notes"]]
-  for party in parties {
+  for household in expected {
     rows.push([
       "[ ]",
-      party.name,
-      party.side.label,
-      "{party.guests.size}",
-      places(party),
-      notes(party),
+      household.name,
+      household.side.label,
+      "{household.guests.size}",
+      places(household),
+      notes(household),
     ])
   }
 
@@ -34,22 +34,22 @@ pub fn text(plan: Banquet) -> Text {
 }
 
 // Says where a household is, such as "5", or "5 (3), 6 (1), WAITING (2)" if it's in several places.
-pub fn places(party: Household) -> Text {
-  var parts = party.places()
+pub fn places(household: Household) -> Text {
+  var parts = household.places()
     .map((number, count) => (number, count))
     .sorted()
     .map(((number, count)) => ("{number}", count))
-  if party.waiting() > 0 { parts.push(("WAITING", party.waiting())) }
+  if household.waiting() > 0 { parts.push(("WAITING", household.waiting())) }
   if parts is [(place, _)] { return place }
   parts.map(((place, count)) => "{place} ({count})").join(", ")
 }
 
-fn notes(party: Household) -> Text {
+fn notes(household: Household) -> Text {
   var parts = List<Text>()
-  children = party.guests.count(guest => guest.is_child)
+  children = household.guests.count(guest => guest.is_child)
   if children > 0 { parts.push(children.with_noun("child", "children")) }
   for diet in special_diets {
-    count = party.guests.count(guest => guest.diet == diet)
+    count = household.guests.count(guest => guest.diet == diet)
     if count > 0 { parts.push("{count} {diet.label}") }
   }
 

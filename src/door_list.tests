@@ -1,15 +1,15 @@
-import ./samples { party }
+import ./samples { household_of }
 
 test "confirmed households are listed by name, with every guest seated or waiting" {
   var plan = Banquet.new()
-  plan.add_household(party("Wong", "10 2 2c -v"))
-  plan.add_household(Household { ..party("aziz", "3h 3vh"), side: :groom })
+  plan.add_household(household_of("Wong", "10 2 2c -v"))
+  plan.add_household(Household { ..household_of("aziz", "3h 3vh"), side: :groom })
   plan.add_household(Household {
-    ..party("Lee", "-"),
+    ..household_of("Lee", "-"),
     reply: each(household.Reply.awaited, household.Reply.declined),
   })
 
-  plan.add_household(party("陈家", "- -"))
+  plan.add_household(household_of("陈家", "- -"))
   expect text(plan) == """
     DOOR LIST
     8 confirmed: 5 seated, 3 waiting

@@ -148,10 +148,10 @@ fn put_cell(edit frame: Frame, left: Int, line: Int, text: Str, style: Style) {
   frame.put(left, line, unicode.pad_start(text, cell_width), style)
 }
 
-fn cell(party: Household, number: TableNumber) -> (Text, Style) {
-  count = party.seated_at(number)
+fn cell(household: Household, number: TableNumber) -> (Text, Style) {
+  count = household.seated_at(number)
   if count == 0 { return ("·", dim) }
-  if party.is_split() {
+  if household.is_split() {
     ("/{count}", Style { color: :yellow, bold: true })
   } else {
     ("{count}", bold)
@@ -162,24 +162,27 @@ fn draw_household(
   edit frame: Frame,
   line: Int,
   name_width: Int,
-  party: Household,
+  household: Household,
   is_cursor: Bool,
 ) {
-  is_coming = party.reply == :confirmed
-  frame.put(0, line, party.side.label.first_bytes(1), Style { color: side_color(party.side) })
+  is_coming = household.reply == :confirmed
+  frame.put(0, line, household.side.label.first_bytes(1), Style {
+    color: side_color(household.side),
+  })
+
   name_style = Style { bold: is_cursor, underline: is_cursor, dim: not is_coming }
-  frame.put(2, line, tui.truncate(party.name, max(name_width - 2, 0)), name_style)
+  frame.put(2, line, tui.truncate(household.name, max(name_width - 2, 0)), name_style)
   if not is_coming {
-    put_cell(edit frame, name_width, line, "{party.guests.size}", dim)
-    return frame.put(count_column(name_width, 1) + 1, line, party.reply.label, dim)
+    put_cell(edit frame, name_width, line, "{household.guests.size}", dim)
+    return frame.put(count_column(name_width, 1) + 1, line, household.reply.label, dim)
   }
 
   counts = [
-    party.guests.size,
-    party.guests.count(guest => guest.is_child),
-    party.guests.count(guest => guest.diet.is_vegetarian),
-    party.guests.count(guest => guest.diet.is_halal),
-    party.waiting(),
+    household.guests.size,
+    household.guests.count(guest => guest.is_child),
+    household.guests.count(guest => guest.diet.is_vegetarian),
+    household.guests.count(guest => guest.diet.is_halal),
+    household.waiting(),
   ]
   for at, count in counts {
     style = if at == counts.size - 1 { Style { color: :red, bold: true } } else { Style {} }
@@ -210,9 +213,9 @@ fn draw_table(
 // if it has a circle, so that the line can wrap and the circle doesn't crowd out the table.
 pub fn describe_cursor(state: App) -> List<Text> {
   place = describe_table(state)
-  party = state.plan.households.get(state.row) else return [place]
-  if party.circle is some(circle) { return [party.name, circle, place] }
-  if state.table_number() is none { [place] } else { ["{party.name} · {place}"] }
+  household = state.plan.households.get(state.row) else return [place]
+  if household.circle is some(circle) { return [household.name, circle, place] }
+  if state.table_number() is none { [place] } else { ["{household.name} · {place}"] }
 }
 
 fn describe_table(state: App) -> Text {

@@ -1,5 +1,5 @@
 import ./driver { Driver, down, escape, right }
-import ./samples { party, plan_of }
+import ./samples { household_of, plan_of }
 
 test "typing counts seats a household, and marks it as split" {
   var user = Driver(plan_of(["- -v -h -c -c"]))
@@ -23,7 +23,7 @@ test "typing a household's two halal guests at a halal table seats those two" {
   plan.put_table(1, Table { menu: :halal })
   var user = Driver(plan)
   user.press("2\r")
-  expect user.state.plan.households[0] == party("A", "-v 1vh 1h")
+  expect user.state.plan.households[0] == household_of("A", "-v 1vh 1h")
 }
 
 test "Space seats the rest of a household, and Delete sends them back to wait" {
@@ -49,7 +49,7 @@ test "a count that's refused says why, and leaves the cursor on its cell" {
 test "the grid scrolls to keep the cursor in sight" {
   var plan = Banquet.new()
   for number in 11..=40 { plan.put_table(number, Table {}) }
-  for number in 1..=50 { plan.add_household(party("Family {number}", "- -")) }
+  for number in 1..=50 { plan.add_household(household_of("Family {number}", "- -")) }
   var user = Driver(plan)
   user.press(down.repeat(60) + "\x1b[F2\r")
   expect user.shows("Family 50 2 · · · · · · · · 2") and user.shows("39 40")
@@ -76,7 +76,7 @@ test "undo and redo step through the changes, and skip what changed nothing" {
 test "a long name and circle don't crowd out the table under the grid" {
   var plan = plan_of([])
   name = "Ah Gong & Ah Ma Tan, with Auntie Mei Ling"
-  plan.add_household(Household { ..party(name, "1"), circle: "Mum's cousins from Ipoh" })
+  plan.add_household(Household { ..household_of(name, "1"), circle: "Mum's cousins from Ipoh" })
   user = Driver(plan)
   expect user.shows("{name} · Mum's cousins from Ipoh")
   expect user.shows("Table 1 (Elders): 1 of 10, standard, pinned")
@@ -85,19 +85,19 @@ test "a long name and circle don't crowd out the table under the grid" {
 test "Page Down and Page Up go ten rows, Backspace unseats, and the last side is offered" {
   var plan = Banquet.new()
   for number in 1..=24 {
-    plan.add_household(party("H{number}", if number == 11 { "2" } else { "-" }))
+    plan.add_household(household_of("H{number}", if number == 11 { "2" } else { "-" }))
   }
 
-  plan.add_household(Household { ..party("H25", "-"), side: :groom })
+  plan.add_household(Household { ..household_of("H25", "-"), side: :groom })
   var user = Driver(plan)
   user.press("{right}\x1b[6~")
   expect user.shows("H11 · Table 2: 1 of 10") and user.shows("4-18 of 25")
   user.press("\x7f")
-  expect user.state.plan.households[10] == party("H11", "-")
+  expect user.state.plan.households[10] == household_of("H11", "-")
   user.press("\x1b[6~\x1b[6~")
   expect user.shows("H25 · Table 2")
   user.press("\x1b[5~")
   expect user.shows("H15 · Table 2")
   user.press("aOng\r")
-  expect user.state.plan.households[25] == Household { ..party("Ong", "-"), side: :groom }
+  expect user.state.plan.households[25] == Household { ..household_of("Ong", "-"), side: :groom }
 }

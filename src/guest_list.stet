@@ -19,23 +19,23 @@ pub fn open(edit state: App) {
 
 // Returns the dialog to show next.
 pub fn show(edit state: App, was_selected: Size) -> Dialog {
-  party = copy state.plan.households[state.row]
+  household = copy state.plan.households[state.row]
   var selected = was_selected, is_closing = false
-  ui.dialog("guests", party.name, width: :fixed(64), () => {
-    height = ui.Length.fixed(min(party.guests.size, max_visible_guests) + 1)
+  ui.dialog("guests", household.name, width: :fixed(64), () => {
+    height = ui.Length.fixed(min(household.guests.size, max_visible_guests) + 1)
     selected = ui.table_list(
       "guests",
       columns,
-      party.guests.size,
+      household.guests.size,
       selected,
       height: height,
       (row, column) => {
-        ui.label(cell_text(party, row, column), align: columns[column].align)
+        ui.label(cell_text(household, row, column), align: columns[column].align)
       },
     )
 
     ui.text(state.notice, style: Style { color: :yellow, bold: true })
-    handle_keys(edit state, party, selected)
+    handle_keys(edit state, household, selected)
     if ui.is_pressed(:escape) or ui.is_pressed(:enter) { is_closing = true }
     show_keys(state.table_number())
   })
@@ -55,19 +55,19 @@ fn show_keys(table_number: TableNumber?) {
   ui.label("{seating}esc close", style: dim)
 }
 
-fn cell_text(party: Household, row: Size, column: Size) -> Text {
-  guest = party.guests[row]
+fn cell_text(household: Household, row: Size, column: Size) -> Text {
+  guest = household.guests[row]
   match column {
     0 => "{row + 1}"
     1 => if guest.is_child { "child" } else { "adult" }
     2 => guest.diet.label
     _ if guest.seat is some(number) => "table {number}"
-    else => if party.reply == :confirmed { "waiting" } else { party.reply.label }
+    else => if household.reply == :confirmed { "waiting" } else { household.reply.label }
   }
 }
 
-fn handle_keys(edit state: App, party: Household, at: Size) {
-  guest = party.guests[at]
+fn handle_keys(edit state: App, household: Household, at: Size) {
+  guest = household.guests[at]
   diet = guest.diet
   if ui.is_pressed(:char('c')) {
     put_guest(edit state, at, Guest { ..guest, is_child: not guest.is_child })
@@ -96,10 +96,10 @@ fn handle_keys(edit state: App, party: Household, at: Size) {
 
   if ui.is_pressed(:left) { state.move_cursor(0, -1) }
   if ui.is_pressed(:right) { state.move_cursor(0, 1) }
-  if ui.is_pressed(:char('+')) { put_guests(edit state, party.guests + [Guest {}]) }
+  if ui.is_pressed(:char('+')) { put_guests(edit state, household.guests + [Guest {}]) }
 
   if ui.is_pressed(:char('-')) {
-    put_guests(edit state, party.guests[..at] + party.guests[at + 1..])
+    put_guests(edit state, household.guests[..at] + household.guests[at + 1..])
   }
 }
 

@@ -33,13 +33,13 @@ pub fn open_new(edit state: App) {
 }
 
 pub fn open_selected(edit state: App) {
-  party = state.plan.households.get(state.row) else return
+  household = state.plan.households.get(state.row) else return
   state.dialog = :household(HouseholdForm {
     row: state.row,
-    name: party.name,
-    side: Int(party.side),
-    reply: Int(party.reply),
-    circle: party.circle else "",
+    name: household.name,
+    side: Int(household.side),
+    reply: Int(household.reply),
+    circle: household.circle else "",
   })
 }
 
@@ -83,16 +83,17 @@ fn HouseholdForm.save(self, edit plan: Banquet) {
   row = @row
     else return plan.add_household(Household { name, side, reply, circle, guests: @read_guests() })
 
-  var party = Household { ..plan.households[row], name, side, circle }
-  party.set_reply(reply)
-  plan.put_household(row, party)
+  var household = Household { ..plan.households[row], name, side, circle }
+  household.set_reply(reply)
+  plan.put_household(row, household)
 }
 
 // A circle that's already in the plan isn't tidied, which could part it from the others in it.
 fn HouseholdForm.read_circle(self, plan: Banquet) -> Name? {
   if forms.looks_blank(@circle) { return none }
-  plan.households.first_where(party => party.circle is some(known) and known == @circle)?.circle
-    else forms.read_name(@circle)
+  plan.households.first_where(
+    household => household.circle is some(known) and known == @circle
+  )?.circle else forms.read_name(@circle)
 }
 
 // The counts don't say who is which. Those who are only vegetarian come first, then those who are

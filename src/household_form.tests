@@ -2,7 +2,7 @@ import ./driver { Driver, down, escape, paste, right }
 import ./household { Diet }
 import ./order_sheet
 import ./plan_file
-import ./samples { party, plan_of }
+import ./samples { household_of, plan_of }
 
 const back_to_last_field = "\x1b[Z"
 const clear_field = "\x15"
@@ -11,7 +11,7 @@ test "a household is added with its children and meals" {
   var user = Driver(plan_of(["-"]))
   user.press("a 陈  family \t5\t2\t1\t1\t0\t{right}\r")
   expect user.state.plan.households[1]
-    == Household { ..party("陈 family", "-v -h - -c -c"), side: :groom }
+    == Household { ..household_of("陈 family", "-v -h - -c -c"), side: :groom }
   expect user.state.row == 1 and user.shows("G 陈 family 5 2 1 1 5")
 }
 
@@ -46,7 +46,7 @@ test "the number who are both may be left blank if only one is possible" {
     (4, 3, 3, "3", "-vh -vh -vh -"),
   )
   user = adding_office(size, vegetarian, halal, both)
-  expect user.state.plan.households == [party("Office", guests)]
+  expect user.state.plan.households == [household_of("Office", guests)]
 }
 
 test "a number who are both that's refused gives the range, and stays in the form" {
@@ -87,7 +87,7 @@ test "a household is added only if what was typed fits just one way that its gue
   })
 
   user = adding_office(size, vegetarian, halal, if both is some(count) { "{count}" } else { "" })
-  added = user.state.plan.households.map(party => party.guests.map(guest => guest.diet))
+  added = user.state.plan.households.map(household => household.guests.map(guest => guest.diet))
   expect if fitting.size == 1 { added == fitting } else { added.is_empty() }
 }
 
@@ -154,7 +154,7 @@ test "renaming a household keeps its side, reply, seats, diets and wishes" {
   (reply, guests) =
     each((Reply.confirmed, "2v 3hc -"), (Reply.awaited, "-vh"), (Reply.declined, "-h"))
   var plan = plan_of(["-", "2"])
-  plan.put_household(0, Household { ..party("A", guests), side: each(Side.all), reply })
+  plan.put_household(0, Household { ..household_of("A", guests), side: each(Side.all), reply })
   plan.set_wish(0, 1, :apart)
   var user = Driver(plan)
   user.press("ex\r")
@@ -244,7 +244,7 @@ test "a blank circle is none, which is then what's offered" {
 
 test "a circle that wasn't touched stays as the file had it" {
   var plan = plan_of([])
-  plan.add_household(Household { ..party("Tan", "-"), circle: "Old  friends" })
+  plan.add_household(Household { ..household_of("Tan", "-"), circle: "Old  friends" })
   var user = Driver(plan)
   user.press("ex\raLim\r")
   expect user.state.plan.households.map(each => each.circle else "")

@@ -61,9 +61,9 @@ pub fn Order.plates_of(self, diet: Diet) -> Int {
 
 // The confirmed guests with that diet at a table, or with a `seat` of none, on the waiting list.
 spec fn eaters(households: [Household], seat: TableNumber?, diet: Diet) -> Int {
-  households.sum(party => {
-    if party.reply == :confirmed {
-      party.guests.count(guest => guest.seat == seat and guest.diet == diet)
+  households.sum(household => {
+    if household.reply == :confirmed {
+      household.guests.count(guest => guest.seat == seat and guest.diet == diet)
     } else {
       0
     }
@@ -71,15 +71,19 @@ spec fn eaters(households: [Household], seat: TableNumber?, diet: Diet) -> Int {
 }
 
 spec fn confirmed_at(households: [Household], seat: TableNumber?) -> Int {
-  households.sum(party => {
-    if party.reply == :confirmed { party.guests.count(guest => guest.seat == seat) } else { 0 }
+  households.sum(household => {
+    if household.reply == :confirmed {
+      household.guests.count(guest => guest.seat == seat)
+    } else {
+      0
+    }
   })
 }
 
 spec fn children_at(households: [Household], seat: TableNumber?) -> Int {
-  households.sum(party => {
-    if party.reply == :confirmed {
-      party.guests.count(guest => guest.seat == seat and guest.is_child)
+  households.sum(household => {
+    if household.reply == :confirmed {
+      household.guests.count(guest => guest.seat == seat and guest.is_child)
     } else {
       0
     }
@@ -138,9 +142,9 @@ pub fn order_for(plan: Banquet) -> Order {
   }
 
   // No confirmed guest with a dietary need goes hungry.
-  claim every party in plan.households {
-    every guest in party.guests {
-      if party.reply == :confirmed and guest.diet != :ordinary { feeds(result, guest) }
+  claim every household in plan.households {
+    every guest in household.guests {
+      if household.reply == :confirmed and guest.diet != :ordinary { feeds(result, guest) }
     }
   } by {
     everyone_is_counted(plan.households)
@@ -173,9 +177,9 @@ pub fn order_for(plan: Banquet) -> Order {
 }
 
 proof fn everyone_is_counted(households: [Household]) {
-  claim every party in households {
-    every guest in party.guests {
-      if party.reply == :confirmed {
+  claim every household in households {
+    every guest in household.guests {
+      if household.reply == :confirmed {
         eaters(households, guest.seat, guest.diet) > 0
           and if guest.seat is some(number) { headcount(households, number) > 0 }
       }
@@ -205,8 +209,8 @@ fn count_diners(households: [Household]) -> Map<TableNumber?, Diners> {
   }
 
   var by_seat = Map<TableNumber?, Diners>()
-  for party in households {
-    if party.reply == :confirmed { add_diners(edit by_seat, party.guests) }
+  for household in households {
+    if household.reply == :confirmed { add_diners(edit by_seat, household.guests) }
   }
 
   by_seat

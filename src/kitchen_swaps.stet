@@ -10,8 +10,8 @@ pub proof fn swap_keeps_company(
 ) {
   require is_swap(before, after, one, other)
 
-  claim every row, party in before.households {
-    every at, guest in party.guests {
+  claim every row, household in before.households {
+    every at, guest in household.guests {
       (after.households[row].guests[at].seat is none) == (guest.seat is none)
         and every their_row, theirs in before.households {
           every their_at, neighbor in theirs.guests {
@@ -33,8 +33,8 @@ pub proof fn swap_keeps_meals(
 ) {
   require is_swap(before, after, one, other)
 
-  claim every row, party in before.households {
-    every at, guest in party.guests {
+  claim every row, household in before.households {
+    every at, guest in household.guests {
       after.households[row].guests[at].diet == guest.diet
         and dishes_of(after.households[row].guests[at], after) == dishes_of(guest, before)
     }

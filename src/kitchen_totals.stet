@@ -68,7 +68,11 @@ pub proof fn tables_add_up(plan: Banquet, menu: Menu) {
 }
 
 spec fn count_confirmed(households: [Household], matches: fn(Guest) -> Bool) -> Int {
-  households.sum(party => if party.reply == :confirmed { party.guests.count(matches) } else { 0 })
+  households.sum(household => if household.reply == :confirmed {
+    household.guests.count(matches)
+  } else {
+    0
+  })
 }
 
 // The guest has that special diet, and is waiting or can't eat the shared dishes at their table.
@@ -116,8 +120,8 @@ proof fn sum_by_table(
       guest => guest.seat == some(number) and matches(guest),
     )
   )
-  prove every party in plan.households {
-    every guest in party.guests {
+  prove every household in plan.households {
+    every guest in household.guests {
       if guest.seat is some(number) { numbers.has(number) }
     }
   }

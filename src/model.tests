@@ -8,7 +8,9 @@ import ./order_sheet
 import ./prices { Ringgit }
 
 fn guests_who(plan: Banquet, reply: Reply) -> List<Guest> {
-  plan.households.filter(party => party.reply == reply).flat_map(party => party.guests)
+  plan.households
+    .filter(household => household.reply == reply)
+    .flat_map(household => household.guests)
 }
 
 fn seated_and_waiting(plan: Banquet) -> (Int, Int) {
@@ -87,14 +89,14 @@ pub fn expect_door_list_is_right(plan: Banquet) {
   expect sheet.lines()[1] == "{seated + waiting} confirmed: {seated} seated, {waiting} waiting"
 
   rows = sheet.lines().filter(line => line.starts_with("[ ]"))
-  confirmed = plan.households.filter(party => party.reply == :confirmed)
+  confirmed = plan.households.filter(household => household.reply == :confirmed)
   expect rows.size == confirmed.size
-  for party in confirmed {
-    [row] = rows.filter(line => line.starts_with("[ ]  {party.name}  "))
-      else panic("{party.name} isn't listed once")
-    details = cells(row.trim_prefix("[ ]  {party.name}"))
-    expect details[0] == party.side.label and details[1] == "{party.guests.size}"
-    expect details[3..].join("") == door_notes(party.guests)
+  for household in confirmed {
+    [row] = rows.filter(line => line.starts_with("[ ]  {household.name}  "))
+      else panic("{household.name} isn't listed once")
+    details = cells(row.trim_prefix("[ ]  {household.name}"))
+    expect details[0] == household.side.label and details[1] == "{household.guests.size}"
+    expect details[3..].join("") == door_notes(household.guests)
 
     var listed = List<Text>()
     for part in details[2].split_text(", ") {
@@ -102,14 +104,14 @@ pub fn expect_door_list_is_right(plan: Banquet) {
       size = if count is some(digits) {
         digits.trim_prefix("(").trim_suffix(")").to_int()
       } else {
-        some(party.guests.size)
+        some(household.guests.size)
       }
 
       listed.append(List.filled(size else panic("a count is a number"), Text(place)))
     }
 
     seats: List<Text> =
-      party.guests.map(guest => if guest.seat is some(number) { "{number}" } else { "WAITING" })
+      household.guests.map(guest => if guest.seat is some(number) { "{number}" } else { "WAITING" })
     expect listed.sorted() == seats.sorted()
   }
 }
@@ -172,8 +174,9 @@ pub fn expect_kitchen_order_is_right(plan: Banquet) {
 
 pub fn expect_top_line_is_right(plan: Banquet) {
   (seated, waiting) = seated_and_waiting(plan)
-  split =
-    plan.households.count(party => Set.of(party.guests.filter_map(guest => guest.seat)).size > 1)
+  split = plan.households.count(
+    household => Set.of(household.guests.filter_map(guest => guest.seat)).size > 1
+  )
   used = tables_in_use(plan).size
   paid = max(used, plan.prices.min_tables)
   tables = paid.with_noun("table", "tables") + if paid > used { " ({used} used)" } else { "" }

@@ -71,7 +71,7 @@ pub fn empty_table(plan: Banquet, from: TableNumber, moves: [Move]) -> Banquet {
   if after.seated_at(from) > 0 { fail Refusal.table_in_use(from) }
   for move in moves {
     details = after.tables.get(move.to) else fail Refusal.no_such_table(move.to)
-    needed = after.households.sum(party => party.seats_needed_at(move.to))
+    needed = after.households.sum(household => household.seats_needed_at(move.to))
     if needed > details.seats { fail Refusal.no_room_for_waiting(move.to) }
   }
 
@@ -110,30 +110,30 @@ fn make_move(edit plan: Banquet, from: TableNumber, move: Move) {
   plan.put_household(move.row, moved(plan.households[move.row], from, move.to))
 }
 
-fn moved(party: Household, from: TableNumber, to: TableNumber) -> Household {
+fn moved(household: Household, from: TableNumber, to: TableNumber) -> Household {
   claim every number: TableNumber {
     result.seated_at(number)
-      == (if number == from { 0 } else { party.seated_at(number) })
-        + (if number == to { party.seated_at(from) } else { 0 })
+      == (if number == from { 0 } else { household.seated_at(number) })
+        + (if number == to { household.seated_at(from) } else { 0 })
   }
 
-  claim result.waiting() == party.waiting()
+  claim result.waiting() == household.waiting()
 
-  guests = party.guests.map(guest => if guest.seat == some(from) {
+  guests = household.guests.map(guest => if guest.seat == some(from) {
     Guest { ..guest, seat: to }
   } else {
     guest
   })
 
-  Household { ..party, guests }
+  Household { ..household, guests }
 }
 
 // Every household at the table has a move, no pinned table is involved, and all who arrive at a
 // table fit there, with seats left for the waiting guests of every household that's then there.
 pub spec fn are_allowed(plan: Banquet, from: TableNumber, moves: [Move]) -> Bool {
   not has_pin(plan, from)
-    and (every row, party in plan.households {
-      party.seated_at(from) == 0 or any move in moves { move.row == row }
+    and (every row, household in plan.households {
+      household.seated_at(from) == 0 or any move in moves { move.row == row }
     })
     and every move in moves {
       move.to != from
@@ -146,7 +146,7 @@ pub spec fn are_allowed(plan: Banquet, from: TableNumber, moves: [Move]) -> Bool
 
 // The guests at a table, and the waiting guests of their households.
 pub spec fn seats_needed(households: [Household], number: TableNumber) -> Int {
-  households.sum(party => party.seats_needed_at(number))
+  households.sum(household => household.seats_needed_at(number))
 }
 
 // How many more seats are needed at table `to` after the moves.
@@ -158,8 +158,8 @@ pub spec fn arriving(plan: Banquet, from: TableNumber, moves: [Move], to: TableN
 pub spec fn brought(plan: Banquet, from: TableNumber, row: Int, to: TableNumber) -> Int {
   claim result >= 0
 
-  party = plan.households.get(row) else return 0
-  party.seated_at(from) + if party.seated_at(to) == 0 { party.waiting() } else { 0 }
+  household = plan.households.get(row) else return 0
+  household.seated_at(from) + if household.seated_at(to) == 0 { household.waiting() } else { 0 }
 }
 
 spec fn follows(before: [Household], after: [Household], moves: [Move]) -> Bool {

@@ -16,7 +16,7 @@ const scroll_bar_width = 2
 data Part { suggestion: Size, first: Size, end: Size }
 
 pub fn show(edit state: App) {
-  if state.plan.households.any(party => party.is_partly_seated()) {
+  if state.plan.households.any(household => household.is_partly_seated()) {
     ui.text("Where a household is partly seated, room is being left for its waiting guests.")
   }
 
@@ -107,13 +107,13 @@ fn effect(saving: Ringgit) -> Text {
 }
 
 fn move_text(plan: Banquet, from: TableNumber, move: Move) -> Text {
-  party = plan.households[move.row]
-  rejoins = if party.seated_at(move.to) > 0 { ", joining their household" } else { "" }
-  "    {party.name} ({party.seated_at(from)}) to table {move.to}{rejoins}"
+  household = plan.households[move.row]
+  rejoins = if household.seated_at(move.to) > 0 { ", joining their household" } else { "" }
+  "    {household.name} ({household.seated_at(from)}) to table {move.to}{rejoins}"
 }
 
 pub fn hint(plan: Banquet) -> Text {
-  waiting = plan.households.sum(party => party.waiting())
+  waiting = plan.households.sum(household => household.waiting())
   if waiting == 0 {
     return "Pinned tables are left alone, and those who sit together stay together."
   }

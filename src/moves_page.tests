@@ -2,7 +2,7 @@ import random
 import ./banquet { Table }
 import ./driver { Driver, down, right }
 import ./prices { Prices }
-import ./samples { party, plan_of }
+import ./samples { household_of, plan_of }
 
 test "Enter makes the moves, the other suggestions are worked out again, and u takes them back" {
   plan = plan_of(["2 2", "3 3 3", "5 5 5 5 5 5 5", "-"])
@@ -74,8 +74,8 @@ test "each of twenty moves can be brought into sight, and Enter then makes them 
   var plan = plan_of([])
   plan.put_table(2, Table { seats: 40 })
   plan.put_table(3, Table { seats: 60 })
-  for number in 1..=20 { plan.add_household(party("Family {number}", "2")) }
-  plan.add_household(party("Lim", "3 ".repeat(35)))
+  for number in 1..=20 { plan.add_household(household_of("Family {number}", "2")) }
+  plan.add_household(household_of("Lim", "3 ".repeat(35)))
   var user = Driver(plan)
   user.press("\t\t\t")
   var seen = copy user.screen
@@ -97,12 +97,12 @@ test "Down shows every move whole, and Enter makes all of a suggestion from anyw
   set_time_limit(120s)
   var plan = plan_of([]), rng = random.new(seed)
   for number in 2..=4 { plan.put_table(number, Table { seats: 90 }) }
-  plan.add_household(party("Lim", "4 ".repeat(46) + "- ".repeat(rng.below(2))))
+  plan.add_household(household_of("Lim", "4 ".repeat(46) + "- ".repeat(rng.below(2))))
   for at, count in counts {
     for index in 0..count {
       // Some of the names are long enough to wrap.
       name = "Family {at}.{index}" + " and 陈家".repeat(rng.below(3) * rng.below(9))
-      plan.add_household(party(name, "{2 + at}"))
+      plan.add_household(household_of(name, "{2 + at}"))
     }
   }
 
@@ -144,10 +144,10 @@ test "the last suggestion can be taken on a screen of any size" {
 
 test "two households that are each to be kept with a third, elsewhere, may go to different tables" {
   var plan = samples.plan_with([
-    party("Tan", "2 2"),
-    party("Lim", "2 2"),
-    party("Ong", "3 ".repeat(8)),
-    party("Lee", "4 ".repeat(8)),
+    household_of("Tan", "2 2"),
+    household_of("Lim", "2 2"),
+    household_of("Ong", "3 ".repeat(8)),
+    household_of("Lee", "4 ".repeat(8)),
   ])
   plan.set_wish(0, 2, :together)
   plan.set_wish(1, 2, :together)

@@ -12,8 +12,12 @@ pub fn text(plan: Banquet) -> Text {
     sheet.add("{guests(order.waiting.guests)} still to be seated, which may take more tables.\n")
   }
 
-  awaited =
-    plan.households.sum(party => if party.reply == :awaited { party.guests.size } else { 0 })
+  awaited = plan.households.sum(household => if household.reply == :awaited {
+    household.guests.size
+  } else {
+    0
+  })
+
   if awaited > 0 {
     sheet.add("{guests(awaited)} still to reply, and not included.\n")
   }

@@ -23,8 +23,8 @@ pub data Party {
 // Returns the circle of each row of the grid.
 pub fn circles_of(households: [Household]) -> List<Circle?> {
   var first_rows = Map<Text, Circle>(), circles = List<Circle?>()
-  for row, each in households {
-    circles.push(each.circle.map(name => first_rows.get_or_insert(look_key(name), row)))
+  for row, household in households {
+    circles.push(household.circle.map(name => first_rows.get_or_insert(look_key(name), row)))
   }
 
   circles

@@ -55,8 +55,8 @@ pub fn show(edit state: App, take opened: Picker) -> Dialog {
 fn Picker.matches(self, plan: Banquet) -> List<Size> {
   query = unicode.name_key(@query)
   var rows = List<Size>()
-  for row, party in plan.households {
-    if @tying != some(row) and unicode.name_key(party.name).contains(query) { rows.push(row) }
+  for row, household in plan.households {
+    if @tying != some(row) and unicode.name_key(household.name).contains(query) { rows.push(row) }
   }
 
   rows

@@ -1,9 +1,9 @@
 import ./driver { Driver, down, escape }
-import ./samples { party, plan_of }
+import ./samples { household_of, plan_of }
 
 test "finding a household puts the cursor on it, at its table" {
   var plan = plan_of(["-", "-"])
-  plan.add_household(party("Uncle Lim", "7"))
+  plan.add_household(household_of("Uncle Lim", "7"))
   var user = Driver(plan)
   user.press("/zz\r")
   expect user.state.dialog is :picker(_)

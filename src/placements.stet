@@ -24,8 +24,8 @@ pub fn preview(plan: Banquet, placements: [Placement]) -> Banquet {
   after
 }
 
-fn placed(party: Household, seat: TableNumber?) -> Household {
-  Household { ..party, guests: party.guests.map(guest => Guest { ..guest, seat }) }
+fn placed(household: Household, seat: TableNumber?) -> Household {
+  Household { ..household, guests: household.guests.map(guest => Guest { ..guest, seat }) }
 }
 
 // Returns the plan after the placements, unless they'd do harm. Being a Banquet, it has no table
@@ -54,11 +54,11 @@ fn check_seats(plan: Banquet, after: Banquet) {
   proved require only_seats_whole_households(plan, after)
   claim succeeds == keeps_seats_and_pins(plan, after)
 
-  for row, party in plan.households {
-    for at, guest in party.guests {
+  for row, household in plan.households {
+    for at, guest in household.guests {
       seat = after.households[row].guests[at].seat
       if seat == guest.seat { continue }
-      to = seat else fail Refusal.seat_lost(party.name)
+      to = seat else fail Refusal.seat_lost(household.name)
       if plan.is_pinned(to) { fail Refusal.pinned(to) }
       if guest.seat is some(from) and plan.is_pinned(from) { fail Refusal.pinned(from) }
     }
@@ -83,9 +83,12 @@ fn check_room(plan: Banquet, after: Banquet) {
   claim succeeds == leaves_room(plan, after)
 
   for number, details in plan.tables {
-    if after.households.sum(party => party.seats_needed_at(number)) <= details.seats { continue }
-    for row, party in after.households {
-      if party.seated_at(number) > plan.households[row].seated_at(number) {
+    if after.households.sum(household => household.seats_needed_at(number)) <= details.seats {
+      continue
+    }
+
+    for row, household in after.households {
+      if household.seated_at(number) > plan.households[row].seated_at(number) {
         fail Refusal.no_room_for_waiting(number)
       }
     }
@@ -96,7 +99,9 @@ fn check_room(plan: Banquet, after: Banquet) {
 pub spec fn only_seats_whole_households(plan: Banquet, after: Banquet) -> Bool {
   differ_only_in_households(plan, after)
     and after.households.size == plan.households.size
-    and every row, party in plan.households { is_same_or_placed(party, after.households[row]) }
+    and every row, household in plan.households {
+      is_same_or_placed(household, after.households[row])
+    }
 }
 
 spec fn is_same_or_placed(before: Household, after: Household) -> Bool {
@@ -113,8 +118,8 @@ spec fn is_harmless(plan: Banquet, after: Banquet) -> Bool {
 }
 
 spec fn keeps_seats_and_pins(plan: Banquet, after: Banquet) -> Bool {
-  every row, party in plan.households {
-    after.households.get(row) is some(placed) and every at, guest in party.guests {
+  every row, household in plan.households {
+    after.households.get(row) is some(placed) and every at, guest in household.guests {
       placed.guests.get(at) is some(moved) and is_safe_change(plan, guest.seat, moved.seat)
     }
   }
@@ -139,8 +144,8 @@ spec fn breaks_no_wish(plan: Banquet, after: Banquet) -> Bool {
 spec fn leaves_room(plan: Banquet, after: Banquet) -> Bool {
   after.households.size == plan.households.size and every number, details in plan.tables {
     seats_needed(after.households, number) <= details.seats
-      or every row, party in after.households {
-        party.seated_at(number) <= plan.households[row].seated_at(number)
+      or every row, household in after.households {
+        household.seated_at(number) <= plan.households[row].seated_at(number)
       }
   }
 }

@@ -46,7 +46,7 @@ fn rebuild(saved: Saved) -> Banquet {
   var plan = Banquet.empty()
   plan.prices = saved.prices
   for number, details in saved.tables { plan.put_table(number, details) }
-  for party in saved.households { plan.restore_household(party) }
+  for household in saved.households { plan.restore_household(household) }
   for each in saved.wishes {
     (first, second) = (position_of(plan, each.first), position_of(plan, each.second))
     if first == second {
@@ -66,6 +66,6 @@ fn rebuild(saved: Saved) -> Banquet {
 }
 
 fn position_of(plan: Banquet, name: Str) -> Size {
-  plan.households.find_where(party => party.name == name)
+  plan.households.find_where(household => household.name == name)
     else fail Unreadable { reason: "A wish names {name}, who isn't a household." }
 }

@@ -73,5 +73,5 @@ const demo: [u8] = embed "../demo/plan.json"
 test "the demo opens, with what it leaves out filled in" {
   plan = decode(demo)
   expect plan.households.size == 16 and plan.is_pinned(1) and plan.prices == Prices {}
-  expect plan.households.all(party => party.circle is none)
+  expect plan.households.all(household => household.circle is none)
 }

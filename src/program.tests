@@ -4,7 +4,7 @@ import extra/tui
 import server/scenarios { HostProcess, becomes_true, read_file, start_command }
 import ./banquet { Banquet }
 import ./plan_file
-import ./samples { party }
+import ./samples { household_of }
 
 pub fn screen(program: HostProcess) -> Text {
   var pane = tui.Pane.new(80, 24, 0)
@@ -42,7 +42,7 @@ pub fn open_and_replace(contents: Str, original: Text = just_tan()) -> HostProce
 
 pub fn saved_names(folder: Str = "wedding") -> List<Text> {
   contents = read_file("{folder}/plan.json") else return []
-  plan_file.decode(contents).households.map(party => party.name)
+  plan_file.decode(contents).households.map(household => household.name)
 }
 
 pub fn saved_lists() -> (Text, Text) {
@@ -51,7 +51,7 @@ pub fn saved_lists() -> (Text, Text) {
 
 pub fn plan_with(households: [(Str, Str)]) -> Banquet {
   var plan = Banquet.new()
-  for (name, guests) in households { plan.add_household(party(name, guests)) }
+  for (name, guests) in households { plan.add_household(household_of(name, guests)) }
   plan
 }
 

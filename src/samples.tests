@@ -7,7 +7,7 @@ import ./prices { Prices, Ringgit }
 // `guests` has a word for each guest: a table's number or - for none, then v for vegetarian, h for
 // halal and c for a child. So "2 2vc -" is an adult and a vegetarian child at table 2, and an adult
 // who's waiting.
-pub fn party(name: Str, guests: Str) -> Household {
+pub fn household_of(name: Str, guests: Str) -> Household {
   Household { name, side: :bride, guests: guests.words().map(word => guest(word)) }
 }
 
@@ -26,7 +26,10 @@ fn guest(word: Str) -> Guest {
 // A new plan, whose table 1 is pinned, with a household for each item. They're called A, B, C….
 pub fn plan_of(households: [Str]) -> Banquet {
   var plan = Banquet.new()
-  for index, guests in households { plan.add_household(party("{Char(u8(65 + index))}", guests)) }
+  for index, guests in households {
+    plan.add_household(household_of("{Char(u8(65 + index))}", guests))
+  }
+
   plan
 }
 

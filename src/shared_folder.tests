@@ -5,7 +5,7 @@ import server/scenarios { becomes_true, read_file, run_command, start_command }
 import ./driver { right }
 import ./main
 import ./program { just_tan, open, plan_with, press, saved_lists, saved_names, screen }
-import ./samples { party, plan_of }
+import ./samples { household_of, plan_of }
 
 test "the other family can't open the plan until the first has closed it" with scenarios {
   scenarios.run(main.main, autostart: false, () => {
@@ -271,7 +271,7 @@ test "however both families' saves and a failing disk take turns, neither plan i
   for at, step in steps {
     match step {
       :we_add => is_changed =
-        state.app.change((edit plan) => { plan.add_household(party("Ours {at}", "-v")) })
+        state.app.change((edit plan) => { plan.add_household(household_of("Ours {at}", "-v")) })
       :they_add => unseen = plan_file.encode(plan_with([("Theirs {at}", "2h")]))
       :they_damage => unseen = "half an edit"
       :they_delete => unseen = none

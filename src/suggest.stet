@@ -55,10 +55,10 @@ fn open_tables(plan: Banquet) -> List<OpenTable> {
   claim are_open(plan, result)
 
   var by_number = Map<TableNumber, OpenTable>()
-  for row, party in plan.households {
+  for row, household in plan.households {
     invariant every number: TableNumber { is_tallied(plan, by_number.get(number), number, row) }
 
-    places = party.places()
+    places = household.places()
     for number, count in places {
       invariant every each: TableNumber {
         is_tallied(
@@ -74,7 +74,7 @@ fn open_tables(plan: Banquet) -> List<OpenTable> {
       unused = OpenTable { number, free: seats, spare: seats, rows: [] }
       edit open = by_number.get_or_insert(number, unused)
       open.free -= count
-      open.spare -= party.seats_needed_at(number)
+      open.spare -= household.seats_needed_at(number)
       open.rows.push(row)
     }
   }
@@ -227,8 +227,8 @@ fn group_of(plan: Banquet, open: [OpenTable], from: TableNumber, rows: [Size]) -
 fn seats_brought(plan: Banquet, from: TableNumber, row: Size, to: TableNumber) -> Int {
   claim result == brought(plan, from, row, to)
 
-  party = plan.households[row]
-  party.seated_at(from) + if party.seated_at(to) == 0 { party.waiting() } else { 0 }
+  household = plan.households[row]
+  household.seated_at(from) + if household.seated_at(to) == 0 { household.waiting() } else { 0 }
 }
 
 fn can_join(plan: Banquet, rows: [Size], guests: [Guest], target: OpenTable) -> Bool {

@@ -71,10 +71,10 @@ test "a large table is kept, with no long search, if waiting guests need too man
   (each_moving, staying) = each(("2", "{at(3, 30)}{"- ".repeat(21)}"), ("2 -", "{at(3, 30)}-"))
   var plan = plan_of([])
   for number in 2..=4 { plan.put_table(number, Table { seats: 60 }) }
-  plan.add_household(samples.party("Lim", staying))
-  plan.add_household(samples.party("Ong", at(4, 50)))
+  plan.add_household(samples.household_of("Lim", staying))
+  plan.add_household(samples.household_of("Ong", at(4, 50)))
   for index in 0..20 {
-    plan.add_household(samples.party("Tan {index}", each_moving))
+    plan.add_household(samples.household_of("Tan {index}", each_moving))
   }
 
   expect suggestions(plan).first_where(found => found.from == 2)?.finding == :no_way
@@ -124,8 +124,8 @@ fn drawn_plan(
 
 fn rows_at(plan: Banquet, number: TableNumber) -> List<Size> {
   var rows = List<Size>()
-  for row, party in plan.households {
-    if party.guests.any(guest => guest.seat == some(number)) { rows.push(row) }
+  for row, household in plan.households {
+    if household.guests.any(guest => guest.seat == some(number)) { rows.push(row) }
   }
 
   rows
@@ -167,12 +167,12 @@ fn has_any_way(plan: Banquet, from: TableNumber, chosen: [Move]) -> Bool {
 fn carried_out(plan: Banquet, from: TableNumber, proposed: [Move]) -> Banquet {
   var after = copy plan
   for move in proposed {
-    var party = plan.households[move.row]
-    for edit guest in party.guests {
+    var household = plan.households[move.row]
+    for edit guest in household.guests {
       if guest.seat == some(from) { guest.seat = move.to }
     }
 
-    after.put_household(move.row, party)
+    after.put_household(move.row, household)
   }
 
   after
@@ -182,8 +182,8 @@ fn carried_out(plan: Banquet, from: TableNumber, proposed: [Move]) -> Banquet {
 fn expect_everyone_can_join(plan: Banquet, number: TableNumber) {
   var joined = copy plan
   for row in rows_at(plan, number) {
-    party = plan.households[row]
-    expect joined.set_count(row, number, party.seated_at(number) + party.waiting()) succeeds
+    household = plan.households[row]
+    expect joined.set_count(row, number, household.seated_at(number) + household.waiting()) succeeds
   }
 }
 
@@ -241,8 +241,10 @@ test "Enter on any line makes just the moves that it shows, and leaves pinned ta
     user.press("\t\t\t{down.repeat(at)}")
     proposed = if suggestion.finding is :way(way, _) { way } else { [] }
     for move in proposed {
-      party = plan.households[move.row]
-      expect user.shows("{party.name} ({party.seated_at(suggestion.from)}) to table {move.to}")
+      household = plan.households[move.row]
+      expect user.shows(
+        "{household.name} ({household.seated_at(suggestion.from)}) to table {move.to}"
+      )
     }
 
     user.press("\r")

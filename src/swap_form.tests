@@ -3,7 +3,7 @@ import ./door_list
 import ./driver { Driver, down, escape, right }
 import ./household { Household }
 import ./order_sheet
-import ./samples { family, party, plan_of, plan_with }
+import ./samples { family, household_of, plan_of, plan_with }
 
 fn tan_lim_and_ong(tan_and_lim_at: TableNumber, ong_at: TableNumber) -> Banquet {
   plan_with([
@@ -47,7 +47,7 @@ test "a table's dishes and name go with its guests" {
   var plan = plan_with([
     family("Aziz", seated: 4, at: 9, diet: :halal),
     family("Devi", seated: 1, at: 9, diet: :vegetarian),
-    party("Tan", "3h 3 3 3 3"),
+    household_of("Tan", "3h 3 3 3 3"),
   ])
   plan.put_table(9, Table { name: "Office", menu: :halal })
   var user = Driver(plan)
@@ -59,7 +59,7 @@ test "a table's dishes and name go with its guests" {
 }
 
 test "a split household's guests each go with their own table, and one who's waiting still waits" {
-  var user = Driver(plan_with([party("Ng", "2v 2 3 3 3 -")]))
+  var user = Driver(plan_with([household_of("Ng", "2v 2 3 3 3 -")]))
   user.press("{right}s3\r")
   plan = user.state.plan
   expect has_line(door_list.text(plan), "[ ] Ng Bride 6 2 (3), 3 (2), WAITING (1) 1 vegetarian")
@@ -150,7 +150,7 @@ test "tables are swapped by number, and not by their place in the grid" {
 test "s enters a half-typed count first" {
   var user = Driver(plan_of(["- - -"]))
   user.press("2s3\r")
-  expect user.state.plan.households == [party("A", "3 3 -")]
+  expect user.state.plan.households == [household_of("A", "3 3 -")]
 }
 
 test "with no tables, s does nothing" {

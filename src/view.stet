@@ -91,7 +91,7 @@ fn summary(plan: Banquet) -> List<Text> {
   cost = bill.bill_for(order, plan.prices)
   [
     "{order.seated()} seated, {order.waiting.guests} waiting",
-    "{plan.households.count(party => party.is_split())} split",
+    "{plan.households.count(household => household.is_split())} split",
     cost.describe_tables(),
     prices.format(cost.total),
   ]

@@ -4,7 +4,7 @@ import ./driver { Driver }
 import ./model
 import ./plan_file
 import ./prices { Price, Prices, Ringgit }
-import ./samples { party, plan_of }
+import ./samples { household_of, plan_of }
 
 test "Tab and Shift-Tab go round the pages" {
   var user = Driver(plan_of(["2 2v"]))
@@ -49,7 +49,7 @@ test "a top line that's too long for the screen keeps its amount and its counts"
   plan.prices.min_tables = 121
   for number in 1..=100 {
     plan.put_table(number, Table {})
-    plan.add_household(party("Family {number}", "{number} ".repeat(10)))
+    plan.add_household(household_of("Family {number}", "{number} ".repeat(10)))
   }
 
   user = Driver(plan)
@@ -88,9 +88,9 @@ test "at 80 columns, every page has each amount below a million that a wide scre
   }
 
   if is_large {
-    plan.add_household(party("Waiting", "- ".repeat(1000)))
+    plan.add_household(household_of("Waiting", "- ".repeat(1000)))
     plan.put_table(88, Table { seats: 99 })
-    plan.add_household(party("Seated", "88vh ".repeat(99)))
+    plan.add_household(household_of("Seated", "88vh ".repeat(99)))
   }
 
   var narrow = Driver(plan, (80, 70)), wide = Driver(plan, (160, 70))
