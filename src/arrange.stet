@@ -160,7 +160,7 @@ fn obstacle(tally: Tally, party: Party, unheld: Int, rivals: Set<Size>) -> Obsta
   if tally.details.is_pinned { return :pinned }
   if party.waiting > tally.free { return :too_few_seats }
   if unheld > tally.spare { return :seats_held }
-  if tally.details.menu == :vegetarian and not party.is_vegetarian { return :not_vegetarian }
+  if not tally.details.menu.admits(party.is_vegetarian) { return :not_vegetarian }
   if tally.rows.any(row => rivals.has(row)) { return :rival }
   none
 }

@@ -19,6 +19,10 @@ pub table Menu | label: Str   | diet: Diet {
   halal        | "halal"      | :halal
 }
 
+// Only vegetarians are ever sent to a vegetarian table. Anyone can eat at the others, if need be
+// with a meal of their own.
+pub fn Menu.admits(self, is_vegetarian: Bool) -> Bool { self != :vegetarian or is_vegetarian }
+
 pub data Table {
   name: Name? = none,
   seats: Seats = usual_seats,
@@ -54,6 +58,16 @@ pub type Banquet {
 
 pub spec fn headcount(households: [Household], number: TableNumber) -> Int {
   households.sum(household => household.guests.count(guest => guest.seat == some(number)))
+}
+
+// The guests at a table, and the waiting guests of their households.
+pub spec fn seats_needed(households: [Household], number: TableNumber) -> Int {
+  households.sum(household => household.seats_needed_at(number))
+}
+
+// Claims use this and not `is_pinned`, so that a slip there isn't on both sides.
+pub spec fn has_pin(plan: Banquet, number: TableNumber) -> Bool {
+  plan.tables.get(number) is some(details) and details.is_pinned
 }
 
 spec fn is_seated_properly(household: Household, tables: Map<TableNumber, Table>) -> Bool {

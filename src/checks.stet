@@ -68,8 +68,9 @@ fn household_concerns(household: Household, plan: Banquet) -> List<Text> {
       found.push("Children: {household.name} has no adult with them at table {number}.")
     }
 
-    others = here.count(guest => not guest.diet.is_vegetarian)
-    if others > 0 and plan.table_at(number).menu == :vegetarian {
+    menu = plan.table_at(number).menu
+    others = here.count(guest => not menu.admits(guest.diet.is_vegetarian))
+    if others > 0 {
       found.push("Not vegetarian: {others} of {household.name} at vegetarian table {number}.")
     }
   }

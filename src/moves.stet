@@ -1,6 +1,6 @@
 // Carries out the moves that empty a table. It does no harm whatever moves it's given, even ones
 // that were found for an earlier plan.
-import ./banquet { Banquet, Refusal, differ_only_in_households, headcount }
+import ./banquet { Banquet, Refusal, differ_only_in_households, has_pin, headcount, seats_needed }
 import ./household { Guest, Household, TableNumber }
 
 // Everyone in that household who's at the table being emptied goes to table `to`.
@@ -144,11 +144,6 @@ pub spec fn are_allowed(plan: Banquet, from: TableNumber, moves: [Move]) -> Bool
     }
 }
 
-// The guests at a table, and the waiting guests of their households.
-pub spec fn seats_needed(households: [Household], number: TableNumber) -> Int {
-  households.sum(household => household.seats_needed_at(number))
-}
-
 // How many more seats are needed at table `to` after the moves.
 pub spec fn arriving(plan: Banquet, from: TableNumber, moves: [Move], to: TableNumber) -> Int {
   moves.sum(move => if move.to == to { brought(plan, from, move.row, to) } else { 0 })
@@ -194,10 +189,6 @@ spec fn is_safe_for(before: Guest, after: Guest, from: TableNumber, plan: Banque
       and not has_pin(plan, from)
       and after.seat is some(to)
       and not has_pin(plan, to))
-}
-
-pub spec fn has_pin(plan: Banquet, number: TableNumber) -> Bool {
-  plan.tables.get(number) is some(details) and details.is_pinned
 }
 
 // Any two who sat together still do.

@@ -1,9 +1,8 @@
 // Carries out an arrangement. It does no harm whatever placements it's given, even ones that were
 // found for an earlier plan.
-import ./banquet { Banquet, Refusal, differ_only_in_households }
+import ./banquet { Banquet, Refusal, differ_only_in_households, has_pin, seats_needed }
 import ./checks { is_broken }
 import ./household { Guest, Household, TableNumber }
-import ./moves { has_pin, seats_needed }
 
 // Everyone in that household sits at table `to`, or waits if that's none.
 pub data Placement { row: Size, to: TableNumber? }

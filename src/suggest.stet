@@ -1,10 +1,10 @@
 // Searches for moves that would empty each sparse table. It's like packing bins, so it backtracks.
 part suggest_specs
 
-import ./banquet { Banquet, Refusal, headcount }
+import ./banquet { Banquet, Refusal, headcount, seats_needed }
 import ./bill
 import ./household { Guest, TableNumber }
-import ./moves { Move, are_allowed, arriving, brought, seats_needed }
+import ./moves { Move, are_allowed, arriving, brought }
 import ./prices { Ringgit }
 
 // A table of ten needs a few dozen steps. This keeps a huge one from freezing the screen.
@@ -171,7 +171,9 @@ fn moves_for(
   proposed.sorted_by(move => move.row)
 }
 
-// Splits a table's households into sets that are linked by wishes to keep together.
+// Splits a table's households into sets that are linked by wishes to keep together. These aren't
+// parties, which also link through households elsewhere. Those don't move, so two households that
+// are each to be kept with a third may go to different tables.
 fn together_groups(plan: Banquet, rows: [Size]) -> List<List<Size>> {
   claim every row in rows {
     any group in result { group.has(row) }
@@ -234,8 +236,7 @@ fn seats_brought(plan: Banquet, from: TableNumber, row: Size, to: TableNumber) -
 fn can_join(plan: Banquet, rows: [Size], guests: [Guest], target: OpenTable) -> Bool {
   guests.size <= target.spare
     and not must_part(plan, rows, target.rows)
-    and (plan.table_at(target.number).menu != :vegetarian
-      or guests.all(guest => guest.diet.is_vegetarian))
+    and plan.table_at(target.number).menu.admits(guests.all(guest => guest.diet.is_vegetarian))
 }
 
 fn must_part(plan: Banquet, ours: [Size], theirs: [Size]) -> Bool {
