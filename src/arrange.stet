@@ -1,9 +1,10 @@
 // Proposes a whole seating. Each party in turn takes the best table that can have it, and nothing
 // is tried twice, so this is a rule of thumb, which may not find the fewest tables.
-import ./banquet { Banquet, Table }
-import ./household { Household, TableNumber }
+import ./banquet { Banquet }
+import ./household { Household }
 import ./parties { Circle, Party }
 import ./placements { Placement }
+import ./rooms { Room, unheld_seats }
 
 pub table Start | title: Str {
   as_seated     | "Seat the waiting"
@@ -57,24 +58,16 @@ fn preview(plan: Banquet, proposed: [Placement]) -> Banquet {
 
 // The tables as they fill up, in order of their numbers.
 type Hall {
-  tables: List<Tally>,
+  tables: List<Room>,
   // For each row of the grid, its circle, and the rows that it's to be kept apart from.
   circles: List<Circle?>,
   rivals: List<List<Size>>,
   waiting_by_circle: Map<Circle, Int> = Map(),
 }
 
-// `spare` is what's left of its free seats once its households' waiting guests have theirs, and may
-// be negative.
-data Tally { number: TableNumber, details: Table, free: Int, spare: Int, rows: List<Size> = [] }
-
 fn Hall.new(plan: Banquet) -> Hall {
-  numbers = plan.table_numbers()
   var hall = Hall {
-    tables: numbers.map(number => {
-      details = plan.table_at(number)
-      Tally { number, details, free: details.seats, spare: details.seats }
-    }),
+    tables: rooms.rooms_of(plan),
     circles: parties.circles_of(plan.households),
     rivals: List.filled(plan.households.size, List<Size>()),
   }
@@ -82,13 +75,6 @@ fn Hall.new(plan: Banquet) -> Hall {
   for row, household in plan.households {
     if hall.circles[row] is some(circle) {
       hall.waiting_by_circle.get_or_insert(circle, 0) += household.waiting()
-    }
-
-    for number, count in household.places() {
-      edit tally = hall.tables[numbers.partition_point(each => each < number)]
-      tally.free -= count
-      tally.spare -= household.seats_needed_at(number)
-      tally.rows.push(row)
     }
   }
 
@@ -108,15 +94,7 @@ fn Hall.seat(edit self, at: Size, row: Size, household: Household) {
     @waiting_by_circle.get_or_insert(circle, 0) -= household.waiting()
   }
 
-  edit tally = @tables[at]
-  tally.free -= household.waiting()
-  tally.spare -= unheld_seats(household)
-  tally.rows.push_unique(row)
-}
-
-// A household that has someone at the table already has seats held there for the rest.
-fn unheld_seats(household: Household) -> Int {
-  if household.is_partly_seated() { 0 } else { household.waiting() }
+  @tables[at].seat_waiting(row, household)
 }
 
 // Returns the position of the party's table. `gaining` is its households that have waiting guests.
@@ -133,15 +111,15 @@ fn Hall.choose(self, plan: Banquet, party: Party, gaining: [Size]) -> Size {
   unheld = gaining.sum(row => unheld_seats(plan.households[row]))
   with_circle = party.waiting + @others_waiting(plan, party)
   var best: (Int, Int, Size)? = none, furthest = Obstacle.pinned
-  for at, tally in @tables {
-    if party.tables is [home] and home != tally.number { continue }
-    if obstacle(tally, party, unheld, rivals) is some(found) {
+  for at, room in @tables {
+    if party.tables is [home] and home != room.number { continue }
+    if obstacle(room, party, unheld, rivals) is some(found) {
       if Int(found) > Int(furthest) { furthest = found }
       continue
     }
 
-    kind = @kind_of(plan, tally, party, with_circle)
-    rank = (Int(kind), if kind.prefers_roomy { -tally.free } else { tally.free }, at)
+    kind = @kind_of(plan, room, party, with_circle)
+    rank = (Int(kind), if kind.prefers_roomy { -room.free } else { room.free }, at)
     if not (best is some(earlier) and earlier < rank) { best = rank }
   }
 
@@ -156,12 +134,12 @@ fn Hall.others_waiting(self, plan: Banquet, party: Party) -> Int {
   all - party.rows.filter(row => @circles[row] == circle).sum(row => plan.households[row].waiting())
 }
 
-fn obstacle(tally: Tally, party: Party, unheld: Int, rivals: Set<Size>) -> Obstacle? {
-  if tally.details.is_pinned { return :pinned }
-  if party.waiting > tally.free { return :too_few_seats }
-  if unheld > tally.spare { return :seats_held }
-  if not tally.details.menu.admits(party.is_vegetarian) { return :not_vegetarian }
-  if tally.rows.any(row => rivals.has(row)) { return :rival }
+fn obstacle(room: Room, party: Party, unheld: Int, rivals: Set<Size>) -> Obstacle? {
+  if room.details.is_pinned { return :pinned }
+  if party.waiting > room.free { return :too_few_seats }
+  if unheld > room.spare { return :seats_held }
+  if not room.details.menu.admits(party.is_vegetarian) { return :not_vegetarian }
+  if room.rows.any(row => rivals.has(row)) { return :rival }
   none
 }
 
@@ -176,20 +154,20 @@ table Kind       | prefers_roomy: Bool {
 }
 
 // `with_circle` is the seats for the party and everyone else of its circle who's waiting.
-fn Hall.kind_of(self, plan: Banquet, tally: Tally, party: Party, with_circle: Int) -> Kind {
-  menu = tally.details.menu
+fn Hall.kind_of(self, plan: Banquet, room: Room, party: Party, with_circle: Int) -> Kind {
+  menu = room.details.menu
   if (menu == :halal and party.is_halal) or (menu == :vegetarian and party.is_vegetarian) {
     return :own_dishes
   }
 
-  if party.circle is not none and tally.rows.any(row => @circles[row] == party.circle) {
+  if party.circle is not none and room.rows.any(row => @circles[row] == party.circle) {
     return :own_circle
   }
 
-  if with_circle <= tally.free and tally.rows.any(row => plan.households[row].side == party.side) {
+  if with_circle <= room.free and room.rows.any(row => plan.households[row].side == party.side) {
     return :own_side
   }
 
-  if tally.rows.is_empty() and menu == :standard { return :empty_standard }
-  if tally.rows.is_empty() and menu == :halal { :empty_halal } else { :other }
+  if room.rows.is_empty() and menu == :standard { return :empty_standard }
+  if room.rows.is_empty() and menu == :halal { :empty_halal } else { :other }
 }

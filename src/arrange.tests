@@ -1,7 +1,9 @@
 import random
 import ./arrange_model
+import ./banquet { Table }
 import ./checks
 import ./door_list
+import ./household { TableNumber }
 import ./samples { family, plan_of, plan_with, with_circles }
 
 // Says where each household would be, as the door list does.

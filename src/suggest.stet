@@ -1,11 +1,12 @@
 // Searches for moves that would empty each sparse table. It's like packing bins, so it backtracks.
 part suggest_specs
 
-import ./banquet { Banquet, Refusal, headcount, seats_needed }
+import ./banquet { Banquet, Refusal }
 import ./bill
 import ./household { Guest, TableNumber }
 import ./moves { Move, are_allowed, arriving, brought }
 import ./prices { Ringgit }
+import ./rooms { Room, is_room }
 
 // A table of ten needs a few dozen steps. This keeps a huge one from freezing the screen.
 const usual_max_steps = 50_000
@@ -16,11 +17,6 @@ pub type Finding =
   | gave_up
 
 pub data Suggestion { from: TableNumber, finding: Finding }
-
-// A table that has guests, and isn't pinned. Filling an empty one would save nothing.
-// `spare` is what's left of its free seats once its households' waiting guests have theirs, and may
-// be negative.
-data OpenTable { number: TableNumber, free: Int, spare: Int, rows: List<Size> }
 
 // Households at the sparse table that have to move together, and the tables that could take them,
 // the best first.
@@ -40,7 +36,7 @@ pub fn suggestions(plan: Banquet, max_steps: Int = usual_max_steps) -> List<Sugg
   total = bill.total_for(plan)
   var found = List<Suggestion>()
   for source in open {
-    if source.free * 2 >= plan.table_at(source.number).seats {
+    if source.free * 2 >= source.details.seats {
       found.push(Suggestion {
         from: source.number,
         finding: find_way(plan, total, open, source, max_steps),
@@ -51,46 +47,14 @@ pub fn suggestions(plan: Banquet, max_steps: Int = usual_max_steps) -> List<Sugg
   found.sorted_by(each => if each.finding is :way(_, saving) { (0, -saving.units) } else { (1, 0) })
 }
 
-fn open_tables(plan: Banquet) -> List<OpenTable> {
+// The tables that have guests, and aren't pinned. Filling an empty one would save nothing.
+fn open_tables(plan: Banquet) -> List<Room> {
   claim are_open(plan, result)
 
-  var by_number = Map<TableNumber, OpenTable>()
-  for row, household in plan.households {
-    invariant every number: TableNumber { is_tallied(plan, by_number.get(number), number, row) }
-
-    places = household.places()
-    for number, count in places {
-      invariant every each: TableNumber {
-        is_tallied(
-          plan,
-          by_number.get(each),
-          each,
-          if places.has(each) and not _rest.has(each) { row + 1 } else { row },
-        )
-      }
-
-      if plan.is_pinned(number) { continue }
-      seats = plan.table_at(number).seats
-      unused = OpenTable { number, free: seats, spare: seats, rows: [] }
-      edit open = by_number.get_or_insert(number, unused)
-      open.free -= count
-      open.spare -= household.seats_needed_at(number)
-      open.rows.push(row)
-    }
-  }
-
-  prove every number, open in by_number { open.number == number and is_open(plan, open) }
-  prove by_number.values().all_distinct(open => open.number)
-  by_number.values().sorted_by(open => open.number)
+  rooms.rooms_of(plan).filter(room => not room.rows.is_empty() and not room.details.is_pinned)
 }
 
-fn find_way(
-  plan: Banquet,
-  total: Ringgit,
-  open: [OpenTable],
-  source: OpenTable,
-  max_steps: Int,
-) -> Finding {
+fn find_way(plan: Banquet, total: Ringgit, open: [Room], source: Room, max_steps: Int) -> Finding {
   proved require are_open(plan, open) and is_open(plan, source)
   claim before moves.empty_table(given, from, proposed) { are_allowed(given, from, proposed) }
   claim is_allowed_finding(plan, source.number, result)
@@ -122,7 +86,7 @@ fn find_way(
 }
 
 // This is quick, where the search could run out of steps before it had tried every arrangement.
-fn is_short_of_seats(open: [OpenTable], source: OpenTable, groups: [Group]) -> Bool {
+fn is_short_of_seats(open: [Room], source: Room, groups: [Group]) -> Bool {
   var needed = 0
   for group in groups {
     needed += group.choices.min_by(choice => choice.seats)?.seats else return true
@@ -134,7 +98,7 @@ fn is_short_of_seats(open: [OpenTable], source: OpenTable, groups: [Group]) -> B
 // Sends each group to the table that was chosen for it. Only the claims use `plan` and `from`.
 fn moves_for(
   plan: Banquet,
-  open: [OpenTable],
+  open: [Room],
   from: TableNumber,
   groups: [Group],
   chosen: [Choice],
@@ -204,7 +168,7 @@ fn together_groups(plan: Banquet, rows: [Size]) -> List<List<Size>> {
   groups
 }
 
-fn group_of(plan: Banquet, open: [OpenTable], from: TableNumber, rows: [Size]) -> Group {
+fn group_of(plan: Banquet, open: [Room], from: TableNumber, rows: [Size]) -> Group {
   claim result.rows == rows and is_group(plan, open, from, result)
 
   guests =
@@ -233,10 +197,10 @@ fn seats_brought(plan: Banquet, from: TableNumber, row: Size, to: TableNumber) -
   household.seated_at(from) + if household.seated_at(to) == 0 { household.waiting() } else { 0 }
 }
 
-fn can_join(plan: Banquet, rows: [Size], guests: [Guest], target: OpenTable) -> Bool {
+fn can_join(plan: Banquet, rows: [Size], guests: [Guest], target: Room) -> Bool {
   guests.size <= target.spare
     and not must_part(plan, rows, target.rows)
-    and plan.table_at(target.number).menu.admits(guests.all(guest => guest.diet.is_vegetarian))
+    and target.details.menu.admits(guests.all(guest => guest.diet.is_vegetarian))
 }
 
 fn must_part(plan: Banquet, ours: [Size], theirs: [Size]) -> Bool {
@@ -247,12 +211,12 @@ type Rank = (Bool, Int, Bool, Int)
 
 // The lowest rank is the best table. It has their own people, then their own dishes, then their own
 // side of the family, and then the fewest free seats.
-fn rank(plan: Banquet, rows: [Size], guests: [Guest], target: OpenTable) -> Rank {
+fn rank(plan: Banquet, rows: [Size], guests: [Guest], target: Room) -> Rank {
   has_their_people = rows.any(row => {
     target.rows.any(other => other == row or plan.wish_between(row, other) == :together)
   })
 
-  dishes = plan.table_at(target.number).menu.diet
+  dishes = target.details.menu.diet
   side = plan.households[rows[0]].side
   has_their_side = target.rows.any(other => plan.households[other].side == side)
   (
