@@ -4,7 +4,7 @@ import ./banquet { Table }
 import ./checks
 import ./door_list
 import ./household { TableNumber }
-import ./samples { family, plan_of, plan_with, with_circles }
+import ./samples { household_of, plan_of, plan_with, with_circles }
 
 // Says where each household would be, as the door list does.
 fn arranged(plan: Banquet, start: Start = :as_seated) -> Text {
@@ -22,13 +22,13 @@ fn reasons(plan: Banquet) -> List<Reason> {
 test "circles sit together, and then sides" {
   (last_table, goh) = each((10, 4), (3, 2))
   households = [
-    family("Tan", 4, circle: "Cousins"),
-    family("Lim", 5, circle: "Office"),
-    family("Ong", 3, circle: "ｃｏｕｓｉｎｓ"),
-    family("Lee", 3, circle: "Office"),
-    family("Ng", 2),
-    Household { ..family("Goh", 2), side: :groom },
-    Household { ..family("Yap", 2, circle: "Office"), reply: :awaited },
+    household_of("Tan", "4@-", circle: "Cousins"),
+    household_of("Lim", "5@-", circle: "Office"),
+    household_of("Ong", "3@-", circle: "ｃｏｕｓｉｎｓ"),
+    household_of("Lee", "3@-", circle: "Office"),
+    household_of("Ng", "2@-"),
+    household_of("Goh", "2@-", side: :groom),
+    household_of("Yap", "2@-", circle: "Office", reply: :awaited),
   ]
   plan = plan_with(households, TableNumber(last_table))
   expect arranged(plan) == "Tan 2; Lim 3; Ong 2; Lee 3; Ng 3; Goh {goh}"
@@ -37,11 +37,11 @@ test "circles sit together, and then sides" {
 
 test "halal and vegetarian parties go first, to their own dishes" {
   var plan = plan_with([
-    family("Tan", 6),
-    family("Aziz", 4, diet: :halal),
-    family("Devi", 3, diet: :vegetarian),
-    family("Siti", 3, diet: :halal),
-    family("Lim", 3),
+    household_of("Tan", "6@-"),
+    household_of("Aziz", "4@-h"),
+    household_of("Devi", "3@-v"),
+    household_of("Siti", "3@-h"),
+    household_of("Lim", "3@-"),
   ])
   plan.put_table(5, Table { menu: :halal })
   plan.put_table(6, Table { menu: :vegetarian })
@@ -49,7 +49,7 @@ test "halal and vegetarian parties go first, to their own dishes" {
 }
 
 test "anyone can have an empty halal table, but not a vegetarian one" {
-  var plan = plan_with([family("Tan", 6)], last_table: 3)
+  var plan = plan_with([household_of("Tan", "6@-")], last_table: 3)
   plan.put_table(2, Table { menu: :vegetarian })
   plan.put_table(3, Table { menu: :halal })
   expect arranged(plan) == "Tan 3"
@@ -59,11 +59,11 @@ test "anyone can have an empty halal table, but not a vegetarian one" {
 
 test "wishes join and part households, and a party that no table can take keeps waiting" {
   var plan = plan_with([
-    family("Tan", 2),
-    family("Lim", 3),
-    family("Ong", 2),
-    family("Lee", 3),
-    family("Chua", 11),
+    household_of("Tan", "2@-"),
+    household_of("Lim", "3@-"),
+    household_of("Ong", "2@-"),
+    household_of("Lee", "3@-"),
+    household_of("Chua", "11@-"),
   ])
   plan.set_wish(1, 0, :together)
   plan.set_wish(1, 2, :together)
@@ -82,12 +82,12 @@ test "wishes join and part households, and a party that no table can take keeps 
 
 test "waiting guests go only to their own household's table, where others leave them room" {
   plan = plan_with([
-    family("Gong", 1, seated: 2, at: 1),
-    family("Tan", 2, seated: 6, at: 2),
-    family("Lim", 3, seated: 8, at: 3),
-    family("Ong", 2),
-    family("Lee", 2),
-    samples.household_of("Ng", "4 5 -"),
+    household_of("Gong", "2@1 -"),
+    household_of("Tan", "6@2 2@-"),
+    household_of("Lim", "8@3 3@-"),
+    household_of("Ong", "2@-"),
+    household_of("Lee", "2@-"),
+    household_of("Ng", "4 5 -"),
   ])
   expect arranged(plan)
     == "Gong 1 (2), WAITING (1); Tan 2; Lim 3 (8), WAITING (3); Ong 2; Lee 4; "
@@ -96,7 +96,7 @@ test "waiting guests go only to their own household's table, where others leave 
 }
 
 test "a table that has seats held, or a rival, is the reason if it's the only one" {
-  var plan = plan_with([family("Tan", 3, seated: 8, at: 2), family("Lim", 2)], last_table: 2)
+  var plan = plan_with([household_of("Tan", "8@2 3@-"), household_of("Lim", "2@-")], last_table: 2)
   expect reasons(plan) == [:no_table(:too_few_seats), :no_table(:seats_held)]
   plan.put_table(2, Table { seats: 20 })
   plan.set_wish(0, 1, :apart)
@@ -106,9 +106,9 @@ test "a table that has seats held, or a rival, is the reason if it's the only on
 test "a party joins its side only where the rest of its circle would fit too" {
   (ong, expected) = each((3, "Tan 2; Lim 3; Ong 3"), (1, "Tan 2; Lim 2; Ong 2"))
   plan = plan_with([
-    family("Tan", seated: 6, at: 2, circle: "Cousins"),
-    family("Lim", 3, circle: "Office"),
-    family("Ong", ong, circle: "Office"),
+    household_of("Tan", "6@2", circle: "Cousins"),
+    household_of("Lim", "3@-", circle: "Office"),
+    household_of("Ong", "{ong}@-", circle: "Office"),
   ])
   expect arranged(plan) == expected
 }
@@ -120,8 +120,7 @@ test "seats that are held for waiting relatives still count as free when a table
 
 test "a party's household from another circle needs a seat as well as the rest of the circle" {
   (guests, expected) = each(("- -", "A 2; B 3; C 3; D 3"), ("-", "A 2; B 2; C 2; D 2"))
-  var plan =
-    with_circles(plan_of(["2 ".repeat(7), "-", "-", guests]), ["", "Office", "Cousins", "Office"])
+  var plan = with_circles(plan_of(["7@2", "-", "-", guests]), ["", "Office", "Cousins", "Office"])
   plan.set_wish(1, 2, :together)
   expect arranged(plan) == expected
 }

@@ -2,7 +2,7 @@ import ./banquet { Table }
 import ./driver { Driver, down, left, right }
 import ./household { Name }
 import ./model
-import ./samples { family, household_of, plan_of, plan_with }
+import ./samples { household_of, plan_of, plan_with }
 
 const end = "\x1b[F"
 
@@ -14,13 +14,13 @@ fn arrange_page_for(plan: Banquet, size: (Int, Int) = (80, 24)) -> Driver {
 
 test "Enter seats the waiting, both lists agree, and one undo takes it back" {
   plan = plan_with([
-    family("Tan", 4, circle: "Cousins"),
-    family("Lim", 5, circle: "Office"),
-    family("Ong", 3, circle: "ｃｏｕｓｉｎｓ"),
-    family("Lee", 3, circle: "Office"),
-    family("Ng", 2),
-    Household { ..family("Goh", 2), side: :groom },
-    Household { ..family("Yap", 2, circle: "Office"), reply: :awaited },
+    household_of("Tan", "4@-", circle: "Cousins"),
+    household_of("Lim", "5@-", circle: "Office"),
+    household_of("Ong", "3@-", circle: "ｃｏｕｓｉｎｓ"),
+    household_of("Lee", "3@-", circle: "Office"),
+    household_of("Ng", "2@-"),
+    household_of("Goh", "2@-", side: :groom),
+    household_of("Yap", "2@-", circle: "Office", reply: :awaited),
   ])
   var user = arrange_page_for(plan)
   expect user.shows("Table 2: 7 of 10, standard dishes") and not user.shows("Yap")
@@ -38,11 +38,11 @@ test "Enter seats the waiting, both lists agree, and one undo takes it back" {
 
 test "the page shows each table's dishes, and the bill before and after" {
   var plan = plan_with([
-    family("Tan", 6),
-    family("Aziz", 4, diet: :halal),
-    family("Devi", 3, diet: :vegetarian),
-    family("Siti", 3, diet: :halal),
-    family("Lim", 3),
+    household_of("Tan", "6@-"),
+    household_of("Aziz", "4@-h"),
+    household_of("Devi", "3@-v"),
+    household_of("Siti", "3@-h"),
+    household_of("Lim", "3@-"),
   ])
   plan.put_table(5, Table { menu: :halal })
   plan.put_table(6, Table { menu: :vegetarian })
@@ -57,11 +57,11 @@ test "the page shows each table's dishes, and the bill before and after" {
 
 test "those left waiting are named with the reason, and starting afresh names who'd lose a seat" {
   var user = arrange_page_for(plan_with([
-    family("Gong", 1, seated: 2, at: 1),
-    family("Tan", 2, seated: 6, at: 2),
-    family("Lim", 3, seated: 8, at: 3),
-    family("Ong", 2),
-    family("Lee", 2),
+    household_of("Gong", "2@1 -"),
+    household_of("Tan", "6@2 2@-"),
+    household_of("Lim", "8@3 3@-"),
+    household_of("Ong", "2@-"),
+    household_of("Lee", "2@-"),
     household_of("Ng", "4 5 -"),
   ]))
   expect user.shows("Gong (1) · table 1, where they belong, is pinned")
@@ -76,11 +76,11 @@ test "those left waiting are named with the reason, and starting afresh names wh
 }
 
 test "a reason speaks of the whole party" {
-  var plan = plan_with([family("Tan", 6), family("Lim", 5)])
+  var plan = plan_with([household_of("Tan", "6@-"), household_of("Lim", "5@-")])
   plan.set_wish(0, 1, :together)
   expect arrange_page_for(plan)
     .shows("Lim (5) · no unpinned table has enough free seats (their party has 11 to")
-  plan.add_household(family("Ong", 1))
+  plan.add_household(household_of("Ong", "-"))
   plan.set_wish(1, 2, :together)
   plan.set_wish(0, 2, :apart)
   expect arrange_page_for(plan)
@@ -89,12 +89,12 @@ test "a reason speaks of the whole party" {
 
 test "if no seat would change Enter does nothing, and starting afresh marks who's new" {
   var user = arrange_page_for(plan_with([
-    family("Gong", seated: 2, at: 1),
-    family("Tan", seated: 4, at: 2),
-    family("Lim", seated: 3, at: 2),
-    family("Ong", seated: 6, at: 3),
-    family("Lee", seated: 4, at: 4),
-    family("Ng", seated: 3, at: 4),
+    household_of("Gong", "2@1"),
+    household_of("Tan", "4@2"),
+    household_of("Lim", "3@2"),
+    household_of("Ong", "6@3"),
+    household_of("Lee", "4@4"),
+    household_of("Ng", "3@4"),
   ]))
   user.press("\r")
   expect user.shows("No seat would change.") and user.state.notice.is_empty()
@@ -120,12 +120,12 @@ test "if no seat would change Enter does nothing, and starting afresh marks who'
 
 test "starting afresh can't cost anyone their seat, but may cost a table" {
   households = [
-    family("Tan", seated: 5, at: 2),
-    family("Lim", seated: 3, at: 2),
-    family("Ong", seated: 2, at: 2),
-    family("Lee", seated: 4, at: 3),
-    family("Ng", seated: 3, at: 3),
-    family("Goh", seated: 3, at: 3),
+    household_of("Tan", "5@2"),
+    household_of("Lim", "3@2"),
+    household_of("Ong", "2@2"),
+    household_of("Lee", "4@3"),
+    household_of("Ng", "3@3"),
+    household_of("Goh", "3@3"),
   ]
   var user = arrange_page_for(plan_with(households, last_table: 3))
   user.press("{right}\r")
@@ -144,8 +144,8 @@ test "starting afresh can't cost anyone their seat, but may cost a table" {
 test "each of sixty households can be brought into sight, and Enter then seats them all" {
   var plan = plan_of([])
   plan.put_table(2, Table { seats: 60 })
-  for number in 1..=60 { plan.add_household(family("Family {number}", 1)) }
-  plan.add_household(family("Chua", 99))
+  for number in 1..=60 { plan.add_household(household_of("Family {number}", "-")) }
+  plan.add_household(household_of("Chua", "99@-"))
   var user = arrange_page_for(plan), seen = ""
   key = each(down, "\x1b[6~")  // Down and Page Down
   for _ in 0..60 {
@@ -161,8 +161,10 @@ test "each of sixty households can be brought into sight, and Enter then seats t
 
 test "a line that's taller than the screen can be read to its end" {
   words = List.filled_by(400, at => "陈{at}家")
-  plan =
-    plan_with([family(Name(words.join(" ")), each(1, 11), circle: "Cousins"), family("Lim", 1)])
+  plan = plan_with([
+    household_of(Name(words.join(" ")), "{each(1, 11)}@-", circle: "Cousins"),
+    household_of("Lim", "-"),
+  ])
   var user = arrange_page_for(plan), seen = ""
   for _ in 0..60 {
     seen.add(user.screen.replace("┃", "").words().list().join(""))
@@ -187,11 +189,11 @@ test "a plan from outside gets a proposal of its own" {
 
 test "Moves and Arrange both leave room for waiting relatives, and count a split household's seats" {
   households = [
-    family("Tan", 3, seated: 6, at: 2),
+    household_of("Tan", "6@2 3@-"),
     household_of("Lim", "3 3 4"),
-    family("Ong", seated: 6, at: 4),
-    family("Lee", 2),
-    family("Ng", 1),
+    household_of("Ong", "6@4"),
+    household_of("Lee", "2@-"),
+    household_of("Ng", "-"),
   ]
   var user = Driver(plan_with(households, last_table: 4))
   user.press("\t\t\t")
@@ -211,13 +213,13 @@ test "a household with no table of its own is told what kept it from the only on
     (Obstacle.seats_held, "the free seats are needed for others' waiting relatives"),
     (Obstacle.rival, "each table that suits has someone to be kept apart from them"),
   )
-  var plan = plan_with([family("Lim", 2)], last_table: 2)
+  var plan = plan_with([household_of("Lim", "2@-")], last_table: 2)
   match obstacle {
     :pinned => plan.put_table(2, Table { is_pinned: true })
     :not_vegetarian => plan.put_table(2, Table { menu: :vegetarian })
-    :seats_held => plan.add_household(family("Tan", 3, seated: 8, at: 2))
+    :seats_held => plan.add_household(household_of("Tan", "8@2 3@-"))
     else => {
-      plan.add_household(family("Tan", seated: 2, at: 2))
+      plan.add_household(household_of("Tan", "2@2"))
       plan.set_wish(0, 1, :apart)
     }
   }

@@ -119,7 +119,7 @@ test "no swap changes anyone's company or meal, or the bill, and a second one un
 
 test "a household has to confirm before it's seated" {
   var plan = Banquet.new()
-  plan.add_household(Household { ..household_of("Lim", "-"), reply: :awaited })
+  plan.add_household(household_of("Lim", "-", reply: :awaited))
   expect plan.set_count(0, 2, 1) fails Refusal.not_confirmed("Lim")
 }
 

@@ -5,9 +5,10 @@ import ./driver { down, escape, paste, right }
 import ./main
 import ./plan_file
 import ./program {
-  just_tan, last_words, open, open_and_replace, plan_with, press, saved_names, screen, tan_and_aziz,
+  just_tan, last_words, open, open_and_replace, press, saved_names, screen, tan_and_aziz,
   tan_and_lim,
 }
+import ./samples { household_of, plan_with }
 
 test "a household from outside is kept, and our plan is set aside, at each clash" with scenarios {
   scenarios.run(main.main, autostart: false, () => {
@@ -35,7 +36,7 @@ test "a household from outside is kept, and our plan is set aside, at each clash
 
 test "a name that's typed after a clash doesn't go into their plan" with scenarios {
   scenarios.run(main.main, autostart: false, () => {
-    theirs = plan_file.encode(plan_with([("Aziz", "3h 3h 3h 3h")]))
+    theirs = plan_file.encode(plan_with([household_of("Aziz", "4@3h")]))
     program = open_and_replace(theirs, original: plan_file.encode(Banquet.new()))
     press(program, "aOng\t2\ra", "set-aside-1")
     program.type_text("Alex\rx\tq" + paste("ex"))
@@ -56,17 +57,17 @@ test "a name that's typed after a clash doesn't go into their plan" with scenari
 
 test "counts that are typed after a clash seat nobody, and Ctrl-C reports it" with scenarios {
   scenarios.run(main.main, autostart: false, () => {
-    tan = ("Tan", "- -")
-    lim = ("Lim", "- -")
-    ong = ("Ong", "- -")
-    theirs = plan_file.encode(plan_with([tan, lim, ong, ("Aziz", "3h 3h 3h 3h")]))
+    tan = household_of("Tan", "- -")
+    lim = household_of("Lim", "- -")
+    ong = household_of("Ong", "- -")
+    theirs = plan_file.encode(plan_with([tan, lim, ong, household_of("Aziz", "4@3h")]))
     program = open_and_replace(theirs, original: plan_file.encode(plan_with([tan, lim, ong])))
     press(program, "{right}2{down}", "set-aside-1")
     program.type_text("2{down}2\r")
     scenarios.wait(1s)
     expect screen(program).contains("4 seated, 6 waiting · 0 split · pay for 1 table · RM 2,720")
     expect read_file("wedding/set-aside-1/plan.json")
-      == plan_file.encode(plan_with([("Tan", "2 2"), lim, ong]))
+      == plan_file.encode(plan_with([household_of("Tan", "2 2"), lim, ong]))
 
     program.type_text("\x03")
     expect program.wait_for_exit(1s) == 1 and read_file("wedding/plan.json") == theirs

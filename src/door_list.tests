@@ -3,11 +3,10 @@ import ./samples { household_of }
 test "confirmed households are listed by name, with every guest seated or waiting" {
   var plan = Banquet.new()
   plan.add_household(household_of("Wong", "10 2 2c -v"))
-  plan.add_household(Household { ..household_of("aziz", "3h 3vh"), side: :groom })
-  plan.add_household(Household {
-    ..household_of("Lee", "-"),
-    reply: each(household.Reply.awaited, household.Reply.declined),
-  })
+  plan.add_household(household_of("aziz", "3h 3vh", side: :groom))
+  plan.add_household(
+    household_of("Lee", "-", reply: each(household.Reply.awaited, household.Reply.declined))
+  )
 
   plan.add_household(household_of("陈家", "- -"))
   expect text(plan) == """

@@ -76,7 +76,7 @@ test "undo and redo step through the changes, and skip what changed nothing" {
 test "a long name and circle don't crowd out the table under the grid" {
   var plan = plan_of([])
   name = "Ah Gong & Ah Ma Tan, with Auntie Mei Ling"
-  plan.add_household(Household { ..household_of(name, "1"), circle: "Mum's cousins from Ipoh" })
+  plan.add_household(household_of(name, "1", circle: "Mum's cousins from Ipoh"))
   user = Driver(plan)
   expect user.shows("{name} · Mum's cousins from Ipoh")
   expect user.shows("Table 1 (Elders): 1 of 10, standard, pinned")
@@ -88,7 +88,7 @@ test "Page Down and Page Up go ten rows, Backspace unseats, and the last side is
     plan.add_household(household_of("H{number}", if number == 11 { "2" } else { "-" }))
   }
 
-  plan.add_household(Household { ..household_of("H25", "-"), side: :groom })
+  plan.add_household(household_of("H25", "-", side: :groom))
   var user = Driver(plan)
   user.press("{right}\x1b[6~")
   expect user.shows("H11 · Table 2: 1 of 10") and user.shows("4-18 of 25")
@@ -99,5 +99,5 @@ test "Page Down and Page Up go ten rows, Backspace unseats, and the last side is
   user.press("\x1b[5~")
   expect user.shows("H15 · Table 2")
   user.press("aOng\r")
-  expect user.state.plan.households[25] == Household { ..household_of("Ong", "-"), side: :groom }
+  expect user.state.plan.households[25] == household_of("Ong", "-", side: :groom)
 }

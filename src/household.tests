@@ -1,11 +1,9 @@
-fn family(diets: [Diet]) -> Household {
-  Household { name: "Tan", side: :bride, guests: diets.map(diet => Guest { diet }) }
-}
+import ./samples { household_of }
 
 fn seats(household: Household) -> List<Int> { household.guests.map(guest => guest.seat else 0) }
 
 test "a count seats those who are waiting, and leaves other tables alone" {
-  var tans = family([:ordinary, :ordinary, :ordinary, :ordinary])
+  var tans = household_of("Tan", "4@-")
   tans.set_count(2, 1, :ordinary)
   expect not tans.is_split()
   tans.set_count(3, 2, :ordinary)
@@ -16,7 +14,7 @@ test "a count seats those who are waiting, and leaves other tables alone" {
 }
 
 test "a vegetarian is the first to join a vegetarian table, and the last to leave" {
-  var tans = family([:ordinary, :halal, :vegetarian])
+  var tans = household_of("Tan", "- -h -v")
   tans.set_count(5, 1, :vegetarian)
   expect seats(tans) == [0, 0, 5]
   tans.set_count(5, 3, :vegetarian)
@@ -25,7 +23,7 @@ test "a vegetarian is the first to join a vegetarian table, and the last to leav
 }
 
 test "nobody waits who hasn't confirmed" {
-  expect Household { ..family([:halal]), reply: each(Reply.awaited, Reply.declined) }.waiting() == 0
+  expect household_of("Tan", "-h", reply: each(Reply.awaited, Reply.declined)).waiting() == 0
 }
 
 expect is_name("陈家 Tan") and not is_name(" ") and not is_name("a\nb")

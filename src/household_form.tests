@@ -10,8 +10,7 @@ const clear_field = "\x15"
 test "a household is added with its children and meals" {
   var user = Driver(plan_of(["-"]))
   user.press("a 陈  family \t5\t2\t1\t1\t0\t{right}\r")
-  expect user.state.plan.households[1]
-    == Household { ..household_of("陈 family", "-v -h - -c -c"), side: :groom }
+  expect user.state.plan.households[1] == household_of("陈 family", "-v -h - -c -c", side: :groom)
   expect user.state.row == 1 and user.shows("G 陈 family 5 2 1 1 5")
 }
 
@@ -154,7 +153,7 @@ test "renaming a household keeps its side, reply, seats, diets and wishes" {
   (reply, guests) =
     each((Reply.confirmed, "2v 3hc -"), (Reply.awaited, "-vh"), (Reply.declined, "-h"))
   var plan = plan_of(["-", "2"])
-  plan.put_household(0, Household { ..household_of("A", guests), side: each(Side.all), reply })
+  plan.put_household(0, household_of("A", guests, side: each(Side.all), reply: reply))
   plan.set_wish(0, 1, :apart)
   var user = Driver(plan)
   user.press("ex\r")
@@ -244,7 +243,7 @@ test "a blank circle is none, which is then what's offered" {
 
 test "a circle that wasn't touched stays as the file had it" {
   var plan = plan_of([])
-  plan.add_household(Household { ..household_of("Tan", "-"), circle: "Old  friends" })
+  plan.add_household(household_of("Tan", "-", circle: "Old  friends"))
   var user = Driver(plan)
   user.press("ex\raLim\r")
   expect user.state.plan.households.map(each => each.circle else "")

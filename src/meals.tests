@@ -5,7 +5,7 @@ import ./model
 import ./samples { plan_of }
 
 fn halal_estimate(halal: Size, others: Size, min_tables: prices.TableCount = 0) -> Estimate? {
-  var plan = plan_of(["-h ".repeat(halal) + "- ".repeat(others)])
+  var plan = plan_of(["{halal}@-h {others}@-"])
   plan.prices.min_tables = min_tables
   estimate(plan, kitchen.order_for(plan), :halal)
 }
@@ -42,7 +42,7 @@ test "the page gives each table's costs, and a key orders the advised menu" {
 }
 
 test "a table's cost of RM 10,000 or more is shown with its cents" {
-  var plan = plan_of(["2h ".repeat(6)])
+  var plan = plan_of(["6@2h"])
   plan.prices = Prices { standard_table: 8888.80, halal_plate: 688.80 }
   var user = Driver(plan)
   user.press("\t\t")
@@ -78,7 +78,7 @@ test "the estimate is the same whether the guests are seated or waiting" {
 }
 
 test "halal vegetarians help to fill a halal table" {
-  var user = Driver(plan_of(["-h ".repeat(8), "-vh -vh", "- ".repeat(10)]))
+  var user = Driver(plan_of(["8@-h", "-vh -vh", "10@-"]))
   user.press("\t\t")
   expect user.shows("1 whole table +RM 200 cheaper")
 }

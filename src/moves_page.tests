@@ -2,7 +2,7 @@ import random
 import ./banquet { Table }
 import ./driver { Driver, down, right }
 import ./prices { Prices }
-import ./samples { household_of, plan_of }
+import ./samples { household_of, plan_of, plan_with }
 
 test "Enter makes the moves, the other suggestions are worked out again, and u takes them back" {
   plan = plan_of(["2 2", "3 3 3", "5 5 5 5 5 5 5", "-"])
@@ -43,14 +43,14 @@ fn moves_page_for(households: [Str]) -> Driver {
 }
 
 test "a household is sent where its waiting guests can join it" {
-  var user = moves_page_for(["2 2 - -", "3 ".repeat(8), "4 ".repeat(6)])
+  var user = moves_page_for(["2 2 - -", "8@3", "6@4"])
   expect user.shows("Empty table 2 (2 of 10): saves RM 1,888") and user.shows("A (2) to table 4")
   user.press("\r")
   expect user.shows("16 seated, 2 waiting")
   user.press("\t\t\t\t\t{right}{right}{right} ")
   expect user.shows("18 seated, 0 waiting · 0 split · pay for 2 tables · RM 3,776")
 
-  expect moves_page_for(["2 2 - -", "3 ".repeat(8)]).shows("Keep table 2")
+  expect moves_page_for(["2 2 - -", "8@3"]).shows("Keep table 2")
 }
 
 test "seats are held for a household that's already at the table, but not for one with no seat" {
@@ -67,7 +67,7 @@ test "a split household's waiting guests count once at the table where it's join
 
 test "the page says that room is being left just while a household is partly seated" {
   (guests, is_partly_seated) = each(("2 -", true), ("1 -", true), ("2 2", false), ("- -", false))
-  expect moves_page_for([guests, "3 ".repeat(6)]).shows("room is being left") == is_partly_seated
+  expect moves_page_for([guests, "6@3"]).shows("room is being left") == is_partly_seated
 }
 
 test "each of twenty moves can be brought into sight, and Enter then makes them all" {
@@ -75,7 +75,7 @@ test "each of twenty moves can be brought into sight, and Enter then makes them 
   plan.put_table(2, Table { seats: 40 })
   plan.put_table(3, Table { seats: 60 })
   for number in 1..=20 { plan.add_household(household_of("Family {number}", "2")) }
-  plan.add_household(household_of("Lim", "3 ".repeat(35)))
+  plan.add_household(household_of("Lim", "35@3"))
   var user = Driver(plan)
   user.press("\t\t\t")
   var seen = copy user.screen
@@ -97,7 +97,7 @@ test "Down shows every move whole, and Enter makes all of a suggestion from anyw
   set_time_limit(120s)
   var plan = plan_of([]), rng = random.new(seed)
   for number in 2..=4 { plan.put_table(number, Table { seats: 90 }) }
-  plan.add_household(household_of("Lim", "4 ".repeat(46) + "- ".repeat(rng.below(2))))
+  plan.add_household(household_of("Lim", "46@4 {rng.below(2)}@-"))
   for at, count in counts {
     for index in 0..count {
       // Some of the names are long enough to wrap.
@@ -143,11 +143,11 @@ test "the last suggestion can be taken on a screen of any size" {
 }
 
 test "two households that are each to be kept with a third, elsewhere, may go to different tables" {
-  var plan = samples.plan_with([
+  var plan = plan_with([
     household_of("Tan", "2 2"),
     household_of("Lim", "2 2"),
-    household_of("Ong", "3 ".repeat(8)),
-    household_of("Lee", "4 ".repeat(8)),
+    household_of("Ong", "8@3"),
+    household_of("Lee", "8@4"),
   ])
   plan.set_wish(0, 2, :together)
   plan.set_wish(1, 2, :together)

@@ -1,10 +1,9 @@
 import ./banquet { Table }
-import ./household { Household }
 import ./samples { household_of, plan_of }
 
 test "the order has its totals, and then what goes to each table" {
   var plan = plan_of(["1 1v 1vh", "3h 3hc 3v", "-v -c"])
-  plan.add_household(Household { ..household_of("Lee", "-h"), reply: :awaited })
+  plan.add_household(household_of("Lee", "-h", reply: :awaited))
   plan.put_table(3, Table { menu: :halal })
   plan.prices.min_tables = 3
   expect text(plan) == """

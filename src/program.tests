@@ -2,9 +2,8 @@
 import io
 import extra/tui
 import server/scenarios { HostProcess, becomes_true, read_file, start_command }
-import ./banquet { Banquet }
 import ./plan_file
-import ./samples { household_of }
+import ./samples { household_of, plan_with }
 
 pub fn screen(program: HostProcess) -> Text {
   var pane = tui.Pane.new(80, 24, 0)
@@ -49,22 +48,16 @@ pub fn saved_lists() -> (Text, Text) {
   (io.read_text("wedding/door-list.txt"), io.read_text("wedding/kitchen-order.txt"))
 }
 
-pub fn plan_with(households: [(Str, Str)]) -> Banquet {
-  var plan = Banquet.new()
-  for (name, guests) in households { plan.add_household(household_of(name, guests)) }
-  plan
-}
-
-pub fn just_tan() -> Text { plan_file.encode(plan_with([("Tan", "2 2")])) }
+pub fn just_tan() -> Text { plan_file.encode(plan_with([household_of("Tan", "2 2")])) }
 
 pub fn tan_and_aziz() -> Text {
-  plan_file.encode(plan_with([("Tan", "2 2"), ("Aziz", "3h 3h 3h 3h")]))
+  plan_file.encode(plan_with([household_of("Tan", "2 2"), household_of("Aziz", "4@3h")]))
 }
 
 pub fn tan_and_lim() -> Text {
-  plan_file.encode(plan_with([("Tan", "2 2"), ("Lim", "- -")]))
+  plan_file.encode(plan_with([household_of("Tan", "2 2"), household_of("Lim", "- -")]))
 }
 
 pub fn tan_and_ong() -> Text {
-  plan_file.encode(plan_with([("Tan", "2 2"), ("Ong", "- -")]))
+  plan_file.encode(plan_with([household_of("Tan", "2 2"), household_of("Ong", "- -")]))
 }

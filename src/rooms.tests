@@ -1,7 +1,7 @@
 import ./samples { plan_of }
 
 test "every table has its room, in order, with seats held at each table of a split household" {
-  var plan = plan_of(["2 2 3 - - -", "3 ".repeat(8), "- -"])
+  var plan = plan_of(["2 2 3 - - -", "8@3", "- -"])
   plan.remove_table(4)
   found = rooms_of(plan)
   expect found.map(room => room.number) == [1, 2, 3, 5, 6, 7, 8, 9, 10]

@@ -6,10 +6,30 @@ import ./prices { Prices, Ringgit }
 
 // `guests` has a word for each guest: a table's number or - for none, then v for vegetarian, h for
 // halal and c for a child. So "2 2vc -" is an adult and a vegetarian child at table 2, and an adult
-// who's waiting.
-pub fn household_of(name: Str, guests: Str) -> Household {
-  Household { name, side: :bride, guests: guests.words().map(word => guest(word)) }
+// who's waiting. A count and @ repeat a word, so "6@2 3@-h" is six guests at table 2, and three
+// halal ones who are waiting.
+pub fn household_of(
+  name: Str,
+  guests: Str,
+  circle: Name? = none,
+  side: Side = :bride,
+  reply: Reply = :confirmed,
+) -> Household {
+  Household {
+    name,
+    side,
+    reply,
+    circle,
+    guests: guests.words().list().flat_map(word => guests_for(word)),
+  }
 }
+
+fn guests_for(word: Str) -> List<Guest> {
+  (count, some(repeated)) = word.cut('@') else return [guest(word)]
+  List.filled(count.to_int() else panic("{count} isn't a count"), guest(repeated))
+}
+
+expect household_of("Tan", "2@3vc 0@4 2@-") == household_of("Tan", "3vc 3vc - -")
 
 fn guest(word: Str) -> Guest {
   diet: Diet = match (word.has('v'), word.has('h')) {
@@ -30,6 +50,14 @@ pub fn plan_of(households: [Str]) -> Banquet {
     plan.add_household(household_of("{Char(u8(65 + index))}", guests))
   }
 
+  plan
+}
+
+// A new plan with these households, and only the tables up to `last_table`.
+pub fn plan_with(households: [Household], last_table: TableNumber = 10) -> Banquet {
+  var plan = Banquet.new()
+  for number in last_table + 1..=10 { plan.remove_table(number) }
+  for household in households { plan.add_household(household) }
   plan
 }
 
@@ -87,27 +115,6 @@ pub fn random_plan(seed: u64) -> Banquet {
     min_tables: rng.below(7),
   }
 
-  plan
-}
-
-// A household with `seated` guests at table `at`, and `waiting` more.
-pub fn family(
-  name: Str,
-  waiting: Size = 0,
-  seated: Size = 0,
-  at: TableNumber = 1,
-  circle: Name? = none,
-  diet: Diet = :ordinary,
-) -> Household {
-  guests = List.filled(seated, Guest { diet, seat: at }) + List.filled(waiting, Guest { diet })
-  Household { name, side: :bride, circle, guests }
-}
-
-// A new plan with these households, and only the tables up to `last_table`.
-pub fn plan_with(households: [Household], last_table: TableNumber = 10) -> Banquet {
-  var plan = Banquet.new()
-  for number in last_table + 1..=10 { plan.remove_table(number) }
-  for each in households { plan.add_household(each) }
   plan
 }
 

@@ -4,8 +4,8 @@ import system { FakeDisk }
 import server/scenarios { becomes_true, read_file, run_command, start_command }
 import ./driver { right }
 import ./main
-import ./program { just_tan, open, plan_with, press, saved_lists, saved_names, screen }
-import ./samples { household_of, plan_of }
+import ./program { just_tan, open, press, saved_lists, saved_names, screen }
+import ./samples { household_of, plan_of, plan_with }
 
 test "the other family can't open the plan until the first has closed it" with scenarios {
   scenarios.run(main.main, autostart: false, () => {
@@ -64,7 +64,7 @@ test "it won't start while plan.json is away, and opens once that's back" with s
 
 test "whichever files have arrived, starting loses none of what they say" with scenarios {
   scenarios.run(main.main, autostart: false, () => {
-    plan = plan_with([("Tan", "2 2")])
+    plan = plan_with([household_of("Tan", "2 2")])
     files: List<(Text, Text)> = [
       ("wedding/plan.json", just_tan()),
       ("wedding/door-list.txt", door_list.text(plan)),
@@ -272,7 +272,7 @@ test "however both families' saves and a failing disk take turns, neither plan i
     match step {
       :we_add => is_changed =
         state.app.change((edit plan) => { plan.add_household(household_of("Ours {at}", "-v")) })
-      :they_add => unseen = plan_file.encode(plan_with([("Theirs {at}", "2h")]))
+      :they_add => unseen = plan_file.encode(plan_with([household_of("Theirs {at}", "2h")]))
       :they_damage => unseen = "half an edit"
       :they_delete => unseen = none
       :save | :failing_save(_) => {}

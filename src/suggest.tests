@@ -2,7 +2,7 @@ import ./banquet { Menu, Table, Wish }
 import ./driver { Driver, down }
 import ./household { Diet, Household }
 import ./model
-import ./samples { plan_of }
+import ./samples { household_of, plan_of }
 
 // Returns where each household at table 2 is sent, or none if that table can't be emptied.
 fn destinations(plan: Banquet) -> List<Int>? {
@@ -11,27 +11,25 @@ fn destinations(plan: Banquet) -> List<Int>? {
   proposed.map(move => Int(move.to))
 }
 
-fn at(number: Int, count: Size) -> Text { "{number} ".repeat(count) }
-
 test "only an unpinned table that's half full or less is looked at" {
-  expect suggestions(plan_of(["1", at(2, 5), at(3, 6)])).map(each => each.from) == [2]
+  expect suggestions(plan_of(["1", "5@2", "6@3"])).map(each => each.from) == [2]
 }
 
 test "nobody is sent to a pinned table or an empty one, and a household isn't shared out" {
-  expect destinations(plan_of(["2 2", "1", at(3, 9), at(5, 9)])) is none
+  expect destinations(plan_of(["2 2", "1", "9@3", "9@5"])) is none
 }
 
 test "it backs out of a first choice that leaves no room for the rest" {
   // A would rather join the rest of its household, but then B and C don't both fit.
-  plan = plan_of(["2 2 2 3", "2 2", "2 2", at(3, 5), at(5, 7)])
+  plan = plan_of(["2 2 2 3", "2 2", "2 2", "5@3", "7@5"])
   var larger = plan
   larger.put_table(2, Table { seats: 14 })
   expect destinations(larger) == [5, 3, 3]
 }
 
 test "a table with their own people is preferred, and then one with their own dishes" {
-  expect destinations(plan_of(["2 5", at(3, 9), at(5, 5)])) == [5]
-  var plan = plan_of(["2h", at(3, 9), "5h ".repeat(6)])
+  expect destinations(plan_of(["2 5", "9@3", "5@5"])) == [5]
+  var plan = plan_of(["2h", "9@3", "6@5h"])
   plan.put_table(5, Table { menu: :halal })
   expect destinations(plan) == [5]
   plan.set_wish(0, 1, :together)
@@ -39,13 +37,13 @@ test "a table with their own people is preferred, and then one with their own di
 }
 
 test "a halal vegetarian is sent to a halal or vegetarian table before a standard one" {
-  var plan = plan_of(["2vh", at(3, 9), at(5, 6)])
+  var plan = plan_of(["2vh", "9@3", "6@5"])
   plan.put_table(5, Table { menu: each(Menu.halal, Menu.vegetarian) })
   expect destinations(plan) == [5]
 }
 
 test "after that, their own side is preferred, and then the tightest fit" {
-  var plan = plan_of(["2", at(3, 6), at(5, 8), at(6, 7)])
+  var plan = plan_of(["2", "6@3", "8@5", "7@6"])
   expect destinations(plan) == [5]
   plan.put_household(2, Household { ..plan.households[2], side: :groom })
   expect destinations(plan) == [6]
@@ -55,7 +53,7 @@ test "after that, their own side is preferred, and then the tightest fit" {
 }
 
 test "the saving counts the plates that are needed afterward, and the venue's minimum" {
-  var plan = plan_of(["2h 2h", at(3, 8)])
+  var plan = plan_of(["2h 2h", "8@3"])
   plan.put_table(2, Table { menu: :halal })
   expect suggestions(plan)[0].finding == :way([Move { row: 0, to: 3 }], 2088 - 416)
   plan.prices.min_tables = 2
@@ -63,26 +61,24 @@ test "the saving counts the plates that are needed afterward, and the venue's mi
 }
 
 test "a search that's cut short doesn't say that there's no way" {
-  expect suggestions(plan_of(["2", "2", at(3, 8)]), max_steps: 1)[0].finding == :gave_up
+  expect suggestions(plan_of(["2", "2", "8@3"]), max_steps: 1)[0].finding == :gave_up
 }
 
 test "a large table is kept, with no long search, if waiting guests need too many of the seats" {
   // Twenty households of one would fit in the free seats, but not in those that are left over.
-  (each_moving, staying) = each(("2", "{at(3, 30)}{"- ".repeat(21)}"), ("2 -", "{at(3, 30)}-"))
+  (each_moving, staying) = each(("2", "30@3 21@-"), ("2 -", "30@3 -"))
   var plan = plan_of([])
   for number in 2..=4 { plan.put_table(number, Table { seats: 60 }) }
-  plan.add_household(samples.household_of("Lim", staying))
-  plan.add_household(samples.household_of("Ong", at(4, 50)))
-  for index in 0..20 {
-    plan.add_household(samples.household_of("Tan {index}", each_moving))
-  }
+  plan.add_household(household_of("Lim", staying))
+  plan.add_household(household_of("Ong", "50@4"))
+  for index in 0..20 { plan.add_household(household_of("Tan {index}", each_moving)) }
 
   expect suggestions(plan).first_where(found => found.from == 2)?.finding == :no_way
 }
 
 test "the tightest fit goes by free seats, and the diets of waiting guests play no part" {
-  expect destinations(plan_of(["2", at(3, 6) + "- - -", at(5, 7)])) == [5]
-  var plan = plan_of(["2v -", at(3, 6)])
+  expect destinations(plan_of(["2", "6@3 - - -", "7@5"])) == [5]
+  var plan = plan_of(["2v -", "6@3"])
   plan.put_table(3, Table { menu: :vegetarian })
   expect destinations(plan) == [3]
 }
@@ -257,7 +253,7 @@ test "Enter on any line makes just the moves that it shows, and leaves pinned ta
 }
 
 test "wishes decide who moves with whom" {
-  var plan = plan_of(["2", "2", at(3, 8), at(5, 9)])
+  var plan = plan_of(["2", "2", "8@3", "9@5"])
   plan.set_wish(0, 1, :together)
   expect destinations(plan) == [3, 3]
   plan.set_wish(1, 2, :apart)

@@ -3,13 +3,13 @@ import ./door_list
 import ./driver { Driver, down, escape, right }
 import ./household { Household }
 import ./order_sheet
-import ./samples { family, household_of, plan_of, plan_with }
+import ./samples { household_of, plan_of, plan_with }
 
 fn tan_lim_and_ong(tan_and_lim_at: TableNumber, ong_at: TableNumber) -> Banquet {
   plan_with([
-    family("Tan", seated: 6, at: tan_and_lim_at),
-    family("Lim", seated: 4, at: tan_and_lim_at),
-    family("Ong", seated: 3, at: ong_at),
+    household_of("Tan", "6@{tan_and_lim_at}"),
+    household_of("Lim", "4@{tan_and_lim_at}"),
+    household_of("Ong", "3@{ong_at}"),
   ])
 }
 
@@ -45,8 +45,8 @@ test "two tables change places as one undo step, and the cursor follows its hous
 
 test "a table's dishes and name go with its guests" {
   var plan = plan_with([
-    family("Aziz", seated: 4, at: 9, diet: :halal),
-    family("Devi", seated: 1, at: 9, diet: :vegetarian),
+    household_of("Aziz", "4@9h"),
+    household_of("Devi", "9v"),
     household_of("Tan", "3h 3 3 3 3"),
   ])
   plan.put_table(9, Table { name: "Office", menu: :halal })
@@ -75,18 +75,15 @@ fn with_twelve_seats_at_table_5(households: [Household]) -> Banquet {
 }
 
 test "each number keeps its seats" {
-  var user = Driver(with_twelve_seats_at_table_5([
-    family("Lee", seated: 7, at: 5),
-    family("Tan", seated: 8, at: 2),
-  ]))
+  var user =
+    Driver(with_twelve_seats_at_table_5([household_of("Lee", "7@5"), household_of("Tan", "8@2")]))
   user.press("{right}s5\r")
-  expect user.state.plan.households
-    == [family("Lee", seated: 7, at: 2), family("Tan", seated: 8, at: 5)]
+  expect user.state.plan.households == [household_of("Lee", "7@2"), household_of("Tan", "8@5")]
   expect user.shows("Free 10 3 10 10 4 10")
 }
 
 test "a swap that would overfill either table is refused" {
-  plan = with_twelve_seats_at_table_5([family("Lee", seated: 11, at: 5)])
+  plan = with_twelve_seats_at_table_5([household_of("Lee", "11@5")])
   var user = Driver(plan)
   user.press(each("{right}s5\r", "{right.repeat(4)}s2\r"))
   expect user.shows("Table 2 would have 11 guests in 10 seats.") and user.state.dialog is :swap(_)
@@ -94,9 +91,9 @@ test "a swap that would overfill either table is refused" {
 }
 
 test "a swap may leave too few seats for waiting relatives, as typing may" {
-  var user = Driver(with_twelve_seats_at_table_5([family("Lee", waiting: 2, seated: 10, at: 5)]))
+  var user = Driver(with_twelve_seats_at_table_5([household_of("Lee", "10@5 2@-")]))
   user.press("{right}s5\r")
-  expect user.state.plan.households == [family("Lee", waiting: 2, seated: 10, at: 2)]
+  expect user.state.plan.households == [household_of("Lee", "10@2 2@-")]
 }
 
 test "anything but another table's number is refused, and can then be corrected" {

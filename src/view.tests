@@ -28,7 +28,7 @@ test "no key with Ctrl enters a half-typed count, or moves it to another cell" {
   // Ctrl with H, I, J and M is how a terminal sends Backspace, Tab and Enter.
   letters = "ABDEFGKLNOPQRSTUVWXYZ".bytes.map(letter => "{Char(letter - '@')}")
   arrows = "ABCD".chars.map(arrow => "\x1b[1;5{arrow}")
-  plan = plan_of(["1 ".repeat(10), "-"])
+  plan = plan_of(["10@1", "-"])
   var user = Driver(plan)
   user.press("1{each(letters + arrows)}")
   expect user.state.plan.value == plan
@@ -44,12 +44,12 @@ test "? shows every key on one screen" {
 }
 
 test "a top line that's too long for the screen keeps its amount and its counts" {
-  var plan = plan_of(["- ".repeat(100)])
+  var plan = plan_of(["100@-"])
   plan.prices.standard_table = 2188.80
   plan.prices.min_tables = 121
   for number in 1..=100 {
     plan.put_table(number, Table {})
-    plan.add_household(household_of("Family {number}", "{number} ".repeat(10)))
+    plan.add_household(household_of("Family {number}", "10@{number}"))
   }
 
   user = Driver(plan)
@@ -88,9 +88,9 @@ test "at 80 columns, every page has each amount below a million that a wide scre
   }
 
   if is_large {
-    plan.add_household(household_of("Waiting", "- ".repeat(1000)))
+    plan.add_household(household_of("Waiting", "1000@-"))
     plan.put_table(88, Table { seats: 99 })
-    plan.add_household(household_of("Seated", "88vh ".repeat(99)))
+    plan.add_household(household_of("Seated", "99@88vh"))
   }
 
   var narrow = Driver(plan, (80, 70)), wide = Driver(plan, (160, 70))
