@@ -4,6 +4,7 @@ import ./banquet { Table }
 import ./checks
 import ./door_list
 import ./household { TableNumber }
+import ./random_plans
 import ./samples { household_of, plan_of, plan_with, with_circles }
 
 // Says where each household would be, as the door list does.
@@ -21,30 +22,13 @@ fn reasons(plan: Banquet) -> List<Reason> {
 
 test "circles sit together, and then sides" {
   (last_table, goh) = each((10, 4), (3, 2))
-  households = [
-    household_of("Tan", "4@-", circle: "Cousins"),
-    household_of("Lim", "5@-", circle: "Office"),
-    household_of("Ong", "3@-", circle: "ｃｏｕｓｉｎｓ"),
-    household_of("Lee", "3@-", circle: "Office"),
-    household_of("Ng", "2@-"),
-    household_of("Goh", "2@-", side: :groom),
-    household_of("Yap", "2@-", circle: "Office", reply: :awaited),
-  ]
-  plan = plan_with(households, TableNumber(last_table))
+  plan = samples.cousins_and_colleagues(TableNumber(last_table))
   expect arranged(plan) == "Tan 2; Lim 3; Ong 2; Lee 3; Ng 3; Goh {goh}"
-  expect propose(plan, :as_seated).after.households[6] == households[6]
+  expect propose(plan, :as_seated).after.households[6] == plan.households[6]
 }
 
 test "halal and vegetarian parties go first, to their own dishes" {
-  var plan = plan_with([
-    household_of("Tan", "6@-"),
-    household_of("Aziz", "4@-h"),
-    household_of("Devi", "3@-v"),
-    household_of("Siti", "3@-h"),
-    household_of("Lim", "3@-"),
-  ])
-  plan.put_table(5, Table { menu: :halal })
-  plan.put_table(6, Table { menu: :vegetarian })
+  plan = samples.halal_and_vegetarian_tables()
   expect arranged(plan) == "Tan 2; Aziz 5; Devi 6; Siti 5; Lim 5"
 }
 
@@ -81,14 +65,7 @@ test "wishes join and part households, and a party that no table can take keeps 
 }
 
 test "waiting guests go only to their own household's table, where others leave them room" {
-  plan = plan_with([
-    household_of("Gong", "2@1 -"),
-    household_of("Tan", "6@2 2@-"),
-    household_of("Lim", "8@3 3@-"),
-    household_of("Ong", "2@-"),
-    household_of("Lee", "2@-"),
-    household_of("Ng", "4 5 -"),
-  ])
+  plan = samples.waiting_relatives()
   expect arranged(plan)
     == "Gong 1 (2), WAITING (1); Tan 2; Lim 3 (8), WAITING (3); Ong 2; Lee 4; "
       + "Ng 4 (1), 5 (1), WAITING (1)"
@@ -143,7 +120,7 @@ test "starting afresh leaves those at a pinned table, and parties at several tab
 // A drawn seed stands for several plans, since most rules come up in only a few.
 fn plans_for(seed: u64) -> List<Banquet> {
   var rng = random.new(seed)
-  List.filled_by(10, _ => samples.random_plan_to_arrange(u64(rng.below(1 << 40))))
+  List.filled_by(10, _ => random_plans.to_arrange(u64(rng.below(1 << 40))))
 }
 
 test "a proposal is what the rules give, and has a reason for just those who are left waiting" (

@@ -3,7 +3,7 @@
 import ./banquet { Banquet }
 import ./household { Guest, Household, TableNumber }
 
-// The samples spell each circle in a few ways, but no two circles have names of the same length.
+// random_plans spells each circle in a few ways, but no two circles have names of the same length.
 fn circle_at(plan: Banquet, row: Size) -> Size? {
   plan.households[row].circle.map(name => name.char_count())
 }

@@ -13,15 +13,7 @@ fn arrange_page_for(plan: Banquet, size: (Int, Int) = (80, 24)) -> Driver {
 }
 
 test "Enter seats the waiting, both lists agree, and one undo takes it back" {
-  plan = plan_with([
-    household_of("Tan", "4@-", circle: "Cousins"),
-    household_of("Lim", "5@-", circle: "Office"),
-    household_of("Ong", "3@-", circle: "ｃｏｕｓｉｎｓ"),
-    household_of("Lee", "3@-", circle: "Office"),
-    household_of("Ng", "2@-"),
-    household_of("Goh", "2@-", side: :groom),
-    household_of("Yap", "2@-", circle: "Office", reply: :awaited),
-  ])
+  plan = samples.cousins_and_colleagues()
   var user = arrange_page_for(plan)
   expect user.shows("Table 2: 7 of 10, standard dishes") and not user.shows("Yap")
   expect user.shows("Ong (3) · ｃｏｕｓｉｎｓ · new at table 2")
@@ -37,16 +29,7 @@ test "Enter seats the waiting, both lists agree, and one undo takes it back" {
 }
 
 test "the page shows each table's dishes, and the bill before and after" {
-  var plan = plan_with([
-    household_of("Tan", "6@-"),
-    household_of("Aziz", "4@-h"),
-    household_of("Devi", "3@-v"),
-    household_of("Siti", "3@-h"),
-    household_of("Lim", "3@-"),
-  ])
-  plan.put_table(5, Table { menu: :halal })
-  plan.put_table(6, Table { menu: :vegetarian })
-  var user = arrange_page_for(plan)
+  var user = arrange_page_for(samples.halal_and_vegetarian_tables())
   expect user.shows("Before pay for 0 tables · RM 1,930")
     and user.shows("After pay for 3 tables · RM 5,564")
   expect user.shows("Table 5: 10 of 10, halal dishes")
@@ -56,14 +39,7 @@ test "the page shows each table's dishes, and the bill before and after" {
 }
 
 test "those left waiting are named with the reason, and starting afresh names who'd lose a seat" {
-  var user = arrange_page_for(plan_with([
-    household_of("Gong", "2@1 -"),
-    household_of("Tan", "6@2 2@-"),
-    household_of("Lim", "8@3 3@-"),
-    household_of("Ong", "2@-"),
-    household_of("Lee", "2@-"),
-    household_of("Ng", "4 5 -"),
-  ]))
+  var user = arrange_page_for(samples.waiting_relatives())
   expect user.shows("Gong (1) · table 1, where they belong, is pinned")
   expect user.shows("Lim (3) · table 3, where they belong, has too few free seats")
   expect user.shows("Ng (1) · they sit at more than one table")

@@ -1,6 +1,7 @@
 import ./household { Guest }
 import ./model
 import ./plan_file
+import ./random_plans
 import ./samples { household_of, plan_of }
 import ./bill
 
@@ -98,7 +99,7 @@ fn dishes_and_company(plan: Banquet) -> List<(Guest, Menu?, List<Bool>)> {
 test "no swap changes anyone's company or meal, or the bill, and a second one undoes it" (
   seed: u64,
 ) {
-  plan = samples.random_plan(seed)
+  plan = random_plans.mostly_seated(seed)
   for one, first in plan.tables {
     for other, second in plan.tables {
       var after = copy plan

@@ -2,6 +2,7 @@ import ./banquet { Table }
 import ./driver { Driver }
 import ./household { Diet, Guest, Household, TableNumber }
 import ./model
+import ./random_plans
 import ./samples { plan_of }
 
 fn halal_estimate(halal: Size, others: Size, min_tables: prices.TableCount = 0) -> Estimate? {
@@ -116,7 +117,7 @@ test "the estimate is what the best seating at special tables would really add t
   seed: u64,
 ) {
   (menu, rates) =
-    (if is_halal { Menu.halal } else { Menu.vegetarian }, samples.random_plan(seed).prices)
+    (if is_halal { Menu.halal } else { Menu.vegetarian }, random_plans.mostly_seated(seed).prices)
   theirs = diets.filter(diet => diet.name == menu.name)
   both = diets.filter(diet => diet == :halal_vegetarian)
   rest = diets.filter(diet => diet.name != menu.name and diet != :halal_vegetarian)

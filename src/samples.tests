@@ -1,8 +1,6 @@
 // Short ways to write a plan in a test.
-import random
-import ./banquet { Banquet, Menu, Refusal, Table, Wish }
+import ./banquet { Banquet, Table }
 import ./household { Diet, Guest, Household, Name, Reply, Side, TableNumber }
-import ./prices { Prices, Ringgit }
 
 // `guests` has a word for each guest: a table's number or - for none, then v for vegetarian, h for
 // halal and c for a child. So "2 2vc -" is an adult and a vegetarian child at table 2, and an adult
@@ -73,96 +71,42 @@ pub fn with_circles(take plan: Banquet, circles: [Str]) -> Banquet {
   changed
 }
 
-// A plan of a few small tables, with any menus, pins, prices, replies and wishes.
-pub fn random_plan(seed: u64) -> Banquet {
-  var rng = random.new(seed), plan = Banquet.empty()
-  numbers: List<TableNumber> = [12, 1, 999, 2, 5]
-  for number in numbers {
-    menu = Menu.all[rng.below(3)]
-    plan.put_table(number, Table { seats: 1 + rng.below(10), menu, is_pinned: rng.below(5) == 0 })
-  }
+// Nobody is seated yet. Two circles take turns in the grid, and the last household hasn't replied.
+pub fn cousins_and_colleagues(last_table: TableNumber = 10) -> Banquet {
+  households = [
+    household_of("Tan", "4@-", circle: "Cousins"),
+    household_of("Lim", "5@-", circle: "Office"),
+    household_of("Ong", "3@-", circle: "ｃｏｕｓｉｎｓ"),
+    household_of("Lee", "3@-", circle: "Office"),
+    household_of("Ng", "2@-"),
+    household_of("Goh", "2@-", side: :groom),
+    household_of("Yap", "2@-", circle: "Office", reply: :awaited),
+  ]
+  plan_with(households, last_table)
+}
 
-  for index in 0..rng.below(14) {
-    reply = if rng.below(6) == 0 { Reply.all[rng.below(3)] } else { Reply.confirmed }
-    (usual_seat, usual_diet) = (rng.choice(numbers) else 1, Diet.all[rng.below(4)])
-    var guests = List<Guest>()
-    for _ in 0..=rng.below(3) {
-      // One position is past the end, for a guest who's waiting.
-      seat = if rng.below(4) == 0 { numbers.get(rng.below(6)) } else { some(usual_seat) }
-      guests.push(Guest {
-        diet: if rng.below(4) == 0 { Diet.all[rng.below(4)] } else { usual_diet },
-        is_child: rng.below(4) == 0,
-        seat: if reply == :confirmed { seat } else { none },
-      })
-    }
-
-    household = Household { name: "Family {index}", side: Side.all[rng.below(2)], reply, guests }
-    plan.add_household(household) catch Refusal.overfull(_, _, _) {}
-  }
-
-  count = plan.households.size
-  for _ in 0..rng.below(count + 1) {
-    (one, other) = (rng.below(count), rng.below(count))
-    if one != other { plan.set_wish(one, other, Wish.all[rng.below(2)]) }
-  }
-
-  plan.prices = Prices {
-    standard_table: Ringgit.units(rng.below(300_000)),
-    vegetarian_table: Ringgit.units(rng.below(300_000)),
-    halal_table: Ringgit.units(rng.below(300_000)),
-    vegetarian_plate: Ringgit.units(rng.below(100_000)),
-    halal_plate: Ringgit.units(rng.below(100_000)),
-    min_tables: rng.below(7),
-  }
-
+// Nobody is seated yet. Table 5 is halal, and table 6 is vegetarian.
+pub fn halal_and_vegetarian_tables() -> Banquet {
+  var plan = plan_with([
+    household_of("Tan", "6@-"),
+    household_of("Aziz", "4@-h"),
+    household_of("Devi", "3@-v"),
+    household_of("Siti", "3@-h"),
+    household_of("Lim", "3@-"),
+  ])
+  plan.put_table(5, Table { menu: :halal })
+  plan.put_table(6, Table { menu: :vegetarian })
   plan
 }
 
-// Like `random_plan`, but with circles, more and larger tables, and any share of the guests
-// waiting.
-pub fn random_plan_to_arrange(seed: u64) -> Banquet {
-  var rng = random.new(seed), plan = Banquet.empty()
-  numbers: List<TableNumber> = [12, 1, 999, 2, 5, 7, 3][..1 + rng.below(7)].map(n => TableNumber(n))
-  for number in numbers {
-    menu = if rng.below(2) == 0 { Menu.standard } else { Menu.all[rng.below(3)] }
-    plan.put_table(number, Table {
-      seats: 2 + 2 * rng.below(6),
-      menu,
-      is_pinned: rng.below(8) == 0,
-    })
-  }
-
-  circles: List<Name> = ["Office", "OFFICE", "Cousins", "ｃｏｕｓｉｎｓ", "同学"]
-  share_seated = rng.below(5)
-  for index in 0..rng.below(18) {
-    reply = if rng.below(6) == 0 { Reply.all[rng.below(3)] } else { Reply.confirmed }
-    has_seats = reply == :confirmed and rng.below(5) < share_seated
-    (usual_seat, usual_diet) = (rng.choice(numbers), Diet.all[rng.below(2) * rng.below(4)])
-    var guests = List<Guest>()
-    for _ in 0..=rng.below(4) {
-      seat = if rng.below(5) == 0 { numbers.get(rng.below(3 * numbers.size)) } else { usual_seat }
-      guests.push(Guest {
-        diet: if rng.below(6) == 0 { Diet.all[rng.below(4)] } else { usual_diet },
-        is_child: rng.below(4) == 0,
-        seat: if has_seats { seat } else { none },
-      })
-    }
-
-    (side, circle) = (Side.all[rng.below(2)], circles.get(rng.below(8)))
-    plan.add_household(Household {
-      name: "Family {index}",
-      side,
-      reply,
-      circle,
-      guests,
-    }) catch Refusal.overfull(_, _, _) {}
-  }
-
-  count = plan.households.size
-  for _ in 0..rng.below(count + 1) {
-    (one, other) = (rng.below(count), rng.below(count))
-    if one != other { plan.set_wish(one, other, Wish.all[rng.below(2)]) }
-  }
-
-  plan
+// Four households are partly seated, and only Tan's table can take the rest of them.
+pub fn waiting_relatives() -> Banquet {
+  plan_with([
+    household_of("Gong", "2@1 -"),
+    household_of("Tan", "6@2 2@-"),
+    household_of("Lim", "8@3 3@-"),
+    household_of("Ong", "2@-"),
+    household_of("Lee", "2@-"),
+    household_of("Ng", "4 5 -"),
+  ])
 }

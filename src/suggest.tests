@@ -2,6 +2,7 @@ import ./banquet { Menu, Table, Wish }
 import ./driver { Driver, down }
 import ./household { Diet, Household }
 import ./model
+import ./random_plans
 import ./samples { household_of, plan_of }
 
 // Returns where each household at table 2 is sent, or none if that table can't be emptied.
@@ -225,13 +226,13 @@ test "every sparse table is reported, with a way exactly when there is one that 
 test "that's also so with any prices and table numbers, and with guests who have no seat" (
   seed: u64,
 ) {
-  expect_suggestions_are_right(samples.random_plan(seed))
+  expect_suggestions_are_right(random_plans.mostly_seated(seed))
 }
 
 test "Enter on any line makes just the moves that it shows, and leaves pinned tables alone" (
   seed: u64,
 ) {
-  plan = samples.random_plan(seed)
+  plan = random_plans.mostly_seated(seed)
   for at, suggestion in suggestions(plan) {
     var user = Driver(plan)
     user.press("\t\t\t{down.repeat(at)}")

@@ -4,6 +4,7 @@ import ./driver { Driver }
 import ./model
 import ./plan_file
 import ./prices { Price, Prices, Ringgit }
+import ./random_plans
 import ./samples { household_of, plan_of }
 
 test "Tab and Shift-Tab go round the pages" {
@@ -77,7 +78,7 @@ test "at 80 columns, every page has each amount below a million that a wide scre
   is_large: Bool,
 ) {
   set_time_limit(120s)
-  var plan = samples.random_plan(seed), rng = random.new(seed)
+  var plan = random_plans.mostly_seated(seed), rng = random.new(seed)
   plan.prices = Prices {
     standard_table: random_price(edit rng),
     vegetarian_table: random_price(edit rng),
@@ -161,7 +162,7 @@ test "whatever is pressed, the lists are right, the plan can be saved, and all o
 
 // A few dozen keys seldom change a menu or a price, so this starts from plans that have all kinds.
 test "the lists and the top line are right for any plan, and it can be saved" (seed: u64) {
-  plan = samples.random_plan(seed)
+  plan = random_plans.mostly_seated(seed)
   model.expect_door_list_is_right(plan)
   model.expect_kitchen_order_is_right(plan)
   model.expect_top_line_is_right(plan)
