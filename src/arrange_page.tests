@@ -1,14 +1,13 @@
 import ./banquet { Table }
-import ./driver { Driver, down, left, right }
+import ./driver { Driver }
 import ./household { Name }
+import ./keys { down, end, escape, fill_prices, left, page_down, right, shift_tab, tab }
 import ./model
 import ./samples { household_of, plan_of, plan_with }
 
-const end = "\x1b[F"
-
 fn arrange_page_for(plan: Banquet, size: (Int, Int) = (80, 24)) -> Driver {
   var user = Driver(plan, size)
-  user.press("\t\t\t\t")
+  user.go_to(:arrange)
   user
 }
 
@@ -34,7 +33,7 @@ test "the page shows each table's dishes, and the bill before and after" {
     and user.shows("After pay for 3 tables · RM 5,564")
   expect user.shows("Table 5: 10 of 10, halal dishes")
     and user.shows("Table 6: 3 of 10, vegetarian dishes")
-  user.press("$\t\t\t\t\t4\r")
+  user.press("$" + fill_prices(min_tables: "4"))
   expect user.shows("After pay for 4 tables (3 used) · RM 7,452") and user.state.past.size == 1
 }
 
@@ -90,7 +89,7 @@ test "if no seat would change Enter does nothing, and starting afresh marks who'
   }
 
   expect not user.shows("Table 4")
-  user.press("\t\x1b[Z")
+  user.press(tab + shift_tab)
   expect user.shows("No seat would change.")
 }
 
@@ -123,7 +122,7 @@ test "each of sixty households can be brought into sight, and Enter then seats t
   for number in 1..=60 { plan.add_household(household_of("Family {number}", "-")) }
   plan.add_household(household_of("Chua", "99@-"))
   var user = arrange_page_for(plan), seen = ""
-  key = each(down, "\x1b[6~")  // Down and Page Down
+  key = each(down, page_down)
   for _ in 0..60 {
     seen.add(user.screen)
     user.press(key)
@@ -159,7 +158,7 @@ test "a proposal can be taken on a screen of any size" {
 test "a plan from outside gets a proposal of its own" {
   var user = arrange_page_for(plan_of(["-", "-"]))
   user.state.take_theirs(Frozen.of(plan_of(["3 -"])), "set-aside-1")
-  user.press("{driver.escape}\r")
+  user.press("{escape}\r")
   expect user.state.plan.value == plan_of(["3 3"])
 }
 
@@ -172,10 +171,10 @@ test "Moves and Arrange both leave room for waiting relatives, and count a split
     household_of("Ng", "-"),
   ]
   var user = Driver(plan_with(households, last_table: 4))
-  user.press("\t\t\t")
+  user.go_to(:moves)
   expect user.state.suggestions.size == 1 and user.shows("Empty table 3 (2 of 10): saves RM 1,888")
   expect user.shows("Lim (2) to table 4, joining their household")
-  user.press("\t")
+  user.go_to(:arrange)
   expect user.shows("Tan (9) · 3 new at table 2") and user.shows("Ng (1) · new at table 2")
   expect user.shows("Lee (2) · new at table 4")
   user.press("\r")

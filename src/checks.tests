@@ -1,5 +1,6 @@
 import ./banquet { Table }
-import ./driver { Driver, down }
+import ./driver { Driver }
+import ./keys { down }
 import ./samples { plan_of }
 
 fn texts(plan: Banquet) -> List<Text> { concerns(plan).map(concern => concern.text) }
@@ -30,7 +31,7 @@ test "split families, lone children and guests at the wrong dishes are listed" {
 
 test "Enter goes to the household that a line is about" {
   var user = Driver(plan_of(["2", "-", "5 6"]))
-  user.press("\t")
+  user.go_to(:checks)
   expect user.shows("Checks (2)")
   user.press("{down}\r")
   expect user.state.page == :seating and user.state.row == 2 and user.state.table_number() == 5

@@ -1,7 +1,7 @@
 // The other family saves in our folder while the program runs.
 import server/scenarios { read_file, start_command }
 import ./banquet { Banquet }
-import ./driver { down, escape, paste, right }
+import ./keys { add_household, down, escape, page_down, paste, right, shift_tab, tab }
 import ./main
 import ./plan_file
 import ./program {
@@ -13,7 +13,11 @@ import ./samples { household_of, plan_with }
 test "a household from outside is kept, and our plan is set aside, at each clash" with scenarios {
   scenarios.run(main.main, autostart: false, () => {
     program = open_and_replace(tan_and_aziz())
-    press(program, "aLim\t2\r", "The plan was changed elsewhere. Ours is now in set-aside-1.")
+    press(
+      program,
+      add_household("Lim", guests: "2"),
+      "The plan was changed elsewhere. Ours is now in set-aside-1.",
+    )
     shown = screen(program)
     expect shown.contains("6 seated, 0 waiting · 0 split · pay for 2 tables · RM 4,608")
     expect shown.contains("B Tan") and shown.contains("B Aziz") and not shown.contains("Lim")
@@ -38,8 +42,8 @@ test "a name that's typed after a clash doesn't go into their plan" with scenari
   scenarios.run(main.main, autostart: false, () => {
     theirs = plan_file.encode(plan_with([household_of("Aziz", "4@3h")]))
     program = open_and_replace(theirs, original: plan_file.encode(Banquet.new()))
-    press(program, "aOng\t2\ra", "set-aside-1")
-    program.type_text("Alex\rx\tq" + paste("ex"))
+    press(program, add_household("Ong", guests: "2") + "a", "set-aside-1")
+    program.type_text("Alex\rx{tab}q" + paste("ex"))
     expect program.wait_for_exit(2s) is none
     expect screen(program).contains("Ours is now in set-aside-1. Press Esc")
     expect read_file("wedding/plan.json") == theirs
@@ -79,8 +83,8 @@ test "counts that are typed after a clash seat nobody, and Ctrl-C reports it" wi
 test "the notice of a clash outlasts keys that begin as Esc does, and Ctrl-Z" with scenarios {
   scenarios.run(main.main, autostart: false, () => {
     program = open_and_replace(tan_and_aziz())
-    press(program, "aOng\t2\r", "Ours is now in set-aside-1.")
-    for key in ["\x1bOP", "\x1b[15~", "\x1b[Z", "\x1b[6~"] {  // F1, F5, Shift-Tab and Page Down
+    press(program, add_household("Ong", guests: "2"), "Ours is now in set-aside-1.")
+    for key in ["\x1bOP", "\x1b[15~", shift_tab, page_down] {  // The first two are F1 and F5.
       program.type_text(key)
       scenarios.wait(1s)
       expect screen(program).contains("Ours is now in set-aside-1.")
@@ -115,7 +119,7 @@ test "a clash closes a form, drops a half-typed count and leaves nothing to redo
 test "a second clash doesn't hide where our plan went in the first" with scenarios {
   scenarios.run(main.main, autostart: false, () => {
     program = open_and_replace(tan_and_aziz())
-    press(program, "aLim\t2\r", "Ours is now in set-aside-1.")
+    press(program, add_household("Lim", guests: "2"), "Ours is now in set-aside-1.")
     scenarios.write_file("wedding/plan.json", just_tan())
     program.type_text("\x03")
     expect program.wait_for_exit(1s) == 1 and read_file("wedding/plan.json") == just_tan()
@@ -129,7 +133,7 @@ test "a second clash doesn't hide where our plan went in the first" with scenari
 test "a change from outside that's found on quitting is reported" with scenarios {
   scenarios.run(main.main, autostart: false, () => {
     program = open_and_replace(tan_and_aziz())
-    program.type_text("aLim\t2\r" + each("q", "\x03"))
+    program.type_text(add_household("Lim", guests: "2") + each("q", "\x03"))
     expect program.wait_for_exit(1s) == 1
     expect program.terminal_output().contains("changed elsewhere. Ours is now in set-aside-1.")
     expect read_file("wedding/plan.json") == tan_and_aziz()
@@ -141,7 +145,7 @@ test "a change from outside that's found on quitting is reported" with scenarios
 test "quitting keeps our saved change if they've since saved over it" with scenarios {
   scenarios.run(main.main, autostart: false, () => {
     program = open_and_replace(just_tan())
-    press(program, "aLim\t2\r", "B Lim")
+    press(program, add_household("Lim", guests: "2"), "B Lim")
     scenarios.wait(1s)
     scenarios.write_file("wedding/plan.json", tan_and_aziz())
     program.type_text("q")
@@ -154,7 +158,7 @@ test "quitting keeps our saved change if they've since saved over it" with scena
 test "once half an edit is taken back, our plan is saved and nothing is set aside" with scenarios {
   scenarios.run(main.main, autostart: false, () => {
     program = open_and_replace("half an edit")
-    press(program, "aLim\t2\r", "NOT SAVED")
+    press(program, add_household("Lim", guests: "2"), "NOT SAVED")
     scenarios.write_file("wedding/plan.json", just_tan())
     program.type_text("q")
     expect program.wait_for_exit(1s) == 0 and saved_names() == ["Tan", "Lim"]
@@ -165,7 +169,7 @@ test "once half an edit is taken back, our plan is saved and nothing is set asid
 test "the same plan, laid out differently, isn't a change from outside" with scenarios {
   scenarios.run(main.main, autostart: false, () => {
     program = open_and_replace(just_tan().replace("\n", ""))
-    program.type_text("aLim\t2\rq")
+    program.type_text(add_household("Lim", guests: "2") + "q")
     expect program.wait_for_exit(1s) == 0 and read_file("wedding/plan.json") == tan_and_lim()
   })
 }
@@ -175,7 +179,7 @@ test "while our plan can't be set aside, it stays open and nothing is overwritte
     program = open_and_replace(tan_and_aziz())
     door = read_file("wedding/door-list.txt")
     scenarios.set_disk_fault(:full)
-    press(program, "aLim\t2\r", "NOT SAVED")
+    press(program, add_household("Lim", guests: "2"), "NOT SAVED")
     scenarios.wait(2s)
     expect screen(program).contains("B Lim") and read_file("wedding/door-list.txt") == door
 

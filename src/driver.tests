@@ -1,16 +1,9 @@
 // Runs the whole interface without a terminal.
 import extra/term_ui as ui
-import ./app { App }
+import ./app { App, Page }
 import ./banquet { Banquet }
+import ./keys { to_page }
 import ./view
-
-pub const up = "\x1b[A"
-pub const down = "\x1b[B"
-pub const right = "\x1b[C"
-pub const left = "\x1b[D"
-pub const escape = "\x1b"
-
-pub fn paste(text: Str) -> Text { "\x1b[200~{text}\x1b[201~" }
 
 pub data Driver { state: App, session: ui.Session, screen: Text = "" }
 
@@ -26,6 +19,8 @@ pub fn Driver.press(edit self, keys: Str) {
   frame = @session.render((edit provider) => with ui.View = edit provider { view.show(edit state) })
   @screen = frame.text()
 }
+
+pub fn Driver.go_to(edit self, page: Page) { @press(to_page(page, from: @state.page)) }
 
 // Looks for the words on one line of the screen, however they're spaced.
 pub fn Driver.shows(self, words: Str) -> Bool {

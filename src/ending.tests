@@ -1,6 +1,7 @@
 // What is saved, printed and said when the last save meets trouble.
 import unix { SignalKind }
 import server/scenarios { HostProcess, read_file, start_command }
+import ./keys { add_household }
 import ./main
 import ./program {
   just_tan, last_words, open, open_and_replace, press, saved_lists, screen, tan_and_aziz,
@@ -21,7 +22,7 @@ test "half an edit is left alone, and our plan is printed at the end" with scena
   scenarios.run(main.main, autostart: false, () => {
     program = open_and_replace("half an edit")
     before = saved_lists()
-    press(program, "aLim\t2\r", "NOT SAVED")
+    press(program, add_household("Lim", guests: "2"), "NOT SAVED")
     program.type_text("q")
     expect program.wait_for_exit(1s) == 1 and read_file("wedding/plan.json") == "half an edit"
     expect program.terminal_output().replace("\r", "").contains(tan_and_lim())
@@ -33,7 +34,7 @@ test "a plan that can't be saved is set aside at the end, and not before" with s
   scenarios.run(main.main, autostart: false, () => {
     program = open_and_replace("\{")
     before = saved_lists()
-    press(program, "aOng\t2\r", "NOT SAVED")
+    press(program, add_household("Ong", guests: "2"), "NOT SAVED")
     scenarios.wait(2s)
     expect read_file("wedding/set-aside-1/plan.json") is none
 
@@ -60,7 +61,7 @@ test "if only a list can't be saved, the plan is printed and isn't set aside" wi
   scenarios.run(main.main, autostart: false, () => {
     program = open_and_replace(just_tan())
     scenarios.main_host().edit_disk(disk => disk.denied = ["wedding/door-list.txt"])
-    program.type_text("aOng\t2\rq")
+    program.type_text(add_household("Ong", guests: "2") + "q")
     expect program.wait_for_exit(1s) == 1 and read_file("wedding/plan.json") == tan_and_ong()
     expect read_file("wedding/set-aside-1/plan.json") is none
     expect last_words(program)
@@ -74,7 +75,7 @@ test "quitting says where our plan went even if a list can't be saved" with scen
   scenarios.run(main.main, autostart: false, () => {
     program = open_and_replace(tan_and_aziz())
     scenarios.main_host().edit_disk(disk => disk.denied = ["wedding/door-list.txt"])
-    program.type_text("aLim\t2\rq")
+    program.type_text(add_household("Lim", guests: "2") + "q")
     expect program.wait_for_exit(1s) == 1
     expect program.terminal_output().contains("in set-aside-1. Can't save the lists")
   })
@@ -84,7 +85,7 @@ test "if a list can't be saved after a clash, their plan isn't printed" with sce
   scenarios.run(main.main, autostart: false, () => {
     program = open_and_replace(tan_and_aziz())
     scenarios.main_host().edit_disk(disk => disk.denied = ["wedding/door-list.txt"])
-    press(program, "aOng\t2\r", "Ours is now in set-aside-1.")
+    press(program, add_household("Ong", guests: "2"), "Ours is now in set-aside-1.")
     program.type_text("\x03")
     expect program.wait_for_exit(1s) == 1
     expect last_words(program)
@@ -96,7 +97,7 @@ test "if a list can't be saved after a clash, their plan isn't printed" with sce
 test "a clash is still reported on quitting if their plan has since been damaged" with scenarios {
   scenarios.run(main.main, autostart: false, () => {
     program = open_and_replace(tan_and_aziz())
-    press(program, "aLim\t2\r", "Ours is now in set-aside-1.")
+    press(program, add_household("Lim", guests: "2"), "Ours is now in set-aside-1.")
     scenarios.write_file("wedding/plan.json", "half an edit")
     program.type_text("\x03")
     expect program.wait_for_exit(1s) == 1
@@ -108,7 +109,7 @@ test "a clash is still reported on quitting if their plan has since been damaged
 test "if plan.json is damaged after a clash, their plan is set aside too" with scenarios {
   scenarios.run(main.main, autostart: false, () => {
     program = open_and_replace(tan_and_aziz())
-    press(program, "aOng\t2\r", "Ours is now in set-aside-1.")
+    press(program, add_household("Ong", guests: "2"), "Ours is now in set-aside-1.")
     scenarios.write_file("wedding/plan.json", "\{")
     program.type_text("\x03")
     expect program.wait_for_exit(1s) == 1
@@ -126,7 +127,7 @@ test "if nothing can be saved after a clash, the clash is reported and their pla
     with scenarios {
   scenarios.run(main.main, autostart: false, () => {
     program = open_and_replace(tan_and_aziz())
-    press(program, "aOng\t2\r", "Ours is now in set-aside-1.")
+    press(program, add_household("Ong", guests: "2"), "Ours is now in set-aside-1.")
     scenarios.write_file("wedding/plan.json", "\{")
     scenarios.set_disk_fault(:full)
     program.type_text("\x03")
@@ -176,7 +177,7 @@ test "however the program ends, and whatever is wrong, our plan is in just one f
       else => {}
     })
 
-    program.type_text("aLim\t2\r")
+    program.type_text(add_household("Lim", guests: "2"))
     scenarios.wait(each(10ms, 1s))  // That's before the next save, or after it.
     code = end_somehow(program, is_saved: trouble is :fine | :missing)
     expect program.wait_for_exit(1s) == code

@@ -1,4 +1,5 @@
-import ./driver { Driver, down, escape, right }
+import ./driver { Driver }
+import ./keys { down, end, escape, page_down, page_up, right }
 import ./samples { household_of, plan_of }
 
 test "typing counts seats a household, and marks it as split" {
@@ -51,7 +52,7 @@ test "the grid scrolls to keep the cursor in sight" {
   for number in 11..=40 { plan.put_table(number, Table {}) }
   for number in 1..=50 { plan.add_household(household_of("Family {number}", "- -")) }
   var user = Driver(plan)
-  user.press(down.repeat(60) + "\x1b[F2\r")
+  user.press(down.repeat(60) + "{end}2\r")
   expect user.shows("Family 50 2 · · · · · · · · 2") and user.shows("39 40")
 }
 
@@ -90,13 +91,13 @@ test "Page Down and Page Up go ten rows, Backspace unseats, and the last side is
 
   plan.add_household(household_of("H25", "-", side: :groom))
   var user = Driver(plan)
-  user.press("{right}\x1b[6~")
+  user.press(right + page_down)
   expect user.shows("H11 · Table 2: 1 of 10") and user.shows("4-18 of 25")
   user.press("\x7f")
   expect user.state.plan.households[10] == household_of("H11", "-")
-  user.press("\x1b[6~\x1b[6~")
+  user.press(page_down + page_down)
   expect user.shows("H25 · Table 2")
-  user.press("\x1b[5~")
+  user.press(page_up)
   expect user.shows("H15 · Table 2")
   user.press("aOng\r")
   expect user.state.plan.households[25] == household_of("Ong", "-", side: :groom)

@@ -1,4 +1,5 @@
-import ./driver { Driver, down, escape, right }
+import ./driver { Driver }
+import ./keys { down, escape, right }
 import ./samples { plan_of }
 
 test "one guest's age, diet and seat can be changed" {

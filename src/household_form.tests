@@ -1,23 +1,41 @@
-import ./driver { Driver, down, escape, paste, right }
+import ./driver { Driver }
 import ./household { Diet }
+import ./keys { add_household, down, escape, fill_household, paste, right, shift_tab, tab }
 import ./order_sheet
 import ./plan_file
 import ./samples { household_of, plan_of }
 
-const back_to_last_field = "\x1b[Z"
+const back_to_last_field = shift_tab
 const clear_field = "\x15"
 
 test "a household is added with its children and meals" {
   var user = Driver(plan_of(["-"]))
-  user.press("a 陈  family \t5\t2\t1\t1\t0\t{right}\r")
+  user.press(
+    add_household(
+      " 陈  family ",
+      guests: "5",
+      children: "2",
+      vegetarian: "1",
+      halal: "1",
+      both: "0",
+      side: right,
+    )
+  )
   expect user.state.plan.households[1] == household_of("陈 family", "-v -h - -c -c", side: :groom)
   expect user.state.row == 1 and user.shows("G 陈 family 5 2 1 1 5")
 }
 
-// Types in the form for a new household, ends in the field after halal, and presses Enter.
 fn adding_office(size: Int, vegetarian: Int, halal: Int, both: Str) -> Driver {
   var user = Driver(plan_of([]))
-  user.press("aOffice\t{size}\t\t{vegetarian}\t{halal}\t{both}\r")
+  user.press(
+    add_household(
+      "Office",
+      guests: "{size}",
+      vegetarian: "{vegetarian}",
+      halal: "{halal}",
+      both: both,
+    )
+  )
   user
 }
 
@@ -92,14 +110,14 @@ test "a household is added only if what was typed fits just one way that its gue
 
 test "a mistake keeps the form open, and says what's wrong" {
   (keys, message) = each(
-    ("\r", "Type a name"),
-    ("a\r", "already a household called A"),
-    ("Lim\t0\r", "Guests must be a number from 1 to 999."),
-    ("Lim\t2\t3\r", "Children must be a number from 0 to 2."),
-    ("Lim\t2\t\tx\r", "Vegetarian must be"),
+    (add_household(""), "Type a name"),
+    (add_household("a"), "already a household called A"),
+    (add_household("Lim", guests: "0"), "Guests must be a number from 1 to 999."),
+    (add_household("Lim", guests: "2", children: "3"), "Children must be a number from 0 to 2."),
+    (add_household("Lim", guests: "2", vegetarian: "x"), "Vegetarian must be"),
   )
   var user = Driver(plan_of(["-"]))
-  user.press("a{keys}")
+  user.press(keys)
   expect user.shows(message) and user.shows("New household")
   user.press(escape)
   expect not user.shows("New household") and user.state.plan.value == plan_of(["-"])
@@ -138,14 +156,14 @@ test "a saved plan with both widths of a name opens, and the reply of either can
   (first, second) = each(("Tan", "ｔａｎ"), ("Tan Lim", "Tan\u{3000}Lim"))
   row = each(0, 1)
   var user = saved_with(first, second)
-  user.press("{down.repeat(row)}e\t\t{right}\r")
+  user.press("{down.repeat(row)}e" + fill_household(reply: right))
   expect user.state.plan.households[row].reply == :awaited
   expect user.state.plan.households.map(each => each.name) == [first, second]
 }
 
 test "a household that declines gives up its seats" {
   var user = Driver(plan_of(["2 2 -"]))
-  user.press("ex\t\t{right}{right}\r")
+  user.press("e" + fill_household(name: "x", reply: right + right))
   expect user.shows("B Ax 3 declined") and user.state.plan.seated_at(2) == 0
 }
 
@@ -163,11 +181,11 @@ test "renaming a household keeps its side, reply, seats, diets and wishes" {
 
 test "the circle is the last field, and a new household is offered the last household's" {
   var user = Driver(plan_of([]))
-  user.press("aTan\t\t\t\t\t\t\t\t Mum's  cousins\r")
+  user.press(add_household("Tan", circle: " Mum's  cousins"))
   expect user.shows("Tan · Mum's cousins · Table 1")
   user.press("aLim")
   expect user.shows("Circle Mum's cousins")
-  user.press("\re\t\t\t{clear_field}Office\raOng\r")
+  user.press("\re" + fill_household(circle: "{clear_field}Office") + add_household("Ong"))
   expect user.state.plan.households.map(each => each.circle else "")
     == ["Mum's cousins", "Office", "Office"]
 }
@@ -181,10 +199,10 @@ test "typing or pasting replaces a circle that was only offered" {
     ("Office", "Office"),
     (paste("Cousins") + "!", "Cousins!"),
     (paste("Office"), "Office"),
-    ("\t", "Cousins"),
+    (tab, "Cousins"),
     ("\x7f!", "Cousin!"),
     (clear_field, ""),
-    ("Off\t{back_to_last_field}ice", "Office"),
+    ("Off{tab}{back_to_last_field}ice", "Office"),
   )
   var user = among_cousins()
   user.press("aLim{back_to_last_field}{keys}\r")

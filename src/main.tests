@@ -3,12 +3,13 @@ import sockets { FakeSignals }
 import system { FakeDisk, FakeEnv, FakeLog, FakeStdin, FakeStdout }
 import unix { FakeTerminal }
 import server/scenarios { read_file, run_command }
+import ./keys { add_household, right }
 import ./program { open, press, saved_names, screen }
 
 test "the plan is there when we come back" with scenarios {
   scenarios.run(main, autostart: false, () => {
     first = open()
-    first.type_text("aTan\t4\r q")
+    first.type_text(add_household("Tan", guests: "4") + " q")
     expect first.wait_for_exit(1s) == 0
     press(open(), "", "Tan · Table 1 (Elders): 4 of 10")
   })
@@ -17,7 +18,7 @@ test "the plan is there when we come back" with scenarios {
 test "the circles are there when we come back" with scenarios {
   scenarios.run(main, autostart: false, () => {
     first = open()
-    first.type_text("aTan\t4\t\t\t\t\t\t\tCousins\rq")
+    first.type_text(add_household("Tan", guests: "4", circle: "Cousins") + "q")
     expect first.wait_for_exit(1s) == 0
     press(open(), "", "Tan · Cousins · Table 1")
   })
@@ -26,20 +27,20 @@ test "the circles are there when we come back" with scenarios {
 test "the elders' table is at its new number when we come back" with scenarios {
   scenarios.run(main, autostart: false, () => {
     first = open()
-    first.type_text("aGong\t2\r s8\rq")
+    first.type_text(add_household("Gong", guests: "2") + " s8\rq")
     expect first.wait_for_exit(1s) == 0
     expect (read_file("wedding/kitchen-order.txt") else "").contains("8 Elders")
     second = open()
     press(second, "", "Gong · Table 1: 0 of 10, standard")
     expect not screen(second).contains("pinned")
-    press(second, "\x1b[C".repeat(7), "Gong · Table 8 (Elders): 2 of 10, standard, pinned")
+    press(second, right.repeat(7), "Gong · Table 8 (Elders): 2 of 10, standard, pinned")
   })
 }
 
 test "the printed lists follow the plan" with scenarios {
   scenarios.run(main, autostart: false, () => {
     program = open()
-    program.type_text("aTan\t4\t\t1\r q")
+    program.type_text(add_household("Tan", guests: "4", vegetarian: "1") + " q")
     expect program.wait_for_exit(1s) == 0
     expect (read_file("wedding/door-list.txt") else "").contains("4 seated, 0 waiting")
     expect (read_file("wedding/kitchen-order.txt") else "").contains("RM 2,046")
@@ -56,7 +57,7 @@ test "the last change is saved after Ctrl-C, which isn't a success" with scenari
 
 test "redrawing with Ctrl-L between the digits of a count doesn't change it" with scenarios {
   scenarios.run(main, autostart: false, () => {
-    press(open(), "aTan\t10\r1\x0c0\r", "10 seated, 0 waiting")
+    press(open(), add_household("Tan", guests: "10") + "1\x0c0\r", "10 seated, 0 waiting")
   })
 }
 

@@ -32,7 +32,7 @@ test "the estimate uses the size that most tables have" {
 
 test "the page gives each table's costs, and a key orders the advised menu" {
   var user = Driver(plan_of(["2h 2h 2", "3v 3v", "5v 5", "6"]))
-  user.press("\t\t")
+  user.go_to(:meals)
   expect user.shows("2 halal 2 individual meals +RM 416 cheaper")
   expect user.shows("1 whole table +RM 2,088")
   expect user.shows("2 3 0 2 [2,304] 2,004 2,088 halal saves RM 216")
@@ -46,7 +46,7 @@ test "a table's cost of RM 10,000 or more is shown with its cents" {
   var plan = plan_of(["6@2h"])
   plan.prices = Prices { standard_table: 8888.80, halal_plate: 688.80 }
   var user = Driver(plan)
-  user.press("\t\t")
+  user.go_to(:meals)
   expect user.shows("[13,021.60]") and user.shows("halal saves RM 10,933.60")
 }
 
@@ -56,7 +56,8 @@ test "ordering a menu keeps the table's pin, name and seats" {
   elders = Table { name: "Elders", seats: 12, menu: :halal, is_pinned: true }
   plan.put_table(1, elders)
   var user = Driver(plan)
-  user.press("\t\t{menu.name.first_bytes(1)}")
+  user.go_to(:meals)
+  user.press(menu.name.first_bytes(1))
   plan.put_table(1, Table { ..elders, menu })
   expect user.state.plan.value == plan
 }
@@ -80,13 +81,13 @@ test "the estimate is the same whether the guests are seated or waiting" {
 
 test "halal vegetarians help to fill a halal table" {
   var user = Driver(plan_of(["8@-h", "-vh -vh", "10@-"]))
-  user.press("\t\t")
+  user.go_to(:meals)
   expect user.shows("1 whole table +RM 200 cheaper")
 }
 
 test "the page doesn't say that there are no halal guests if they're all vegetarian too" {
   var user = Driver(plan_of(["-vh -vh -"]))
-  user.press("\t\t")
+  user.go_to(:meals)
   expect not user.shows("No halal guests") and not user.shows("No vegetarian guests")
   expect user.shows("2 halal vegetarian, with individual meals at any table.")
 }

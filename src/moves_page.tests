@@ -1,13 +1,14 @@
 import random
 import ./banquet { Table }
-import ./driver { Driver, down, right }
+import ./driver { Driver }
+import ./keys { down, end, fill_table, page_down, right }
 import ./prices { Prices }
 import ./samples { household_of, plan_of, plan_with }
 
 test "Enter makes the moves, the other suggestions are worked out again, and u takes them back" {
   plan = plan_of(["2 2", "3 3 3", "5 5 5 5 5 5 5", "-"])
   var user = Driver(plan)
-  user.press("\t\t\t")
+  user.go_to(:moves)
   expect user.shows("Empty table 2 (2 of 10): saves RM 1,888") and user.shows("A (2) to table 5")
   expect user.shows("B (3) to table 5") and user.shows("1 still waiting")
   user.press("\r")
@@ -24,21 +25,24 @@ test "a move that saves nothing, or costs more, says so" {
   plan.put_table(2, Table { menu: :halal })
   plan.prices = Prices { halal_table: 1888, min_tables: 2 }
   var user = Driver(plan)
-  user.press("\t\t\t")
+  user.go_to(:moves)
   expect user.shows("of 10): {effect}")
 }
 
 test "a table that has just been pinned isn't in the moves" {
   var user = Driver(plan_of(["2", "3 3 3 3 3 3"]))
-  user.press("\t\t\t")
+  user.go_to(:moves)
   expect user.shows("A (1) to table 3")
-  user.press("\t\t\t\t\t{right}{right}t\t\t{right}\r\t\t\t\r")
+  user.go_to(:seating)
+  user.press("{right}{right}t" + fill_table(pinned: right))
+  user.go_to(:moves)
+  user.press("\r")
   expect user.shows("Keep table 2") and user.state.plan.seated_at(2) == 1
 }
 
 fn moves_page_for(households: [Str]) -> Driver {
   var user = Driver(plan_of(households))
-  user.press("\t\t\t")
+  user.go_to(:moves)
   user
 }
 
@@ -47,7 +51,8 @@ test "a household is sent where its waiting guests can join it" {
   expect user.shows("Empty table 2 (2 of 10): saves RM 1,888") and user.shows("A (2) to table 4")
   user.press("\r")
   expect user.shows("16 seated, 2 waiting")
-  user.press("\t\t\t\t\t{right}{right}{right} ")
+  user.go_to(:seating)
+  user.press("{right}{right}{right} ")
   expect user.shows("18 seated, 0 waiting · 0 split · pay for 2 tables · RM 3,776")
 
   expect moves_page_for(["2 2 - -", "8@3"]).shows("Keep table 2")
@@ -77,9 +82,9 @@ test "each of twenty moves can be brought into sight, and Enter then makes them 
   for number in 1..=20 { plan.add_household(household_of("Family {number}", "2")) }
   plan.add_household(household_of("Lim", "35@3"))
   var user = Driver(plan)
-  user.press("\t\t\t")
+  user.go_to(:moves)
   var seen = copy user.screen
-  user.press(each(down, "\x1b[6~", "\x1b[F"))  // Down, Page Down and End
+  user.press(each(down, page_down, end))
   seen.add(user.screen)
   for number in 1..=20 { expect seen.contains("Family {number} (1) to table 3") }
   user.press("\r")
@@ -107,11 +112,12 @@ test "Down shows every move whole, and Enter makes all of a suggestion from anyw
   }
 
   var user = Driver(plan, (80, rows)), seen = "", emptied = List<Int>()
-  user.press("\t\t\t")
+  user.go_to(:moves)
   loop {
     seen.add(user.screen.replace("┃", "").words().list().join(""))
     var trial = Driver(plan, (80, rows))
-    trial.press("\t\t\t{down.repeat(emptied.size)}\r")
+    trial.go_to(:moves)
+    trial.press("{down.repeat(emptied.size)}\r")
     [from] = [2, 3].filter(number => trial.state.plan.seated_at(TableNumber(number)) == 0)
       else panic("Enter empties one table")
     expect user.shows("Empty table {from}")
@@ -136,7 +142,8 @@ test "Down shows every move whole, and Enter makes all of a suggestion from anyw
 
 test "the last suggestion can be taken on a screen of any size" {
   var user = Driver(plan_of(["2", "3", "4", "5"]))
-  user.press("\t\t\t\x1b[F")
+  user.go_to(:moves)
+  user.press(end)
   user.session.resize((each(1, 20, 80), each(1, 6, 7, 8)))
   user.press("\r\r")
   expect user.state.past.size == 2
@@ -152,7 +159,7 @@ test "two households that are each to be kept with a third, elsewhere, may go to
   plan.set_wish(0, 2, :together)
   plan.set_wish(1, 2, :together)
   var user = Driver(plan)
-  user.press("\t\t\t")
+  user.go_to(:moves)
   expect user.shows("Empty table 2 (4 of 10): saves RM 1,888")
   expect user.shows("Tan (2) to table 3") and user.shows("Lim (2) to table 4")
 }

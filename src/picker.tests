@@ -1,4 +1,5 @@
-import ./driver { Driver, down, escape }
+import ./driver { Driver }
+import ./keys { down, escape }
 import ./samples { household_of, plan_of }
 
 test "finding a household puts the cursor on it, at its table" {

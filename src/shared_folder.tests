@@ -2,7 +2,7 @@
 // clashes.tests.
 import system { FakeDisk }
 import server/scenarios { becomes_true, read_file, run_command, start_command }
-import ./driver { right }
+import ./keys { add_household, right }
 import ./main
 import ./program { just_tan, open, press, saved_lists, saved_names, screen }
 import ./samples { household_of, plan_of, plan_with }
@@ -47,7 +47,7 @@ test "a plan that we aren't allowed to read is left alone" with scenarios {
 test "it won't start while plan.json is away, and opens once that's back" with scenarios {
   scenarios.run(main.main, autostart: false, () => {
     first = open()
-    first.type_text("aTan\t2\r{right} q")
+    first.type_text(add_household("Tan", guests: "2") + "{right} q")
     expect first.wait_for_exit(1s) == 0
     before = saved_lists()
     scenarios.main_host().edit_disk(disk => _ = disk.files.swap_remove("wedding/plan.json"))
@@ -143,7 +143,7 @@ test "the kitchen order gets a new halal meal even if the door list can't be sav
     program = open()
     scenarios.wait(1s)
     scenarios.main_host().edit_disk(disk => disk.denied = ["wedding/door-list.txt"])
-    press(program, "aAziz\t\t\t\t1\r", "NOT SAVED")
+    press(program, add_household("Aziz", halal: "1"), "NOT SAVED")
     expect (read_file("wedding/kitchen-order.txt") else "").contains("1 halal")
   })
 }

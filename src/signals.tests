@@ -1,5 +1,6 @@
 // A signal leaves time for the last save.
 import server/scenarios { read_file }
+import ./keys { add_household }
 import ./main
 import ./program { open, open_and_replace, press, saved_names, tan_and_lim }
 
@@ -15,7 +16,7 @@ test "the last change is saved after a signal" with scenarios {
 test "a signal doesn't cut the last save short" with scenarios {
   scenarios.run(main.main, autostart: false, () => {
     program = open_and_replace("\{")
-    press(program, "aLim\t2\r", "NOT SAVED")
+    press(program, add_household("Lim", guests: "2"), "NOT SAVED")
     scenarios.set_disk_fault(:slow(200ms))
     program.type_text("q")
     scenarios.wait(100ms)

@@ -1,6 +1,7 @@
 import ./banquet { Menu, Table, Wish }
-import ./driver { Driver, down }
+import ./driver { Driver }
 import ./household { Diet, Household }
+import ./keys { down }
 import ./model
 import ./random_plans
 import ./samples { household_of, plan_of }
@@ -235,7 +236,8 @@ test "Enter on any line makes just the moves that it shows, and leaves pinned ta
   plan = random_plans.mostly_seated(seed)
   for at, suggestion in suggestions(plan) {
     var user = Driver(plan)
-    user.press("\t\t\t{down.repeat(at)}")
+    user.go_to(:moves)
+    user.press(down.repeat(at))
     proposed = if suggestion.finding is :way(way, _) { way } else { [] }
     for move in proposed {
       household = plan.households[move.row]

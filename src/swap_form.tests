@@ -1,7 +1,8 @@
 import ./banquet { Table }
 import ./door_list
-import ./driver { Driver, down, escape, right }
+import ./driver { Driver }
 import ./household { Household }
+import ./keys { down, escape, right }
 import ./order_sheet
 import ./samples { household_of, plan_of, plan_with }
 

@@ -1,4 +1,5 @@
-import ./driver { Driver, right }
+import ./driver { Driver }
+import ./keys { fill_table, right }
 import ./samples { plan_of }
 
 test "a new table gets the next number, or a free one that's typed" {
@@ -33,7 +34,7 @@ test "a table's seats, menu, pin and name can be changed" {
   var user = Driver(plan_of(["2 2 2"]))
   user.press("{right}t2\r")
   expect user.shows("Table 2 would have 3 guests in 2 seats.")
-  user.press("\x7f12\t{right}{right}\t{right}\tColleagues\r")
+  user.press(fill_table(seats: "\x7f12", dishes: right + right, pinned: right, name: "Colleagues"))
   expect user.state.plan.table_at(2)
     == Table { name: "Colleagues", seats: 12, menu: :halal, is_pinned: true }
   expect user.shows("* *H")

@@ -1,6 +1,7 @@
 import random
 import ./banquet { Table }
 import ./driver { Driver }
+import ./keys { escape, fill_household, on_page, paste, right, shift_tab, tab, to_page }
 import ./model
 import ./plan_file
 import ./prices { Price, Prices, Ringgit }
@@ -9,19 +10,29 @@ import ./samples { household_of, plan_of }
 
 test "Tab and Shift-Tab go round the pages" {
   var user = Driver(plan_of(["2 2v"]))
-  user.press("\x1b[Z\x1b[Z")
+  user.press(shift_tab + shift_tab)
   expect user.shows("KITCHEN ORDER")
-  user.press("\x1b[Z")
+  user.press(shift_tab)
   expect user.shows("[ ] A Bride 2 2 1 vegetarian")
-  user.press("\x1b[Z")
+  user.press(shift_tab)
   expect user.shows("Seat the waiting")
-  user.press("\t\t\t\t")
+  user.go_to(:seating)
   expect user.shows("B A 2 1 · 2 ·")
+}
+
+// The other tests go to a page by its name, so this is what holds them in their order.
+test "Tab goes through the pages in the order of their titles" {
+  var user = Driver(plan_of([]))
+  expect user.shows("Seating Checks Meals Moves Arrange Door list Kitchen Keys")
+  for page in [Page.checks, :meals, :moves, :arrange, :door_list, :kitchen, :keys, :seating] {
+    user.press(tab)
+    expect user.state.page == page
+  }
 }
 
 test "leaving the grid enters the count that was being typed" {
   var user = Driver(plan_of(["- -"]))
-  user.press("2\t")
+  user.press("2{tab}")
   expect user.state.page != :seating and user.state.plan.seated_at(1) == 2
 }
 
@@ -95,7 +106,16 @@ test "at 80 columns, every page has each amount below a million that a wide scre
   }
 
   var narrow = Driver(plan, (80, 70)), wide = Driver(plan, (160, 70))
-  for keys in ["\t\t", "\t", "\t", driver.right, "\t\t", "\t$"] {
+  stops = [
+    (Page.meals, ""),
+    (:moves, ""),
+    (:arrange, ""),
+    (Page.arrange, right),
+    (:kitchen, ""),
+    (:keys, "$"),
+  ]
+  for (page, typed) in stops {
+    keys = to_page(page, from: narrow.state.page) + typed
     narrow.press(keys)
     wide.press(keys)
     expect amounts_on(narrow.screen) == amounts_on(wide.screen)
@@ -103,7 +123,7 @@ test "at 80 columns, every page has each amount below a million that a wide scre
 }
 
 // The rest presses keys at random, and then reads the printed lists as their users would.
-table Keys         | bytes: Str {
+table Keys         | bytes: Text {
   up               | "\x1b[A"
   down             | "\x1b[B"
   right            | "\x1b[C"
@@ -133,12 +153,12 @@ table Keys         | bytes: Str {
   halal            | "h"
   more             | "+"
   fewer            | "-"
-  take_suggestion  | "\t\t\t\r\t\t\t\t\t"
-  seat_the_waiting | "\t\t\t\t\r\t\t\t\t"
-  start_afresh     | "\t\t\t\t\x1b[C\r\t\t\t\t"
-  order_halal      | "\t\th\t\t\t\t\t\t"
-  order_vegetarian | "\t\tv\t\t\t\t\t\t"
-  decline          | "e\t\t\x1b[C\r"
+  take_suggestion  | on_page(:moves, "\r")
+  seat_the_waiting | on_page(:arrange, "\r")
+  start_afresh     | on_page(:arrange, "{right}\r")
+  order_halal      | on_page(:meals, "h")
+  order_vegetarian | on_page(:meals, "v")
+  decline          | "e" + fill_household(reply: right)
 }
 
 test "whatever is pressed, the lists are right, the plan can be saved, and all of it can be undone" (
@@ -155,7 +175,7 @@ test "whatever is pressed, the lists are right, the plan can be saved, and all o
   model.expect_top_line_is_right(plan)
   expect plan_file.decode(plan_file.encode(plan)) == plan
 
-  user.press(driver.escape)
+  user.press(escape)
   user.press("u".repeat(user.state.past.size))
   expect user.state.plan.value == start
 }
@@ -180,7 +200,7 @@ fn Input.bytes(self) -> Text {
     :keys(keys) => keys.bytes
     :byte(byte) => "{Char(byte)}"
     :with_ctrl(arrow) => "\x1b[1;5{Char(arrow)}"
-    :pasted(keys) => driver.paste(keys.bytes)
+    :pasted(keys) => paste(keys.bytes)
     :quit => "q"
   }
 }
@@ -218,7 +238,7 @@ test "until a clash is dismissed, no input does anything, then or later" (
 test "the notice of a clash is whole on every page, and Esc does nothing but dismiss it" {
   theirs = plan_of(["2 2v -", "3h 3h", "-vh"] + List.filled(20, "-"))
   size = each((80, 24), (40, 16), (80, 12))
-  turns = "\t".repeat(each(0..Page.all.size))
+  turns = to_page(each(Page.all))
   var user = Driver(plan_of(["2"]), size), undisturbed = Driver(theirs, size)
   user.press(turns)
   undisturbed.press(turns)
@@ -231,6 +251,6 @@ test "the notice of a clash is whole on every page, and Esc does nothing but dis
   )
 
   user.state.save_problem = none
-  user.press(driver.escape)
+  user.press(escape)
   expect user.screen == undisturbed.screen
 }
