@@ -1,7 +1,8 @@
 #!/usr/bin/env python3
 # Shows and takes both proposals in the built program, with 999 tables and 6,000 guests. Each has to
 # appear within two seconds, which is measured in processor time, since the machine may be busy.
-import fcntl, json, os, pty, re, select, struct, subprocess, termios, time
+import contextlib, json, os
+from driver import RIGHT, Program
 
 TABLES, GUESTS = 999, 6000
 DIETS = ["ordinary"] * 5 + ["vegetarian", "halal"]
@@ -27,48 +28,33 @@ def make_plan(seats, size, seated):
     return {"tables": tables, "households": households, "wishes": wishes}
 
 
+def processor_time(program):
+    with open(f"/proc/{program.process.pid}/stat") as file:
+        fields = file.read().rsplit(")", 1)[1].split()
+    return (int(fields[11]) + int(fields[12])) / os.sysconf("SC_CLK_TCK")
+
+
+@contextlib.contextmanager
+def within_two_seconds(program):
+    start = processor_time(program)
+    yield
+    assert processor_time(program) - start < 2
+
+
 def arrange(folder, plan):
     os.mkdir(folder)
     with open(f"{folder}/plan.json", "w") as file:
         json.dump(plan, file)
 
-    terminal, child_side = pty.openpty()
-    fcntl.ioctl(terminal, termios.TIOCSWINSZ, struct.pack("HHHH", 24, 80, 0, 0))
-    program = subprocess.Popen(
-        [os.environ["PROGRAM"], folder], stdin=child_side, stdout=child_side, stderr=child_side,
-        start_new_session=True, preexec_fn=lambda: fcntl.ioctl(0, termios.TIOCSCTTY, 0),
-    )
-
-    def processor_time():
-        with open(f"/proc/{program.pid}/stat") as file:
-            fields = file.read().rsplit(")", 1)[1].split()
-        return (int(fields[11]) + int(fields[12])) / os.sysconf("SC_CLK_TCK")
-
-    def press(keys, expected):
-        start, output = processor_time(), b""
-        os.write(terminal, keys.encode() + b"\x0c")  # Ctrl-L draws the whole screen again.
-        # Words may be placed by moving the cursor, with no space sent between them.
-        while expected.encode() not in re.sub(rb"\x1b\[\d+;\d+H", b" ", output):
-            assert select.select([terminal], [], [], 120)[0], f"it didn't show {expected}: {output[-2000:]}"
-            output += os.read(terminal, 65536)
-        seconds = processor_time() - start
-        print(f"{seconds:6.2f} s  {folder}: {expected}")
-        return seconds
-
-    try:
-        press("", "Household")
-        press("\x1b[Z" * 3, "DOOR LIST")
-        assert press("\x1b[Z", "moves nobody") < 2
-        assert press("\x1b[C", "leaves only pinned") < 2
-        press("\r", f"{GUESTS} seated, 0 waiting")
-        os.write(terminal, b"q")
-        deadline = time.time() + 60
-        while program.poll() is None and time.time() < deadline:
-            if select.select([terminal], [], [], 0.1)[0]:
-                os.read(terminal, 65536)
-        assert program.poll() == 0
-    finally:
-        program.kill()
+    with Program(folder) as program:
+        program.press("", "Household")
+        program.go_to("Door list", "DOOR LIST")
+        with within_two_seconds(program):
+            program.go_to("Arrange", "moves nobody")
+        with within_two_seconds(program):
+            program.press(RIGHT, "leaves only pinned")
+        program.press("\r", f"{GUESTS} seated, 0 waiting")
+        program.quit()
 
     with open(f"{folder}/door-list.txt") as file:
         assert f"{GUESTS} seated, 0 waiting" in file.read()

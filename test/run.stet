@@ -15,6 +15,8 @@ fn wait_for(terminal: net.Conn, edit screen: tui.Pane, text: Str) {
   }
 }
 
+fn add_household(name: Str, guests: Int) -> Text { "a{name}\t{guests}\r" }
+
 fn main() {
   program = settings.program("PROGRAM") else panic("PROGRAM isn't set")
   options = exec.Start {
@@ -29,7 +31,8 @@ fn main() {
   terminal = Exec.stream(child, :input) else panic("it has no terminal")
   var screen = tui.Pane.new(80, 24, 0)
   wait_for(terminal, edit screen, "Household")
-  terminal.add("aTan\t4\r ".bytes)
+  terminal.add(add_household("Tan", guests: 4).bytes)
+  terminal.add(" ".bytes)
   wait_for(terminal, edit screen, "Tan · Table 1 (Elders): 4 of 10")
   terminal.add("q".bytes)
 
