@@ -7,9 +7,9 @@ import ./banquet { Banquet }
 import ./bill
 import ./household { Household, TableNumber }
 import ./kitchen
-import ./pages
 import ./placements
 import ./prices
+import ./widgets
 
 const bold = Style { bold: true }
 
@@ -43,7 +43,7 @@ pub fn show(edit state: App) {
 
 fn show_bill(when: Str, plan: Banquet) {
   cost = bill.bill_for(kitchen.order_for(plan), plan.prices)
-  pages.wrap_between(
+  widgets.wrap_between(
     ["{when.pad_end(6)} {cost.describe_tables()}", prices.format(cost.total)],
     " · ",
   )

@@ -3,6 +3,7 @@ import unicode
 import extra/term_ui as ui
 import extra/tui { Style }
 import ./household { Name, is_name }
+import ./widgets
 
 const label_width = 24
 const usual_keys = "tab next field  ←→ choose  enter save  esc cancel"
@@ -23,7 +24,7 @@ pub fn dialog(title: Str, notice: Str, keys: Str = usual_keys, fields: fn()) -> 
 
     fields()
     if ui.is_pressed(:escape) { outcome = :canceled }
-    ui.text(notice, style: Style { color: :yellow, bold: true })
+    widgets.notice(notice)
     ui.label(keys, style: Style { dim: true })
   })
 

@@ -10,6 +10,7 @@ import ./household_form
 import ./picker { Picker }
 import ./swap_form
 import ./table_form
+import ./widgets
 
 const cell_width = 4
 const header_rows = 2
@@ -209,13 +210,23 @@ fn draw_table(
   put_cell(edit frame, left, footer + 1, "{details.seats - seated}", dim)
 }
 
-// The household comes first, since its name may be cut short in the grid. There are several parts
-// if it has a circle, so that the line can wrap and the circle doesn't crowd out the table.
-pub fn describe_cursor(state: App) -> List<Text> {
+// Says where the cursor is, in one line. Only a circle may take it to more, so that the circle
+// doesn't crowd out the table.
+pub fn show_cursor(state: App) {
+  parts = describe_cursor(state)
+  if state.plan.households.get(state.row)?.circle is none {
+    ui.label(parts.join(" · "))
+  } else {
+    widgets.wrap_between(parts, " · ")
+  }
+}
+
+// The household comes first, since its name may be cut short in the grid.
+fn describe_cursor(state: App) -> List<Text> {
   place = describe_table(state)
   household = state.plan.households.get(state.row) else return [place]
   if household.circle is some(circle) { return [household.name, circle, place] }
-  if state.table_number() is none { [place] } else { ["{household.name} · {place}"] }
+  if state.table_number() is none { [place] } else { [household.name, place] }
 }
 
 fn describe_table(state: App) -> Text {

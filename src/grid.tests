@@ -83,6 +83,13 @@ test "a long name and circle don't crowd out the table under the grid" {
   expect user.shows("Table 1 (Elders): 1 of 10, standard, pinned")
 }
 
+test "with no circle, the line under the grid is cut short, and doesn't wrap" {
+  var plan = plan_of([])
+  plan.add_household(household_of("Ah Gong & Ah Ma Tan, with Auntie Mei Ling", "1"))
+  user = Driver(plan)
+  expect user.shows("Mei Ling · Table 1 (Elders): 1 of 10") and not user.shows("pinned")
+}
+
 test "Page Down and Page Up go ten rows, Backspace unseats, and the last side is offered" {
   var plan = Banquet.new()
   for number in 1..=24 {

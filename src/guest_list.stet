@@ -3,6 +3,7 @@ import extra/term_ui as ui
 import extra/tui { Style }
 import ./app { App, Dialog }
 import ./household { Guest, Household, TableNumber, diet_of }
+import ./widgets
 
 const columns = [
   ui.TableColumn { title: "Guest", width: :fixed(5), align: :right },
@@ -34,7 +35,7 @@ pub fn show(edit state: App, was_selected: Size) -> Dialog {
       },
     )
 
-    ui.text(state.notice, style: Style { color: :yellow, bold: true })
+    widgets.notice(state.notice)
     handle_keys(edit state, household, selected)
     if ui.is_pressed(:escape) or ui.is_pressed(:enter) { is_closing = true }
     show_keys(state.table_number())

@@ -8,8 +8,8 @@ import ./bill
 import ./household { TableNumber }
 import ./kitchen { Order, Plates, TableOrder }
 import ./meals { Estimate }
-import ./pages
 import ./prices { Prices, Ringgit }
+import ./widgets
 
 // A column of costs widens as needed, up to the longest amount below a million.
 const min_cost_width = 10
@@ -49,7 +49,7 @@ pub fn show(edit state: App) {
   state.selected = ui.table_list("tables", columns, lines.size, state.selected, (row, column) => {
     (number, line) = lines[row]
     if column == columns.size - 1 {
-      pages.wrap_between(advice(line, plan.prices), " ")
+      widgets.wrap_between(advice(line, plan.prices), " ")
     } else {
       ui.label(cell_text(number, line, column, plan.prices), align: columns[column].align)
     }

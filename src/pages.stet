@@ -1,6 +1,5 @@
 // The pages that report on the plan.
 import extra/term_ui as ui
-import extra/tui { Style }
 import ./app { App }
 import ./checks
 
@@ -23,21 +22,4 @@ pub fn concerns(edit state: App) {
 pub fn empty_page(message: Str) {
   ui.text(message)
   ui.spacer()
-}
-
-// Wraps only between the parts, so that an amount is never cut short or parted from its RM.
-pub fn wrap_between(parts: [Text], separator: Str, style: Style = Style {}) {
-  ui.with_size(height: :fit, (columns, _) => {
-    var lines = List<Text>()
-    for part in parts {
-      if edit lines.last() is some(line)
-          and tui.display_width("{line}{separator}{part}") <= columns {
-        line.add("{separator}{part}")
-      } else {
-        lines.push(part)
-      }
-    }
-
-    for line in lines { ui.label(line, style: style) }
-  })
 }

@@ -21,27 +21,18 @@ import ./prices
 import ./prices_form { PricesForm }
 import ./swap_form
 import ./table_form
+import ./widgets
 
 pub fn show(edit state: App) {
+  has_clash = not state.clashes.is_empty()
   ui.intercept_keys(event => {
-    if not state.clashes.is_empty() { return hold_until_dismissed(edit state, event) }
-    :key(key, mods) = event else return false
-    state.notice.clear()
-
-    // Keys with Ctrl redraw, suspend or interrupt, and have nothing to do with the count.
-    not state.typed.is_empty() and not mods.has_ctrl and grid.edit_count(edit state, key)
+    if has_clash { hold_until_dismissed(edit state, event) } else { begin_key(edit state, event) }
   })
 
   page_titles(state)
-  pages.wrap_between(summary(state.plan), " · ", Style { bold: true })
+  widgets.wrap_between(summary(state.plan), " · ", Style { bold: true })
   if state.page != :seating { ui.separator() }
-
-  // On a small screen, the page is cut short to leave room for the notice of a clash.
-  if state.clashes.is_empty() {
-    show_page(edit state)
-  } else {
-    ui.column(height: :fill, () => show_page(edit state))
-  }
+  lay_out_page(has_clash, () => show_page(edit state))
 
   if ui.is_pressed(:tab) { state.turn_page(1) }
   if ui.is_pressed(:tab, mods: :shift) { state.turn_page(-1) }
@@ -55,6 +46,13 @@ pub fn show(edit state: App) {
   show_dialog(edit state)
 }
 
+// A screen that's too small ordinarily loses its last lines. The notice of a clash is among those,
+// so then the page goes in a column that takes only the rows that are left. There's otherwise no
+// column at all, since one of `:auto` height would cut the page short too.
+fn lay_out_page(has_clash: Bool, page: fn()) {
+  if has_clash { ui.column(height: :fill, page) } else { page() }
+}
+
 fn show_page(edit state: App) {
   match state.page {
     :seating => grid.show(edit state)
@@ -66,6 +64,15 @@ fn show_page(edit state: App) {
     :kitchen => pages.sheet("kitchen order", order_sheet.text(state.plan))
     :keys => pages.sheet("keys", help.all_keys)
   }
+}
+
+// Any key clears the last one's notice. Returns true if a count that's being typed takes the key.
+fn begin_key(edit state: App, event: tui.Event) -> Bool {
+  :key(key, mods) = event else return false
+  state.notice.clear()
+
+  // Keys with Ctrl redraw, suspend or interrupt, and have nothing to do with the count.
+  not state.typed.is_empty() and not mods.has_ctrl and grid.edit_count(edit state, key)
 }
 
 // After a clash, whatever is still being typed was meant for our plan, and mustn't reach theirs.
@@ -98,13 +105,12 @@ fn summary(plan: Banquet) -> List<Text> {
 }
 
 fn status_lines(state: App) {
-  notice_style = Style { color: :yellow, bold: true }
   if state.clash_notice() is some(notice) {
-    ui.text("{notice} Press Esc to go on.", style: notice_style)
+    widgets.notice("{notice} Press Esc to go on.")
   } else if state.dialog is :closed and not state.notice.is_empty() {
-    ui.text(state.notice, style: notice_style)  // An open dialog shows the notice itself.
+    widgets.notice(state.notice)  // An open dialog shows the notice itself.
   } else {
-    pages.wrap_between(hint(state), " · ")
+    show_hint(state)
   }
 
   if state.save_problem is some(problem) {
@@ -115,16 +121,16 @@ fn status_lines(state: App) {
   ui.label(help.common_keys, style: Style { dim: true })
 }
 
-fn hint(state: App) -> List<Text> {
+fn show_hint(state: App) {
   match state.page {
-    :seating => grid.describe_cursor(state)
-    :checks => ["None of these stops the lists from being printed."]
-    :meals => ["Costs are in RM. The menu that's ordered is in [brackets]."]
-    :moves => [moves_page.hint(state.plan)]
-    :arrange => [arrange_page.hint(state.start)]
-    :door_list => ["To print this, open door-list.txt in the plan's folder."]
-    :kitchen => ["To print this, open kitchen-order.txt in the plan's folder."]
-    :keys => [""]
+    :seating => grid.show_cursor(state)
+    :checks => ui.label("None of these stops the lists from being printed.")
+    :meals => ui.label("Costs are in RM. The menu that's ordered is in [brackets].")
+    :moves => ui.label(moves_page.hint(state.plan))
+    :arrange => ui.label(arrange_page.hint(state.start))
+    :door_list => ui.label("To print this, open door-list.txt in the plan's folder.")
+    :kitchen => ui.label("To print this, open kitchen-order.txt in the plan's folder.")
+    :keys => ui.label("")
   }
 }
 

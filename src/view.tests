@@ -55,6 +55,12 @@ test "? shows every key on one screen" {
   expect user.shows("s Swap this table's guests")
 }
 
+test "with no clash, a screen that's too small loses its last lines, and not the page's" {
+  var user = Driver(plan_of(["2h 2v"]), (80, 12))
+  user.go_to(:meals)
+  expect user.shows("As seated now") and not user.shows("q quit")
+}
+
 test "a top line that's too long for the screen keeps its amount and its counts" {
   var plan = plan_of(["100@-"])
   plan.prices.standard_table = 2188.80
