@@ -15,16 +15,35 @@ import ./widgets
 const min_cost_width = 10
 const max_cost_width = "[999,999.99]".size
 
-const columns = [
-  ui.TableColumn { title: "Table", width: :fixed(5), align: :right },
-  ui.TableColumn { title: "All", width: :fixed(3), align: :right },
-  ui.TableColumn { title: "Veg", width: :fixed(3), align: :right },
-  ui.TableColumn { title: "Hal", width: :fixed(3), align: :right },
-  ui.TableColumn { title: "Standard", width: :at_most(max_cost_width), align: :right },
-  ui.TableColumn { title: "Vegetarian", width: :at_most(max_cost_width), align: :right },
-  ui.TableColumn { title: "Halal", width: :at_most(max_cost_width), align: :right },
-  ui.TableColumn { title: "Advice" },
+type Column = number | guests | vegetarians | halal_guests | cost(Menu) | advice
+
+const columns: List<(Column, ui.TableColumn)> = [
+  (:number, count_column("Table", 5)),
+  (:guests, count_column("All", 3)),
+  (:vegetarians, count_column("Veg", 3)),
+  (:halal_guests, count_column("Hal", 3)),
+  (:cost(:standard), cost_column("Standard")),
+  (:cost(:vegetarian), cost_column("Vegetarian")),
+  (:cost(:halal), cost_column("Halal")),
+  (:advice, ui.TableColumn { title: "Advice" }),
 ]
+
+const headings: List<ui.TableColumn> = columns.map(((_, heading)) => heading)
+
+fn count_column(title: Str, width: Size) -> ui.TableColumn {
+  ui.TableColumn { title, width: :fixed(width), align: :right }
+}
+
+fn cost_column(title: Str) -> ui.TableColumn {
+  ui.TableColumn { title, width: :at_most(max_cost_width), align: :right }
+}
+
+// help.page_keys tells the user these.
+table key_to_order(menu: Menu) -> Char {
+  :standard   => 's'
+  :vegetarian => 'v'
+  :halal      => 'h'
+}
 
 const bold = Style { bold: true }
 
@@ -46,18 +65,14 @@ pub fn show(edit state: App) {
   var lines = order.tables.map((number, line) => (number, line))
   lines.retain(((_, line)) => line.menu != :standard or line.diners.needs != Plates {})
   lines.sort_by(((number, _)) => number)
-  state.selected = ui.table_list("tables", columns, lines.size, state.selected, (row, column) => {
+  state.selected = ui.table_list("tables", headings, lines.size, state.selected, (row, at) => {
     (number, line) = lines[row]
-    if column == columns.size - 1 {
-      widgets.wrap_between(advice(line, plan.prices), " ")
-    } else {
-      ui.label(cell_text(number, line, column, plan.prices), align: columns[column].align)
-    }
+    show_cell(columns[at].0, number, line, plan.prices)
   })
 
   (number, _) = lines.get(state.selected) else return
   for menu in Menu.all {
-    if ui.is_pressed(:char(Char(menu.label[0]))) {
+    if ui.is_pressed(:char(key_to_order(menu))) {
       _ = state.change((edit draft) => draft.put_table(number, Table {
         ..plan.table_at(number),
         menu,
@@ -89,20 +104,24 @@ fn show_option(who: Str, how: Str, cost: Ringgit, alternative: Ringgit) {
   )
 }
 
-fn cell_text(number: TableNumber, line: TableOrder, column: Size, rates: Prices) -> Text {
+fn show_cell(column: Column, number: TableNumber, line: TableOrder, rates: Prices) {
   needs = line.diners.needs
-  match column {
-    0 => "{number}"
-    1 => "{line.diners.guests}"
-    2 => "{needs.vegetarian + needs.halal_vegetarian}"
-    3 => "{needs.halal + needs.halal_vegetarian}"
-    else => {
-      menu = Menu.all[column - 4]
-      amount = prices.format(bill.table_cost(line.diners, menu, rates)).trim_prefix("RM ")
-      marked = if menu == line.menu { "[{amount}]" } else { "{amount} " }
-      marked.pad_start(min_cost_width)
-    }
+  figure = match column {
+    :number => "{number}"
+    :guests => "{line.diners.guests}"
+    :vegetarians => "{needs.vegetarian + needs.halal_vegetarian}"
+    :halal_guests => "{needs.halal + needs.halal_vegetarian}"
+    :cost(menu) => cost_text(line, menu, rates)
+    :advice => return widgets.wrap_between(advice(line, rates), " ")
   }
+
+  ui.label(figure, align: :right)
+}
+
+fn cost_text(line: TableOrder, menu: Menu, rates: Prices) -> Text {
+  amount = prices.format(bill.table_cost(line.diners, menu, rates)).trim_prefix("RM ")
+  marked = if menu == line.menu { "[{amount}]" } else { "{amount} " }
+  marked.pad_start(min_cost_width)
 }
 
 fn advice(line: TableOrder, rates: Prices) -> List<Text> {
