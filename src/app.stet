@@ -72,15 +72,16 @@ pub fn App.turn_page(edit self, step: Int) {
   @page = Page.all[(Int(@page) + step).floor_mod(Page.all.size)]
   @selected = 0
   @start = :as_seated
-  @refresh_suggestions()
+  @refresh_page()
 }
 
 pub fn App.choose_start(edit self, start: Start) {
   @start = start
-  @refresh_suggestions()
+  @refresh_page()
 }
 
-fn App.refresh_suggestions(edit self) {
+// Works out the suggestions or the proposal again, if their page is open, and otherwise drops them.
+fn App.refresh_page(edit self) {
   @suggestions = Frozen.of(if @page == :moves { suggest.suggestions(@plan) } else { [] })
   @first_move = 0
   @proposal = if @page == :arrange { Frozen.of(arrange.propose(@plan, @start)) } else { none }
@@ -100,7 +101,7 @@ pub fn App.go_to_table(edit self, number: TableNumber) {
 pub fn App.go_to_household(edit self, row: Size) {
   @page = :seating
   @row = row
-  if @plan.households[row].places().keys().min() is some(number) { @go_to_table(number) }
+  if @plan.households[row].counts_by_table().keys().min() is some(number) { @go_to_table(number) }
 }
 
 // Makes all of a change, or else none of it, and then the notice says why.
@@ -167,7 +168,7 @@ pub fn App.clash_notice(self) -> Text? {
 fn App.show_plan(edit self, take plan: Frozen<Banquet>) {
   @plan = plan
   @move_cursor(0, 0)  // Its row or column may be gone.
-  @refresh_suggestions()
+  @refresh_page()
 }
 
 pub fn App.type_digit(edit self, digit: Char) {

@@ -2,7 +2,6 @@ import random
 import ./arrange_model
 import ./banquet { Table }
 import ./checks
-import ./door_list
 import ./household { TableNumber }
 import ./random_plans
 import ./samples { household_of, plan_of, plan_with, with_circles }
@@ -12,7 +11,7 @@ fn arranged(plan: Banquet, start: Start = :as_seated) -> Text {
   proposal = propose(plan, start)
   proposal.after.households
     .filter(each => each.reply == :confirmed)
-    .map(each => "{each.name} {door_list.places(each)}")
+    .map(each => "{each.name} {each.describe_seats()}")
     .join("; ")
 }
 

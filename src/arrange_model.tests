@@ -1,5 +1,6 @@
-// Arranges a plan slowly, by the ticket's words, and counts everything again each time it's needed.
-// It mustn't call arrange or parties, or a slip there would be on both sides.
+// Arranges a plan slowly, by the rules in README.md and NOTES.md, and counts everything again each
+// time it's needed. It mustn't call arrange, parties or rooms, or a slip there would be on both
+// sides.
 import ./banquet { Banquet }
 import ./household { Guest, Household, TableNumber }
 

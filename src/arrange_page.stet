@@ -92,7 +92,7 @@ fn headed(title: Str, take items: List<Item>) -> List<Item> {
 fn table_items(after: Banquet) -> List<Item> {
   var by_table = Map<TableNumber, List<Item>>()
   for row, household in after.households {
-    for number, _ in household.places() {
+    for number, _ in household.counts_by_table() {
       by_table.get_or_insert(number, [:table(number)]).push(:seated(row, number))
     }
   }

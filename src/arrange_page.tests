@@ -112,7 +112,7 @@ test "starting afresh can't cost anyone their seat, but may cost a table" {
   expect user.shows("Before pay for 2 tables · RM 3,776")
     and user.shows("After pay for 3 tables · RM 5,664")
   user.press("\r")
-  expect user.state.plan.households.map(each => each.places().keys())
+  expect user.state.plan.households.map(each => each.counts_by_table().keys())
     == [[2], [3], [4], [2], [3], [3]]
 }
 

@@ -1,6 +1,5 @@
 // What the families should look at before they print the lists.
 import ./banquet { Banquet, Wish }
-import ./door_list
 import ./household { Household, TableNumber }
 
 // `row` is the household to go to.
@@ -25,7 +24,7 @@ pub fn concerns(plan: Banquet) -> List<Concern> {
 pub fn broken_wish(one: Household, other: Household, wish: Wish) -> Text? {
   claim (result is not none) == is_broken(one, other, wish)
 
-  (ours, theirs) = (one.places(), other.places())
+  (ours, theirs) = (one.counts_by_table(), other.counts_by_table())
   if ours.is_empty() or theirs.is_empty() { return none }
   common = ours.keys().filter(number => theirs.has(number)).min()
   match wish {
@@ -59,10 +58,10 @@ fn household_concerns(household: Household, plan: Banquet) -> List<Text> {
   }
 
   if household.is_split() {
-    found.push("Split: {household.name} at {door_list.places(household)}.")
+    found.push("Split: {household.name} at {household.describe_seats()}.")
   }
 
-  for number in household.places().keys().sorted() {
+  for number in household.counts_by_table().keys().sorted() {
     here = household.guests.filter(guest => guest.seat == some(number))
     if here.all(guest => guest.is_child) {
       found.push("Children: {household.name} has no adult with them at table {number}.")

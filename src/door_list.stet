@@ -24,24 +24,13 @@ pub fn text(plan: Banquet) -> Text {
       household.name,
       household.side.label,
       "{household.guests.size}",
-      places(household),
+      household.describe_seats(),
       notes(household),
     ])
   }
 
   heading = "DOOR LIST\n{guests} confirmed: {guests - waiting} seated, {waiting} waiting\n\n"
   heading + unicode.format_table(rows, [:left, :left, :left, :right, :left, :left])
-}
-
-// Says where a household is, such as "5", or "5 (3), 6 (1), WAITING (2)" if it's in several places.
-pub fn places(household: Household) -> Text {
-  var parts = household.places()
-    .map((number, count) => (number, count))
-    .sorted()
-    .map(((number, count)) => ("{number}", count))
-  if household.waiting() > 0 { parts.push(("WAITING", household.waiting())) }
-  if parts is [(place, _)] { return place }
-  parts.map(((place, count)) => "{place} ({count})").join(", ")
 }
 
 fn notes(household: Household) -> Text {

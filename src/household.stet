@@ -101,7 +101,7 @@ pub fn Household.seats_needed_at(self, number: TableNumber) -> Int {
 }
 
 // Returns how many of the household sit at each table that has any of them.
-pub fn Household.places(self) -> Map<TableNumber, Int> {
+pub fn Household.counts_by_table(self) -> Map<TableNumber, Int> {
   claim every number: TableNumber { (result.get(number) else 0) == @seated_at(number) }
   claim every _, count in result { count > 0 }
   claim if @reply == :confirmed { result.values().sum() + @waiting() == @guests.size }
@@ -114,7 +114,19 @@ pub fn Household.places(self) -> Map<TableNumber, Int> {
   counts
 }
 
-pub fn Household.is_split(self) -> Bool { @places().size > 1 }
+// Says where the household is, such as "5", or "5 (3), 6 (1), WAITING (2)" if it's in several
+// places.
+pub fn Household.describe_seats(self) -> Text {
+  var parts = @counts_by_table()
+    .map((number, count) => (number, count))
+    .sorted()
+    .map(((number, count)) => ("{number}", count))
+  if @waiting() > 0 { parts.push(("WAITING", @waiting())) }
+  if parts is [(place, _)] { return place }
+  parts.map(((place, count)) => "{place} ({count})").join(", ")
+}
+
+pub fn Household.is_split(self) -> Bool { @counts_by_table().size > 1 }
 
 pub fn Household.is_partly_seated(self) -> Bool { 0 < @waiting() < @guests.size }
 

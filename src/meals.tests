@@ -85,10 +85,11 @@ test "halal vegetarians help to fill a halal table" {
   expect user.shows("1 whole table +RM 200 cheaper")
 }
 
-test "the page doesn't say that there are no halal guests if they're all vegetarian too" {
+test "halal vegetarians need neither kind of table, and the page still counts them" {
   var user = Driver(plan_of(["-vh -vh -"]))
   user.go_to(:meals)
-  expect not user.shows("No halal guests") and not user.shows("No vegetarian guests")
+  expect user.shows("Nobody needs a halal table.")
+    and user.shows("Nobody needs a vegetarian table.")
   expect user.shows("2 halal vegetarian, with individual meals at any table.")
 }
 

@@ -29,10 +29,10 @@ pub fn rooms_of(plan: Banquet) -> List<Room> {
       room.number == key and is_room_so_far(plan, room, row)
     }
 
-    places = household.places()
-    for number, count in places {
+    counts = household.counts_by_table()
+    for number, count in counts {
       invariant every key, room in by_number {
-        done = if places.has(key) and not _rest.has(key) { row + 1 } else { row }
+        done = if counts.has(key) and not _rest.has(key) { row + 1 } else { row }
         room.number == key and is_room_so_far(plan, room, done)
       }
 
