@@ -4,7 +4,7 @@ import system { FakeDisk, FakeEnv, FakeLog, FakeStdin, FakeStdout }
 import unix { FakeTerminal }
 import server/scenarios { read_file, run_command }
 import ./keys { add_household, right }
-import ./program { open, press, saved_names, screen }
+import ./program { open, saved_lists, press, saved_names, screen }
 
 test "the plan is there when we come back" with scenarios {
   scenarios.run(main, autostart: false, () => {
@@ -124,4 +124,45 @@ test "the terminal is put back after q, and after SIGTERM"
   Signals.after(1s, :term)
   _ = main()
   expect Terminal.mode is :normal and Signals.exit_signal == :term
+}
+
+test "the example in README.md runs as shown" with scenarios {
+  scenarios.run(main, autostart: false, () => {
+    program = open()
+    program.type_text(add_household("Tan", guests: "4") + "{right} ")
+    press(program, add_household("Lim", guests: "3", vegetarian: "1") + " ", "7 seated")
+    expect screen(program).contains("""
+      7 seated, 0 waiting · 0 split · pay for 1 table · RM 2,046
+                                                    *
+        Household          All Kid Veg Hal Wait     1   2   3   4   5   6   7   8   9>
+      B Tan                  4                      ·   4   ·   ·   ·   ·   ·   ·   ·
+      B Lim                  3       1              ·   3   ·   ·   ·   ·   ·   ·   ·
+      """)
+
+    program.type_text("q")
+    expect program.wait_for_exit(1s) == 0
+    (door_list, kitchen_order) = saved_lists()
+    expect door_list == """
+      DOOR LIST
+      7 confirmed: 7 seated, 0 waiting
+
+           Household  Side   Guests  Table  Notes
+      [ ]  Lim        Bride       3  2      1 vegetarian
+      [ ]  Tan        Bride       4  2
+
+      """
+
+    expect kitchen_order == """
+      KITCHEN ORDER
+
+      Item                         Count      Each    Amount
+      Table, standard                  1  RM 1,888  RM 1,888
+      Individual meal, vegetarian      1    RM 158    RM 158
+      Total                                         RM 2,046
+
+      Table  Shared dishes  Guests  Children  Individual meals
+      2      standard            7         0  1 vegetarian
+
+      """
+  })
 }
